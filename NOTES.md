@@ -1,0 +1,23 @@
+# Notes
+
+## Open questions
+- **What should give when the host writes more than a small memory holds?** The spec asks for small
+  memory, and for every written sector to read back. Both can't hold without limit, so the drive
+  refuses the write that doesn't fit, and never forgets one that it accepted. To spare an ordinary
+  host that error, it shows only as much free space as its memory can hold, however large it looks.
+- **What does it mean for a data sector to "agree"?** A recipe that's saved over another can have the
+  same size and chain, so those can't tell an old sector from a new one. The format is ours to
+  invent, so a file's entry has a CRC-32 of its contents.
+- **What is a recipe?** The spec doesn't say what's in one. Here it's any file that isn't empty and
+  whose name ends in `.rcp`. Its bytes go to the meter as they are.
+
+## Rules that must always hold
+1. Until I unplug the meter, a sector that I haven't written always reads the same, even if the
+   meter goes on measuring.
+2. A sector that I wrote reads back as I wrote it. If the drive can't keep a write, it says so, and
+   nothing changes.
+3. The meter never gets a recipe that's incomplete, or a mix of two saves. Its entry, its chain and
+   every one of its data sectors agree.
+4. A recipe that I saved reaches the meter once, in whatever order my computer wrote its sectors.
+5. Nothing that my computer writes changes a measurement.
+6. The drive takes the same small amount of memory, however large it looks and whatever I do to it.
