@@ -1,0 +1,82 @@
+// Where each part of the drive is. FORMAT.md describes the parts.
+
+pub const sector_size = 512
+pub const sectors_per_cluster = 2
+pub const links_per_sector = 128
+pub const entries_per_sector = 8
+pub const table_start = 1
+
+// The header counts sectors in 32 bits, which is 2 TiB. That's room for two billion readings.
+pub const max_sectors = 0xffff_ffff
+pub const max_readings = 2_000_000_000
+
+pub type Sector = [u8; sector_size]
+pub type SectorCount = Int where 0 <= it <= max_sectors
+pub type ReadingCount = Int where 0 <= it <= max_readings
+
+// How many written sectors a drive can keep. With fewer than five, it would show no free space.
+// Slots are numbered in 16 bits.
+pub type SlotCount = Int where 5 <= it <= 0xffff
+
+// The free clusters come first, then one cluster for each reading, and the rest are reserved. In
+// the same way, the directory begins with spare entries, and the readings' entries follow them.
+pub data Layout {
+  sector_count: SectorCount,
+  directory_start: SectorCount,
+  first_reading_entries: SectorCount,
+  data_start: SectorCount,
+  cluster_count: SectorCount,
+  free_clusters: SectorCount,
+  reading_count: ReadingCount,
+}
+
+// Lays out a drive of `min_sectors`, or a larger one if the readings need it.
+pub fn Layout.new(
+  reading_count: ReadingCount,
+  min_sectors: SectorCount,
+  slots: SlotCount,
+) -> Layout {
+  free_clusters = clusters_that_fit(slots)
+  spare_entry_sectors = free_clusters.ceil_div(entries_per_sector)
+  directory_sectors = spare_entry_sectors + reading_count.ceil_div(entries_per_sector)
+
+  // The table has a link for every cluster that the whole drive could hold. So it takes one sector
+  // in 256, which is one for every 255 others, and one more.
+  others = table_start + directory_sectors + (free_clusters + reading_count) * sectors_per_cluster
+  sector_count = max(min_sectors, others + others / 255 + 1)
+  directory_start = table_start + sector_count / (links_per_sector * sectors_per_cluster) + 1
+  data_start = directory_start + directory_sectors
+
+  Layout {
+    sector_count,
+    directory_start,
+    first_reading_entries: directory_start + spare_entry_sectors,
+    data_start,
+    cluster_count: (sector_count - data_start) / sectors_per_cluster,
+    free_clusters,
+    reading_count,
+  }
+}
+
+// How many clusters a host can fill with this many slots. Each takes its own sectors and a share of
+// a table sector and of a directory sector. Two slots are set aside for rounding those shares up.
+fn clusters_that_fit(slots: SlotCount) -> Int {
+  slots_per_table_sector =
+    links_per_sector * sectors_per_cluster + 1 + links_per_sector / entries_per_sector
+
+  (slots - 2) * links_per_sector / slots_per_table_sector
+}
+
+// The first of a cluster's sectors.
+pub fn Layout.cluster_start(self, cluster: u32) -> Int {
+  @data_start + (Int(cluster) - 1) * sectors_per_cluster
+}
+
+pub fn Layout.write_header(self, edit out: Sector) {
+  out[..8].copy_from("PRETEND1")
+  out.store_le32(8, u32(@sector_count))
+  out.store_le32(12, table_start)
+  out.store_le32(16, u32(@directory_start))
+  out.store_le32(20, u32(@data_start))
+  out.store_le32(24, u32(@cluster_count))
+}
