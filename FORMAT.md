@@ -18,3 +18,17 @@ Sector 0 says where the other parts are. Each part ends where the next begins.
 | 24 | How many clusters there are |
 
 Clusters are numbered from 1, so cluster `c` begins `2 * (c - 1)` sectors into the data.
+
+## The directory
+There's one directory, with no folders. Each entry has 64 bytes, and unused ones can be anywhere.
+
+| Byte | Field |
+|-|-|
+| 0 | The name, padded to 48 bytes with zeros. It's UTF-8, with no `/`, `\` or ASCII control character |
+| 48 | One byte: 1 for a file, or 2 for a read-only file. With any other value, the entry is unused |
+| 49 | Three bytes that the host may use as it likes |
+| 52 | The file's first cluster, or 0 if it's empty |
+| 56 | The file's size in bytes |
+| 60 | The CRC-32 of those bytes, as in gzip |
+
+No two files may have the same name. Capital and small letters count as different.
