@@ -32,3 +32,9 @@ There's one directory, with no folders. Each entry has 64 bytes, and unused ones
 | 60 | The CRC-32 of those bytes, as in gzip |
 
 No two files may have the same name. Capital and small letters count as different.
+
+## The readings
+Each measurement is a read-only file of one cluster. The first is `reading-0000000001.csv`.
+
+    sample,taken_at,L*,a*,b*
+    1042,2027-01-07T09:30:00Z,52.31,-12.40,8.05

@@ -1,0 +1,89 @@
+// The file that shows a measurement. It's computed whenever it's needed, and never stored.
+
+import crc
+import time
+import ./entry { Entry, name_size }
+import ./layout { ReadingCount }
+
+// A color in CIELAB. Its three numbers are in hundredths, so a lightness of 5231 is an L* of 52.31.
+pub data Measurement { sample: u32, taken_at: time.UnixSeconds, lightness: u16, a: i16, b: i16 }
+
+const heading = "sample,taken_at,L*,a*,b*\n"
+const name_template = "reading-0000000000.csv"
+const name_digits_at = 8
+const name_digits = 10
+
+// The size of a file whose numbers are all as wide as they can be.
+pub const max_file_size =
+  heading.size + "4294967295,9999-12-31T23:59:59Z,655.35,-327.68,-327.68\n".size
+
+// Writes a measurement's file at the start of `out`, and returns its size.
+pub fn write_file(measurement: Measurement, edit out: [u8]) -> Size {
+  require out.size >= max_file_size
+
+  out[..heading.size].copy_from(heading)
+  var at = put_number(edit out, heading.size, measurement.sample, ',')
+  at = put_time(edit out, at, measurement.taken_at)
+  at = put_hundredths(edit out, at, measurement.lightness, ',')
+  at = put_hundredths(edit out, at, measurement.a, ',')
+  put_hundredths(edit out, at, measurement.b, '\n')
+}
+
+// The entry for the file of the measurement at this index in the meter's list.
+pub fn entry_for(measurement: Measurement, index: ReadingCount, first_cluster: u32) -> Entry {
+  var name = [u8(0); name_size]
+  name[..name_template.size].copy_from(name_template)
+  _ = put_digits(edit name, name_digits_at, u32(index + 1), name_digits, '.')
+
+  var file = [u8(0); max_file_size]
+  size = write_file(measurement, edit file)
+  checksum = crc.crc32(0, file[..size])
+  Entry { name, is_read_only: true, first_cluster, size: u32(size), checksum }
+}
+
+// Each of these writes a field at `at`, with the separator that follows it, and returns its end.
+
+fn put_time(edit out: [u8], at: Size, taken_at: time.UnixSeconds) -> Size {
+  date = time.date(taken_at.moment())
+  clock = time.time_of_day(taken_at.moment())
+  var end = put_digits(edit out, at, u32(date.year), 4, '-')
+  end = put_digits(edit out, end, u32(date.month), 2, '-')
+  end = put_digits(edit out, end, u32(date.day), 2, 'T')
+  end = put_digits(edit out, end, u32(clock.hour), 2, ':')
+  end = put_digits(edit out, end, u32(clock.minute), 2, ':')
+  end = put_digits(edit out, end, u32(clock.second), 2, 'Z')
+  out[end] = ','
+  end + 1
+}
+
+fn put_hundredths(edit out: [u8], at: Size, hundredths: i32, separator: u8) -> Size {
+  var end = at
+  if hundredths < 0 {
+    out[end] = '-'
+    end += 1
+  }
+
+  magnitude = u32(Int(hundredths).abs())
+  end = put_number(edit out, end, magnitude / 100, '.')
+  put_digits(edit out, end, magnitude % 100, 2, separator)
+}
+
+const powers_of_ten: [u32; 9] = [
+  10, 100, 1000, 10_000, 100_000, 1_000_000, 10_000_000, 100_000_000, 1_000_000_000,
+]
+
+fn put_number(edit out: [u8], at: Size, number: u32, separator: u8) -> Size {
+  width = 1 + powers_of_ten.count(power => number >= power)
+  put_digits(edit out, at, number, width, separator)
+}
+
+inline fn put_digits(edit out: [u8], at: Size, number: u32, width: Size, separator: u8) -> Size {
+  var rest = number
+  for place in reverse 0..width {
+    out[at + place] = '0' + u8(rest % 10)
+    rest /= 10
+  }
+
+  out[at + width] = separator
+  at + width + 1
+}
