@@ -19,6 +19,20 @@ Sector 0 says where the other parts are. Each part ends where the next begins.
 
 Clusters are numbered from 1, so cluster `c` begins `2 * (c - 1)` sectors into the data.
 
+## The table
+The table has a number for each cluster, called its link. Cluster `c`'s is `4 * c` bytes in. A file's
+clusters form a chain, which is just long enough for its size.
+
+| Link | Meaning |
+|-|-|
+| 0 | The cluster is free |
+| `0xffffffff` | It's the last of its file |
+| `0xfffffffe` | It's reserved, or there's no such cluster |
+| Any other | The file's next cluster |
+
+A new connection shows only as many free clusters as the drive has memory for, and at least as many
+unused entries. The readings come after those, and all the other clusters are reserved.
+
 ## The directory
 There's one directory, with no folders. Each entry has 64 bytes, and unused ones can be anywhere.
 

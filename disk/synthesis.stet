@@ -1,0 +1,65 @@
+// Computes what a sector holds before the host has written it.
+
+import ./entry { entry_size }
+import ./layout {
+  Layout, Sector, entries_per_sector, links_per_sector, sector_size, sectors_per_cluster,
+  table_start,
+}
+import ./reading { Measurement }
+
+pub const free_link: u32 = 0
+pub const last_link: u32 = 0xffff_ffff
+pub const reserved_link: u32 = 0xffff_fffe
+
+pub fn sector(layout: Layout, readings: [Measurement], number: Int) -> Sector {
+  require readings.size == layout.reading_count, 0 <= number < layout.sector_count
+
+  var out = [u8(0); sector_size]
+  if number >= layout.data_start {
+    write_data(layout, readings, number - layout.data_start, edit out)
+  } else if number >= layout.first_reading_entries {
+    write_entries(layout, readings, number - layout.first_reading_entries, edit out)
+  } else if number >= layout.directory_start {
+    // The spare entries are unused, so they're all zeros.
+  } else if number >= table_start {
+    write_links(layout, number - table_start, edit out)
+  } else {
+    layout.write_header(edit out)
+  }
+
+  out
+}
+
+pub fn link(layout: Layout, cluster: u32) -> u32 {
+  last_free = u32(layout.free_clusters)
+  last_reading = u32(layout.free_clusters + layout.reading_count)
+  if cluster == 0 or cluster > last_reading {
+    reserved_link
+  } else if cluster > last_free {
+    last_link
+  } else {
+    free_link
+  }
+}
+
+// Each of these fills in the sector that's `offset` sectors into its part of the drive.
+
+simd fn write_links(layout: Layout, offset: Size, edit out: Sector) {
+  first = u32(offset * links_per_sector)
+  for at in 0..links_per_sector { out.store_le32(4 * at, link(layout, first + u32(at))) }
+}
+
+fn write_entries(layout: Layout, readings: [Measurement], offset: Size, edit out: Sector) {
+  first = offset * entries_per_sector
+  for index in first..min(first + entries_per_sector, readings.size) {
+    entry = reading.entry_for(readings[index], index, u32(layout.free_clusters + 1 + index))
+    entry.encode(edit out.chunk(index - first, entry_size))
+  }
+}
+
+fn write_data(layout: Layout, readings: [Measurement], offset: Size, edit out: Sector) {
+  index = offset / sectors_per_cluster - layout.free_clusters
+  if offset % sectors_per_cluster == 0 and readings.get(index) is some(measurement) {
+    _ = reading.write_file(measurement, edit out)
+  }
+}

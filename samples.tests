@@ -1,0 +1,15 @@
+// Sample data that the tests share.
+
+import time
+import ./thumbdrive { Measurement }
+
+// No two of these are alike, and their files have several sizes.
+pub fn measurements(count: Size) -> List<Measurement> {
+  List.filled_by(count, index => Measurement {
+    sample: u32(index * 7),
+    taken_at: time.UnixSeconds(1_799_314_200 + index * 61),
+    lightness: u16(index * 977 % 10_001),
+    a: i16(index * 1409 % 25_600 - 12_800),
+    b: i16(index * 331 % 25_600 - 12_800),
+  })
+}
