@@ -6,6 +6,7 @@
 pub module
 
 import ./disk/layout { Layout }
+import ./disk/overlay { Overlay }
 import ./disk/reading
 import ./disk/synthesis
 
@@ -24,11 +25,23 @@ NoSuchSector is Shown {
   fn text(self) -> Text { "the drive has no sector {@number}" }
 }
 
+// A write needed a slot, and all of them hold other sectors. They're freed by disconnecting.
+pub data Full {}
+
+Full is Shown {
+  fn text(self) -> Text { "the drive has no memory left for another written sector" }
+}
+
 // One connection to a host. The drive holds the meter's list until it's disconnected, so that
 // nothing can change a measurement that the host may already have seen.
-pub unique type Drive { pub readonly measurements: List<Measurement>, layout: Layout }
+pub unique type Drive {
+  pub readonly measurements: List<Measurement>,
+  layout: Layout,
+  written: Overlay,
+}
 
 // Plugs the meter in. The drive appears to have `min_sectors`, or more if its readings need them.
+// It sets aside memory for `slots` written sectors, and never takes more.
 // The list is moved and not copied, unless the caller goes on using it.
 pub fn Drive.connect(
   take measurements: List<Measurement>,
@@ -37,10 +50,14 @@ pub fn Drive.connect(
 ) -> Drive {
   require measurements.size <= max_readings
 
-  Drive { layout: Layout(measurements.size, min_sectors, slots), measurements }
+  Drive {
+    layout: Layout(measurements.size, min_sectors, slots),
+    written: Overlay(slots),
+    measurements,
+  }
 }
 
-// Unplugs the meter, and gives back its list.
+// Unplugs the meter, and gives back its list. All that the host wrote is forgotten.
 pub fn Drive.disconnect(take self) -> List<Measurement> { take @measurements }
 
 // Adds to the meter's list. The host won't see the new reading until the next connection, since it
@@ -51,7 +68,27 @@ pub fn Drive.add_measurement(edit self, measurement: Measurement) {
 
 pub fn Drive.sector_count(self) -> SectorCount { @layout.sector_count }
 
+// How many more sectors the drive can keep.
+pub fn Drive.free_slots(self) -> Size { @written.room() }
+
 pub fn Drive.read(self, number: Int) -> Sector fails NoSuchSector {
   if not 0 <= number < @layout.sector_count { fail NoSuchSector { number } }
+  @written.get(number) else @computed(number)
+}
+
+// The host may write any sector, even a reading's. That only changes what it reads back.
+pub fn Drive.write(edit self, number: Int, bytes: [u8]) fails NoSuchSector | Full {
+  require bytes.size == sector_size
+
+  if not 0 <= number < @layout.sector_count { fail NoSuchSector { number } }
+
+  // A host may flush all of the table or the directory, and the sectors that it hasn't changed need
+  // no slots. A data sector always takes one, which is the evidence that it has arrived.
+  is_data = number >= @layout.data_start
+  if not is_data and @written.get(number) is none and @computed(number) == bytes { return }
+  if not @written.put(u32(number), bytes) { fail Full {} }
+}
+
+fn Drive.computed(self, number: Int) -> Sector {
   synthesis.sector(@layout, @measurements[..@layout.reading_count], number)
 }

@@ -55,3 +55,45 @@ test "a new measurement changes no sector until the next connection" {
   expect measurements == samples.measurements(10)
   expect Drive.connect(measurements, 100, 8).read(4)[64..].starts_with("reading-0000000010.csv")
 }
+
+test "any sector reads back as written, and no other sector or measurement changes" {
+  var drive = small_drive()
+  var expected = List.filled_by(100, number => drive.read(number))
+  target = each(0, 1, 2, 3, 5, 9, 99)
+  for bytes in [[u8(7); 512], zeros, copy expected[target]] {
+    drive.write(target, bytes)
+    expected[target] = bytes
+    expect List.filled_by(100, number => drive.read(number)) == expected
+  }
+
+  expect drive.disconnect() == samples.measurements(9)
+}
+
+test "a sector outside the drive can't be written" {
+  var drive = small_drive()
+  expect drive.write(each(-1, 100, 1 << 32), zeros) fails NoSuchSector { .. }
+  expect drive.free_slots() == 8
+}
+
+test "a full drive refuses a new sector, and still takes those that it has" {
+  var drive = small_drive()
+  for number in 50..58 { drive.write(number, [u8(number); 512]) }
+  expect drive.write(49, [u8(1); 512]) fails Full {}
+  expect drive.read(49) == zeros
+
+  drive.write(50, [u8(2); 512])
+  expect drive.read(50) == [u8(2); 512]
+  for number in 51..58 { expect drive.read(number) == [u8(number); 512] }
+}
+
+test "flushing an unchanged header, table and directory takes no memory" {
+  var drive = Drive.connect(samples.measurements(200), 100_000, 5)
+  for number in 0..drive.layout.data_start { drive.write(number, drive.read(number)) }
+  expect drive.free_slots() == 5
+}
+
+test "a new connection forgets what the host wrote" {
+  var drive = small_drive()
+  drive.write(9, zeros)
+  expect Drive.connect(drive.disconnect(), 100, 8).read(9) == small_drive().read(9)
+}

@@ -1,0 +1,50 @@
+// The sectors that the host has written, which hide the computed ones.
+//
+// All of its memory is allocated at the start. A sector keeps its slot until the connection ends,
+// even if its file is deleted, since it still has to read back as it was written.
+
+import ./layout { Sector, SlotCount, sector_size }
+
+pub data Held { number: u32, slot: u16 }
+
+// The first `used` items of the index are sorted by sector number.
+pub type Overlay { slots: List<Sector>, index: List<Held>, pub readonly used: Size }
+  where used <= slots.size, index.size == slots.size, slots.size <= 0xffff
+
+pub fn Overlay.new(capacity: SlotCount) -> Overlay {
+  Overlay {
+    slots: List.filled(capacity, [u8(0); sector_size]),
+    index: List.filled(capacity, Held { number: 0, slot: 0 }),
+    used: 0,
+  }
+}
+
+pub fn Overlay.room(self) -> Size { @slots.size - @used }
+
+pub fn Overlay.slot_of(self, number: Int) -> u16? {
+  at = @position(number)
+  if at < @used and @index[at].number == number { @index[at].slot } else { none }
+}
+
+pub fn Overlay.get(self, number: Int) -> read Sector? { @slots[try @slot_of(number)] }
+
+// Returns false, and changes nothing, if the sector needs a slot and there's none left.
+pub fn Overlay.put(edit self, number: u32, bytes: [u8]) -> Bool {
+  require bytes.size == sector_size
+
+  at = @position(number)
+  if at == @used or @index[at].number != number {
+    if @room() == 0 { return false }
+    @index.copy_items(at, at + 1, @used - at)
+    @index[at] = Held { number, slot: u16(@used) }
+    @used += 1
+  }
+
+  @slots[@index[at].slot].copy_from(bytes)
+  true
+}
+
+// Where a sector is in the index, or else where it would go.
+fn Overlay.position(self, number: Int) -> Size {
+  @index[..@used].partition_point(held => held.number < number)
+}
