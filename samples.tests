@@ -13,3 +13,8 @@ pub fn measurements(count: Size) -> List<Measurement> {
     b: i16(index * 331 % 25_600 - 12_800),
   })
 }
+
+// The contents of a file. Each version differs from the others in every byte.
+pub fn contents(size: Size, version: u8 = 0) -> List<u8> {
+  List.filled_by(size, at => u8(at % 251) +% version)
+}

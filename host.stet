@@ -1,0 +1,209 @@
+// A simulated computer, for trying a drive without a real one. Like a real one, it keeps its
+// changes in a cache, and flushes them as raw sectors that say nothing of files.
+//
+// It's written from FORMAT.md, and shares none of the drive's code, so that each tests the other.
+
+pub module
+
+import crc
+import ./thumbdrive { Drive, NoSuchSector, Sector }
+
+const end_of_chain = 0xffff_ffff
+
+pub type Problem = not_found | read_only | name_taken | bad_name | no_space | damaged
+
+Problem is Shown {
+  fn text(self) -> Text {
+    match self {
+      :not_found => "there's no such file"
+      :read_only => "the file is read-only"
+      :name_taken => "another file has that name"
+      :bad_name => "a name has 1 to 48 bytes, with no slash or control character"
+      :no_space => "there isn't enough free space"
+      :damaged => "the drive's contents are damaged"
+    }
+  }
+}
+
+pub data Write { number: Int, bytes: Sector }
+
+// A position is a count of bytes from the start of the drive.
+data File { name: Text, position: Int, is_read_only: Bool, first: Int, size: Int, checksum: Int }
+
+pub type Host {
+  table: Int,
+  directory: Int,
+  data: Int,
+  cluster_count: Int,
+  cache: Map<Int, Sector> = Map(),
+  unflushed: Set<Int> = Set(),
+}
+
+// A host is good for one connection, and each of its methods needs that same drive.
+pub fn Host.mount(drive: Drive) -> Host fails Problem | NoSuchSector {
+  header = drive.read(0)
+  if not header.starts_with("PRETEND1") { fail Problem.damaged }
+
+  Host {
+    table: 512 * Int(header.load_le32(12)),
+    directory: 512 * Int(header.load_le32(16)),
+    data: 512 * Int(header.load_le32(20)),
+    cluster_count: header.load_le32(24),
+  }
+}
+
+pub fn Host.list(self, drive: Drive) -> List<Text> fails NoSuchSector {
+  @files(drive).map(file => file.name)
+}
+
+pub fn Host.read(self, drive: Drive, name: Str) -> List<u8> fails Problem | NoSuchSector {
+  file = @find(drive, name) else fail Problem.not_found
+  var contents = List<u8>()
+  for cluster in @chain(drive, file) {
+    for half in 0..2 {
+      contents.extend(@sector(drive, @cluster_position(cluster) / 512 + half))
+    }
+  }
+
+  contents.truncate(file.size)
+  if crc.crc32(0, contents) != file.checksum { fail Problem.damaged }
+  contents
+}
+
+// Creates or replaces a file. A file that's replaced is overwritten in place.
+pub fn Host.save(edit self, drive: Drive, name: Str, contents: [u8]) fails Problem | NoSuchSector {
+  name_field = padded_name(name)
+  existing = @find(drive, name)
+  if existing is some(file) and file.is_read_only { fail Problem.read_only }
+
+  position = existing?.position else @unused_entry(drive)
+  needed = contents.size.ceil_div(1024)
+  var chain = if existing is some(file) { @chain(drive, file) } else { List<Int>() }
+  chain.append(@free_clusters(drive, needed - chain.size))
+
+  // Nothing has changed until here, so a save that's refused leaves the old file as it was.
+  for cluster in chain.split_off(needed) { @set_link(drive, cluster, 0) }
+  for at, cluster in chain {
+    @set_link(drive, cluster, chain.get(at + 1) else end_of_chain)
+  }
+
+  for at in 0..contents.size by 512 {
+    start = @cluster_position(chain[at / 1024]) + at % 1024
+    @change(drive, start, contents[at..].first_items(512))
+  }
+
+  var entry = name_field
+  for field in [1, chain.first() else 0, contents.size] { entry.put_le32(u32(field)) }
+  entry.put_le32(crc.crc32(0, contents))
+  @change(drive, position, entry)
+}
+
+pub fn Host.rename(edit self, drive: Drive, name: Str, new_name: Str) fails Problem | NoSuchSector {
+  file = @find_writable(drive, name)
+  if @find(drive, new_name) is not none { fail Problem.name_taken }
+  @change(drive, file.position, padded_name(new_name))
+}
+
+pub fn Host.delete(edit self, drive: Drive, name: Str) fails Problem | NoSuchSector {
+  file = @find_writable(drive, name)
+  for cluster in @chain(drive, file) { @set_link(drive, cluster, 0) }
+  @change(drive, file.position + 48, [0])
+}
+
+// Returns the sectors that have changed since the last flush, each once. Give them to the drive in
+// any order, and before those of the next flush.
+pub fn Host.flush(edit self) -> List<Write> {
+  numbers = replace(edit @unflushed, Set()).keys()
+  numbers.map(number => Write { number, bytes: @cache[number] })
+}
+
+fn padded_name(name: Str) -> List<u8> {
+  has_bad_byte = name.bytes.any(byte => byte < 32 or byte is 127 | '/' | '\\')
+  if has_bad_byte or not 1 <= name.size <= 48 { fail Problem.bad_name }
+  concat([name, List.filled(48 - name.size, u8(0))])
+}
+
+fn Host.files(self, drive: Drive) -> List<File> {
+  var files = List<File>()
+  for start in @directory..@data by 512 {
+    sector = @sector(drive, start / 512)
+    for at in 0..512 by 64 {
+      if sector[at + 48] is not 1 | 2 { continue }
+      files.push(File {
+        name: sector[at..at + 48].cut(0).0.utf8_lossy(),
+        position: start + at,
+        is_read_only: sector[at + 48] == 2,
+        first: sector.load_le32(at + 52),
+        size: sector.load_le32(at + 56),
+        checksum: sector.load_le32(at + 60),
+      })
+    }
+  }
+
+  files
+}
+
+fn Host.find(self, drive: Drive, name: Str) -> File? {
+  @files(drive).first_where(file => file.name == name)
+}
+
+fn Host.find_writable(self, drive: Drive, name: Str) -> File {
+  file = @find(drive, name) else fail Problem.not_found
+  if file.is_read_only { fail Problem.read_only }
+  file
+}
+
+fn Host.unused_entry(self, drive: Drive) -> Int {
+  for position in @directory..@data by 64 {
+    if @sector(drive, position / 512)[position % 512 + 48] is not 1 | 2 { return position }
+  }
+
+  fail Problem.no_space
+}
+
+fn Host.chain(self, drive: Drive, file: File) -> List<Int> {
+  var chain = List<Int>(), cluster = file.first
+  for _ in 0..file.size.ceil_div(1024) {
+    if not 1 <= cluster <= @cluster_count { fail Problem.damaged }
+    chain.push(cluster)
+    position = @table + 4 * cluster
+    cluster = @sector(drive, position / 512).load_le32(position % 512)
+  }
+
+  if file.size > 0 and cluster != end_of_chain { fail Problem.damaged }
+  chain
+}
+
+// Returns the lowest free clusters, or none of them if the count isn't positive.
+fn Host.free_clusters(self, drive: Drive, count: Int) -> List<Int> {
+  var found = List<Int>()
+  for first in 0..=@cluster_count by 128 {
+    links = @sector(drive, @table / 512 + first / 128)
+    for at in 0..128 {
+      if links.load_le32(4 * at) == 0 and found.size < count { found.push(first + at) }
+    }
+
+    if found.size >= count { return found }
+  }
+
+  fail Problem.no_space
+}
+
+fn Host.cluster_position(self, cluster: Int) -> Int { @data + 1024 * (cluster - 1) }
+
+fn Host.set_link(edit self, drive: Drive, cluster: Int, link: Int) {
+  @change(drive, @table + 4 * cluster, u32(link).le_bytes())
+}
+
+fn Host.sector(self, drive: Drive, number: Int) -> Sector {
+  @cache.get(number) else drive.read(number)
+}
+
+// Changes some bytes that are all in one sector.
+fn Host.change(edit self, drive: Drive, position: Int, bytes: [u8]) {
+  number = position / 512
+  var sector = @sector(drive, number)
+  sector[position % 512..][..bytes.size].copy_from(bytes)
+  @cache[number] = sector
+  @unflushed.add(number)
+}

@@ -1,0 +1,83 @@
+import ./samples { contents }
+
+fn Host.sync(edit self, edit drive: Drive) {
+  for write in @flush() { drive.write(write.number, write.bytes) }
+}
+
+// It has two free clusters.
+fn small_drive() -> Drive { Drive.connect(samples.measurements(1), 100, 8) }
+
+const first_reading = "reading-0000000001.csv"
+
+test "a host can list and read every reading" {
+  count = each(0, 1, 8, 9, 130)
+  drive = Drive.connect(samples.measurements(count), each(0, thumbdrive.max_sectors))
+  host = Host.mount(drive)
+  names = host.list(drive)
+  expect names == List.filled_by(count, index => "reading-{(index + 1).zero_pad(10)}.csv")
+
+  for index, name in names {
+    expect host.read(drive, name).starts_with("sample,taken_at,L*,a*,b*\n{index * 7},")
+  }
+}
+
+test "a saved file can be read by a host that has no cache" {
+  var drive = small_drive(), host = Host.mount(drive)
+  host.save(drive, "notes.txt", contents(1500, 1))
+  size = each(0, 1, 512, 513, 1024, 1025, 2048)
+  host.save(drive, "notes.txt", contents(size))
+  host.sync(edit drive)
+  expect Host.mount(drive).read(drive, "notes.txt") == contents(size)
+  expect host.flush().is_empty()
+}
+
+test "a file can be renamed, and deleting it frees its space" {
+  var drive = small_drive(), host = Host.mount(drive)
+  host.save(drive, "a", contents(2048))
+  host.rename(drive, "a", "b")
+  expect host.list(drive) == ["b", first_reading]
+  expect host.save(drive, "c", "x") fails Problem.no_space
+
+  host.delete(drive, "b")
+  host.save(drive, "c", contents(2048))
+  expect host.list(drive) == ["c", first_reading]
+}
+
+test "a change that's refused writes nothing" {
+  var drive = small_drive(), host = Host.mount(drive)
+  host.save(drive, "a", "x")
+  host.sync(edit drive)
+
+  expect host.save(drive, "a", contents(2049)) fails Problem.no_space
+  expect host.save(drive, each("", "a/b", "x".repeat(49)), "x") fails Problem.bad_name
+  expect host.save(drive, first_reading, "x") fails Problem.read_only
+  expect host.delete(drive, first_reading) fails Problem.read_only
+  expect host.rename(drive, "a", first_reading) fails Problem.name_taken
+  expect host.delete(drive, "b") fails Problem.not_found
+  expect host.flush().is_empty()
+}
+
+fn mount_and_read(drive: Drive) -> List<u8> { Host.mount(drive).read(drive, first_reading) }
+
+test "a host notices a damaged header, chain or data sector" {
+  var drive = small_drive()
+  drive.write(each(0, 1, 8), [u8(0); 512])
+  expect mount_and_read(drive) fails Problem.damaged
+}
+
+test "a host that keeps to the free space is never refused a write" {
+  var drive = Drive.connect(samples.measurements(3), 5000, each(5, 6, 20, 64, 280))
+  var host = Host.mount(drive)
+  for round in 0..3 {
+    var saved = 0
+    loop {
+      host.save(drive, "{saved}.txt", contents(1024, u8(round))) catch Problem.no_space { break }
+      saved += 1
+    }
+
+    host.sync(edit drive)
+    expect saved > 0
+    for file in 0..saved { host.delete(drive, "{file}.txt") }
+    host.sync(edit drive)
+  }
+}
