@@ -52,3 +52,14 @@ Each measurement is a read-only file of one cluster. The first is `reading-00000
 
     sample,taken_at,L*,a*,b*
     1042,2027-01-07T09:30:00Z,52.31,-12.40,8.05
+
+## Recipes
+A recipe is a file that isn't empty, and whose name ends in `.rcp`, in small or capital letters. It's
+delivered when all of these hold:
+
+- Its name is valid, and no other entry has it.
+- Its chain has just enough clusters for its size, they all exist, and the last is marked as last.
+- The host has written every sector that holds part of it, during this connection.
+- Those bytes have the CRC-32 that its entry gives.
+
+It isn't delivered again unless a write changes some byte of its entry.

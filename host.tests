@@ -1,4 +1,4 @@
-import ./samples { contents }
+import ./tests/samples { contents }
 
 fn Host.sync(edit self, edit drive: Drive) {
   for write in @flush() { drive.write(write.number, write.bytes) }

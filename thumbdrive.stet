@@ -5,6 +5,7 @@
 
 pub module
 
+import ./disk/inbox { Inbox }
 import ./disk/layout { Layout }
 import ./disk/overlay { Overlay }
 import ./disk/reading
@@ -15,6 +16,7 @@ pub const max_sectors = layout.max_sectors
 pub const max_readings = layout.max_readings
 
 pub type Measurement = reading.Measurement
+pub type Recipe = inbox.Recipe
 pub type Sector = layout.Sector
 pub type SectorCount = layout.SectorCount
 pub type SlotCount = layout.SlotCount
@@ -38,6 +40,7 @@ pub unique type Drive {
   pub readonly measurements: List<Measurement>,
   layout: Layout,
   written: Overlay,
+  inbox: Inbox,
 }
 
 // Plugs the meter in. The drive appears to have `min_sectors`, or more if its readings need them.
@@ -53,6 +56,7 @@ pub fn Drive.connect(
   Drive {
     layout: Layout(measurements.size, min_sectors, slots),
     written: Overlay(slots),
+    inbox: Inbox(slots),
     measurements,
   }
 }
@@ -82,13 +86,31 @@ pub fn Drive.write(edit self, number: Int, bytes: [u8]) fails NoSuchSector | Ful
 
   if not 0 <= number < @layout.sector_count { fail NoSuchSector { number } }
 
-  // A host may flush all of the table or the directory, and the sectors that it hasn't changed need
-  // no slots. A data sector always takes one, which is the evidence that it has arrived.
-  is_data = number >= @layout.data_start
-  if not is_data and @written.get(number) is none and @computed(number) == bytes { return }
+  if number < @layout.data_start {
+    if @written.slot_of(number) is some(slot) {
+      @inbox.forget_changed(slot, @written.in_slot(slot), bytes)
+    } else if @computed(number) == bytes {
+      // A host may flush all of the table or the directory, so what it hasn't changed takes no
+      // slot. A data sector always takes one, which is the evidence that it has arrived.
+      return
+    }
+  }
+
   if not @written.put(u32(number), bytes) { fail Full {} }
 }
 
 fn Drive.computed(self, number: Int) -> Sector {
   synthesis.sector(@layout, @measurements[..@layout.reading_count], number)
 }
+
+// Calls `receive` with each recipe whose entry, chain and data sectors agree, and that hasn't been
+// delivered before. Call it after each write, or a recipe may be replaced before it's seen.
+//
+// If `receive` fails, its recipe still counts as delivered, so that a bad one can't block the rest.
+// Those are left for the next call.
+pub fn Drive.deliver_recipes<E>(edit self, receive: fn(Recipe) fails E) fails E {
+  @inbox.deliver(@layout, @written, receive)
+}
+
+// How many recipes have an entry, but haven't been delivered. They'd be lost by disconnecting now.
+pub fn Drive.waiting_recipes(self) -> Size { @inbox.count_waiting(@layout, @written) }

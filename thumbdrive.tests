@@ -1,4 +1,4 @@
-import ./samples
+import ./tests/samples
 
 // With 9 readings and 8 slots, this has its table at sector 1, its spare entries at 2, the
 // readings' entries at 3 and 4, its two free clusters at 5 to 8, and the readings from 9 on.

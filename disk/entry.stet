@@ -48,11 +48,11 @@ pub fn Entry.encode(self, edit out: [u8]) {
   out.store_le32(checksum_at, @checksum)
 }
 
-// Returns the name without its padding, or none if the format doesn't allow it. A meter may show a
-// name or use it in a path, and two names that differed only in their padding would look the same.
-pub fn Entry.valid_name(self) -> Str? {
-  end = @name.find_or_end(0)
-  if @name[end..].any(byte => byte != 0) { return none }
-  if @name[..end].any(byte => byte is 0..=31 | 127 | '/' | '\\') { return none }
-  @name[..end].utf8()
+// Returns an entry's name without its padding, or none if the format doesn't allow it. A meter may
+// show a name or use it in a path, and two that differed only in their padding would look the same.
+pub fn valid_name(padded: [u8]) -> Str? {
+  end = padded.find_or_end(0)
+  if padded[end..].any(byte => byte != 0) { return none }
+  if padded[..end].any(byte => byte is 0..=31 | 127 | '/' | '\\') { return none }
+  padded[..end].utf8()
 }

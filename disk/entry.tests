@@ -26,12 +26,12 @@ test "an entry of an unknown kind is unused" {
 
 test "a name may be in any language, and may fill its field" {
   name = each("crème brûlée.rcp", "藍.rcp", "x".repeat(48))
-  expect named(name).valid_name() == name
+  expect valid_name(named(name).name) == name
 }
 
 test "a name that could mislead the meter is invalid" {
-  expect named(each("../a.rcp", "a\\b.rcp", "a\n.rcp")).valid_name() is none
-  expect named([0x61, 0, 0x62]).valid_name() is none
-  expect named([0x61, 0x7f]).valid_name() is none
-  expect named([0x61, 0xff]).valid_name() is none
+  expect valid_name(named(each("../a.rcp", "a\\b.rcp", "a\n.rcp")).name) is none
+  expect valid_name(named([0x61, 0, 0x62]).name) is none
+  expect valid_name(named([0x61, 0x7f]).name) is none
+  expect valid_name(named([0x61, 0xff]).name) is none
 }

@@ -28,6 +28,15 @@ pub fn Overlay.slot_of(self, number: Int) -> u16? {
 
 pub fn Overlay.get(self, number: Int) -> read Sector? { @slots[try @slot_of(number)] }
 
+pub fn Overlay.in_slot(self, slot: u16) -> read Sector { @slots[slot] }
+
+// The sectors whose numbers are at least `start` and less than `end`, in order.
+pub fn Overlay.between(self, start: Int, end: Int) -> [Held] {
+  require start <= end
+
+  @index[@position(start)..@position(end)]
+}
+
 // Returns false, and changes nothing, if the sector needs a slot and there's none left.
 pub fn Overlay.put(edit self, number: u32, bytes: [u8]) -> Bool {
   require bytes.size == sector_size

@@ -1,3 +1,5 @@
+import ./entry { valid_name }
+
 fn file_text(measurement: Measurement) -> Text {
   var file = [u8(0); max_file_size]
   size = write_file(measurement, edit file)
@@ -46,8 +48,8 @@ test "a file matches a plain version" (measurement: Measurement) {
 
 test "an entry describes its file" {
   entry = entry_for(sage, 41, 7)
-  expect entry.valid_name() == "reading-0000000042.csv"
+  expect valid_name(entry.name) == "reading-0000000042.csv"
   expect entry.is_read_only and entry.first_cluster == 7 and entry.size == 69
   expect entry.checksum == 0x8073a14c  // From Python's zlib.crc32.
-  expect entry_for(sage, 1_999_999_999, 7).valid_name() == "reading-2000000000.csv"
+  expect valid_name(entry_for(sage, 1_999_999_999, 7).name) == "reading-2000000000.csv"
 }

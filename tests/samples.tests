@@ -1,7 +1,7 @@
 // Sample data that the tests share.
 
 import time
-import ./thumbdrive { Measurement }
+import ../thumbdrive { Measurement }
 
 // No two of these are alike, and their files have several sizes.
 pub fn measurements(count: Size) -> List<Measurement> {

@@ -1,0 +1,170 @@
+import ../host { Host, Write }
+import ../thumbdrive { Drive }
+import ./samples { contents }
+
+data Delivery { name: Text, contents: List<u8> }
+
+// A meter that's plugged into a host, and asks for recipes after each write.
+type Bench { drive: Drive, host: Host }
+
+fn Bench.new() -> Bench {
+  drive = Drive.connect(samples.measurements(3), 10_000)
+  Bench { host: Host.mount(drive), drive }
+}
+
+fn Bench.save(edit self, name: Str, file: [u8]) -> List<Write> {
+  @host.save(@drive, name, file)
+  @host.flush()
+}
+
+fn Bench.send(edit self, writes: [Write]) -> List<Delivery> {
+  var deliveries = List<Delivery>()
+  for write in writes {
+    @drive.write(write.number, write.bytes)
+    @drive.deliver_recipes(recipe => {
+      deliveries.push(Delivery { name: recipe.name, contents: recipe.contents() })
+    })
+  }
+
+  deliveries
+}
+
+fn Bench.save_and_send(edit self, name: Str, file: [u8]) -> List<Delivery> {
+  writes = @save(name, file)
+  @send(writes)
+}
+
+fn Bench.sync(edit self) -> List<Delivery> {
+  writes = @host.flush()
+  @send(writes)
+}
+
+fn only(name: Str, file: [u8]) -> List<Delivery> { [Delivery { name, contents: file }] }
+
+// Each number below the factorial of their count picks a different order.
+fn in_order(writes: [Write], order: Int) -> List<Write> {
+  var left = copy writes, rest = order, picked = List<Write>()
+  for choices in reverse 1..=writes.size {
+    picked.push(left.remove(rest % choices))
+    rest /= choices
+  }
+
+  picked
+}
+
+test "in every order, a recipe is delivered by its last write" {
+  for order in 0..720 {
+    var bench = Bench()
+    writes = in_order(bench.save("sage.rcp", contents(1600)), order)
+    expect writes.size == 6
+    expect bench.send(writes[..5]).is_empty()
+    expect bench.send(writes[5..]) == only("sage.rcp", contents(1600))
+    expect bench.send(writes).is_empty()
+  }
+}
+
+test "in every order, a recipe that's overwritten in place is never a mix of the two" {
+  for order in 0..120 {
+    var bench = Bench()
+    expect bench.save_and_send("sage.rcp", contents(1500, 1)) == only("sage.rcp", contents(1500, 1))
+    writes = in_order(bench.save("sage.rcp", contents(1500, 2)), order)
+    expect writes.size == 5
+    expect bench.send(writes) == only("sage.rcp", contents(1500, 2))
+  }
+}
+
+test "a recipe can grow, shrink and go back to what it was" {
+  var bench = Bench()
+  for size in [1, 1024, 1025, 29 * 1024, 512, 1] {
+    expect bench.save_and_send("a.rcp", contents(size)) == only("a.rcp", contents(size))
+  }
+}
+
+test "saving one recipe doesn't deliver its neighbors again" {
+  var bench = Bench()
+  for n in 0..20 {
+    expect bench.save_and_send("{n}.rcp", "{n}") == only("{n}.rcp", "{n}")
+  }
+}
+
+test "one write can complete several recipes" {
+  var bench = Bench()
+  bench.host.save(bench.drive, "a.rcp", "a")
+  writes = bench.save("b.rcp", "b").sorted_by(write => -write.number)
+  expect bench.send(writes[..writes.size - 1]).is_empty()
+  expect bench.drive.waiting_recipes() == 2
+  expect bench.send(writes) == only("a.rcp", "a") + only("b.rcp", "b")
+  expect bench.drive.waiting_recipes() == 0
+}
+
+test "an empty file, or one with another suffix, isn't a recipe" {
+  var bench = Bench()
+  (name, text) = each(("a.rcp", ""), ("a.txt", "x"), ("a.rcp.bak", "x"), ("rcp", "x"))
+  expect bench.save_and_send(name, text).is_empty()
+  expect bench.drive.waiting_recipes() == 0
+}
+
+test "a recipe's suffix may be in capitals, and its name may fill the field" {
+  var bench = Bench()
+  name = each("SAGE.RCP", "é".repeat(22) + ".rcp")
+  expect bench.save_and_send(name, "x") == only(name, "x")
+}
+
+test "a recipe with an invalid name waits" {
+  var bench = Bench()
+  var writes = bench.save("a.rcp", "x").sorted_by(write => write.number)
+  writes[1].bytes[0] = '/'
+  expect bench.send(writes).is_empty() and bench.drive.waiting_recipes() == 1
+}
+
+test "a temporary file is delivered when it's renamed" {
+  var bench = Bench()
+  expect bench.save_and_send("a.tmp", "x").is_empty()
+  bench.host.rename(bench.drive, "a.tmp", "a.rcp")
+  expect bench.sync() == only("a.rcp", "x")
+}
+
+test "a recipe is delivered again if it's deleted and then saved again" {
+  var bench = Bench()
+  expect bench.save_and_send("a.rcp", "x") == only("a.rcp", "x")
+  bench.host.delete(bench.drive, "a.rcp")
+  expect bench.sync().is_empty()
+  expect bench.save_and_send("a.rcp", "x") == only("a.rcp", "x")
+}
+
+test "while two entries have one name, neither is delivered" {
+  var bench = Bench()
+  for n in 0..8 { _ = bench.save_and_send("{n}.txt", "") }
+  _ = bench.save_and_send("a.tmp", "new")
+  bench.host.delete(bench.drive, "0.txt")
+
+  // The meter is too busy to ask for the old recipe before the host replaces it.
+  for write in bench.save("a.rcp", "old") { bench.drive.write(write.number, write.bytes) }
+  bench.host.delete(bench.drive, "a.rcp")
+  deletion = bench.host.flush()
+  bench.host.rename(bench.drive, "a.tmp", "a.rcp")
+  expect bench.sync().is_empty() and bench.drive.waiting_recipes() == 2
+  expect bench.send(deletion) == only("a.rcp", "new")
+}
+
+test "a recipe can be copied into a larger buffer" {
+  var bench = Bench(), buffer = [u8(9); 700]
+  for write in bench.save("a.rcp", contents(600)) { bench.drive.write(write.number, write.bytes) }
+  bench.drive.deliver_recipes(recipe => recipe.copy_to(edit buffer))
+  expect buffer == contents(600) + List.filled(100, u8(9))
+}
+
+data Rejected { name: Text }
+
+fn reject(recipe: thumbdrive.Recipe) { fail Rejected { name: recipe.name } }
+
+test "a recipe that the meter rejects doesn't block the others" {
+  var bench = Bench()
+  bench.host.save(bench.drive, "a.rcp", "a")
+  for write in bench.save("b.rcp", "b") { bench.drive.write(write.number, write.bytes) }
+  for name in ["a.rcp", "b.rcp"] {
+    expect bench.drive.deliver_recipes(reject) fails Rejected(rejected) and rejected.name == name
+  }
+
+  expect bench.drive.deliver_recipes(reject) succeeds
+}
