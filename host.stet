@@ -179,8 +179,8 @@ fn Host.free_clusters(self, drive: Drive, count: Int) -> List<Int> {
   var found = List<Int>()
   for first in 0..=@cluster_count by 128 {
     links = @sector(drive, @table / 512 + first / 128)
-    for at in 0..128 {
-      if links.load_le32(4 * at) == 0 and found.size < count { found.push(first + at) }
+    for cluster in max(first, 1)..min(first + 128, @cluster_count + 1) {
+      if links.load_le32(4 * (cluster - first)) == 0 and found.size < count { found.push(cluster) }
     }
 
     if found.size >= count { return found }

@@ -81,3 +81,11 @@ test "a host that keeps to the free space is never refused a write" {
     host.sync(edit drive)
   }
 }
+
+test "a host doesn't use a cluster that's marked as free but doesn't exist" {
+  var drive = small_drive(), table = drive.read(1)
+  table.store_le32(4 * each(0, Int(drive.read(0).load_le32(24)) + 1), 0)
+  drive.write(1, table)
+  var host = Host.mount(drive)
+  expect host.save(drive, "a", contents(2049)) fails Problem.no_space
+}

@@ -1,0 +1,130 @@
+// A plain version of the drive, which keeps every byte of it. It's written from FORMAT.md, and
+// calls none of the drive's code.
+
+import crc
+import time
+import ../thumbdrive { Measurement }
+
+// The parts' positions are in bytes.
+pub type PlainDrive {
+  image: List<u8>,
+  table: Int,
+  directory: Int,
+  data: Int,
+  cluster_count: Int,
+  slots: Int,
+  kept: Set<Int> = Set(),
+  delivered: Set<Int> = Set(),
+}
+
+// The format leaves the sizes of the parts to the drive, so they come from the real one's header.
+pub fn PlainDrive.new(header: [u8; 512], measurements: [Measurement], slots: Int) -> PlainDrive {
+  var drive = PlainDrive {
+    image: List.filled(512 * Int(header.load_le32(8)), u8(0)),
+    table: 512 * Int(header.load_le32(12)),
+    directory: 512 * Int(header.load_le32(16)),
+    data: 512 * Int(header.load_le32(20)),
+    cluster_count: header.load_le32(24),
+    slots,
+  }
+
+  drive.put(0, concat(["PRETEND1", header[8..28]]))
+  free = (slots - 2) * 128 / 273
+  for at in drive.table..drive.directory by 4 { drive.image.store_le32(at, 0xffff_fffe) }
+  for cluster in 1..=free { drive.image.store_le32(drive.table + 4 * cluster, 0) }
+
+  for index, measurement in measurements {
+    cluster = free + 1 + index
+    file = csv(measurement)
+    drive.image.store_le32(drive.table + 4 * cluster, 0xffff_ffff)
+    drive.put(drive.data + 1024 * (cluster - 1), file)
+
+    entry = drive.directory + 64 * (free.round_up(8) + index)
+    drive.put(entry, "reading-{(index + 1).zero_pad(10)}.csv")
+    drive.image[entry + 48] = 2
+    drive.image.store_le32(entry + 52, u32(cluster))
+    drive.image.store_le32(entry + 56, u32(file.size))
+    drive.image.store_le32(entry + 60, crc.crc32(0, file))
+  }
+
+  drive
+}
+
+fn csv(measurement: Measurement) -> Text {
+  colors = [Int(measurement.lightness), Int(measurement.a), Int(measurement.b)].map(
+    hundredths => (F64(hundredths) / 100.0).to_fixed(2)
+  )
+
+  taken_at = time.Timestamp.of(measurement.taken_at.moment())
+  "sample,taken_at,L*,a*,b*\n{measurement.sample},{taken_at},{colors.join(",")}\n"
+}
+
+fn PlainDrive.put(edit self, at: Int, bytes: [u8]) { @image[at..at + bytes.size].copy_from(bytes) }
+
+pub fn PlainDrive.read(self, number: Int) -> [u8] { @image.chunk(number, 512) }
+
+// Returns false if there's no slot for the sector.
+pub fn PlainDrive.write(edit self, number: Int, bytes: [u8]) -> Bool {
+  start = 512 * number
+  if start < @data and @read(number) == bytes { return true }
+  if not @kept.has(number) and @kept.size == @slots { return false }
+
+  for at in 0..512 by 64 {
+    if @image[start + at..][..64] != bytes[at..][..64] { _ = @delivered.swap_remove(start + at) }
+  }
+
+  @kept.add(number)
+  @put(start, bytes)
+  true
+}
+
+// Returns the name and the contents of each recipe that's ready.
+pub fn PlainDrive.deliver(edit self) -> List<(Text, List<u8>)> {
+  var recipes = List<(Text, List<u8>)>()
+  for at in @waiting() {
+    field = @image[at..][..48]
+    name = field.trim_end_chars(ascii_set("\u{0}")).utf8() else continue
+    if name.bytes.any(byte => byte < 32 or byte is 127 | '/' | '\\') { continue }
+    if @entries().count(other => @image[other..][..48] == field) > 1 { continue }
+    contents = @contents(at) else continue
+    recipes.push((name, contents))
+    @delivered.add(at)
+  }
+
+  recipes
+}
+
+pub fn PlainDrive.waiting(self) -> List<Int> {
+  @entries().filter(at => {
+    is_recipe = @image[at..][..48].cut(0).0.lower_ascii().ends_with(".rcp")
+    is_recipe and @image.load_le32(at + 56) > 0 and not @delivered.has(at)
+  })
+}
+
+fn PlainDrive.entries(self) -> List<Int> {
+  List
+    .filled_by((@data - @directory) / 64, index => @directory + 64 * index)
+    .filter(at => @image[at + 48] is 1 | 2)
+}
+
+fn PlainDrive.contents(self, entry: Int) -> List<u8>? {
+  var chain = List<Int>(), cluster = Int(@image.load_le32(entry + 52))
+  while cluster != 0xffff_ffff {
+    if cluster < 1 or cluster > @cluster_count or chain.has(cluster) { return none }
+    chain.push(cluster)
+    cluster = @image.load_le32(@table + 4 * cluster)
+  }
+
+  size = Int(@image.load_le32(entry + 56))
+  if chain.size != size.ceil_div(1024) { return none }
+
+  var contents = List<u8>()
+  for index in 0..size.ceil_div(512) {
+    number = @data / 512 + 2 * (chain[index / 2] - 1) + index % 2
+    if not @kept.has(number) { return none }
+    contents.extend(@read(number))
+  }
+
+  contents.truncate(size)
+  if crc.crc32(0, contents) == @image.load_le32(entry + 60) { contents } else { none }
+}
