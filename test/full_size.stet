@@ -1,0 +1,127 @@
+// Runs the drive at full size, checks its answers and its memory, and prints how long it took.
+
+import crc
+import random
+import thumbdrive { Drive, Measurement }
+import time
+import unix { Process }
+import ../host { Host }
+
+const reading_count = 1_000_000
+
+data Wrong { what: Text }
+
+fn check(is_right: Bool, what: Str) {
+  if not is_right { fail Wrong { what } }
+}
+
+fn peak_memory() -> Int {
+  :ok(_, _, peak) = Process.resource_usage() else fail Wrong { what: "the memory can't be read" }
+  peak
+}
+
+fn timed(
+  what: Str,
+  count: Int,
+  work: fn() fails Wrong | thumbdrive.NoSuchSector | thumbdrive.Full,
+) {
+  start = Clock.monotonic()
+  work()
+  taken = Clock.monotonic() - start
+  Console.print("{what}: {count} in {taken}, or {taken.micros() * 1000 / count} ns each")
+}
+
+fn measurements() -> List<Measurement> {
+  var rng = random.new(1)
+  List.filled_by(reading_count, index => Measurement {
+    sample: u32(index),
+    taken_at: time.UnixSeconds(1_799_314_200 + index * 61),
+    lightness: u16(rng.below(10_001)),
+    a: i16(rng.below(25_600) - 12_800),
+    b: i16(rng.below(25_600) - 12_800),
+  })
+}
+
+fn read_everything(drive: Drive) {
+  header = drive.read(0)
+  directory = Int(header.load_le32(16))
+  data = Int(header.load_le32(20))
+
+  var chains = 0
+  timed("table sectors", directory - 1, () => {
+    for number in 1..directory {
+      links = drive.read(number)
+      for at in 0..128 { chains += Int(links.load_le32(4 * at) == 0xffff_ffff) }
+    }
+  })
+
+  var files = 0
+  timed("readings, with their entries", reading_count, () => {
+    for number in directory..data {
+      for entry in drive.read(number).chunks(64) {
+        if entry[48] == 0 { continue }
+        file = drive.read(data + 2 * (Int(entry.load_le32(52)) - 1))
+        check(crc.crc32(0, file[..entry.load_le32(56)]) == entry.load_le32(60), "a checksum")
+        files += 1
+      }
+    }
+  })
+
+  check(chains == reading_count and files == reading_count, "the count of readings")
+}
+
+// Writes all over the drive, with no regard for its free space.
+fn flood(edit drive: Drive) {
+  var rng = random.new(2), kept = 0
+  timed("writes at random", 1_000_000, () => {
+    for _ in 0..1_000_000 {
+      drive.write(rng.below(drive.sector_count()), [u8(1); 512]) catch thumbdrive.Full(_) {
+        continue
+      }
+
+      kept += 1
+    }
+  })
+
+  check(kept == 64, "the count of writes that were kept")
+}
+
+// Saves a recipe that fills the free space, and asks for it after each write. Each later save goes
+// over the first, which is the slowest case, since only the checksum shows that it isn't whole yet.
+fn save_largest(slots: thumbdrive.SlotCount, saves: Int) {
+  var drive = Drive.connect([], thumbdrive.max_sectors, slots)
+  var host = Host.mount(drive), rng = random.new(3)
+  for save in 1..=saves {
+    recipe = rng.bytes((slots - 2) * 128 / 273 * 1024)
+    host.save(drive, "large.rcp", recipe)
+    var writes = host.flush(), delivered = List<List<u8>>()
+    rng.shuffle(edit writes)
+
+    timed("shuffled writes in save {save} of {recipe.size} bytes", writes.size, () => {
+      for write in writes {
+        drive.write(write.number, write.bytes)
+        drive.deliver_recipes(arrived => delivered.push(arrived.contents()))
+      }
+    })
+
+    check(delivered.size == 1 and delivered[0] == recipe, "the recipe")
+  }
+}
+
+fn main() {
+  list = measurements()
+  before = peak_memory()
+  var drive = Drive.connect(list, thumbdrive.max_sectors)
+  read_everything(drive)
+  flood(edit drive)
+  check(drive.disconnect().size == reading_count, "the count of measurements")
+
+  // A copy of the list would take 24 MB. The margin is for the program's own code and stack.
+  growth = peak_memory() - before
+  Console.print("memory grew by {growth / 1024} KiB")
+  check(growth < 4 << 20, "the memory")
+
+  save_largest(64, saves: 2)
+  save_largest(2048, saves: 2)
+  save_largest(0xffff, saves: 1)
+}
