@@ -42,6 +42,7 @@ pub unique type Drive {
   written: Overlay,
   inbox: Inbox,
 }
+  claim @layout.reading_count <= @measurements.size
 
 // Plugs the meter in. The drive appears to have `min_sectors`, or more if its readings need them.
 // It sets aside memory for `slots` written sectors, and never takes more.
@@ -53,6 +54,9 @@ pub fn Drive.connect(
 ) -> Drive {
   require measurements.size <= max_readings
 
+  claim result.measurements == old measurements and result.free_slots() == slots
+  claim result.sector_count() >= min_sectors
+
   Drive {
     layout: Layout(measurements.size, min_sectors, slots),
     written: Overlay(slots),
@@ -62,11 +66,19 @@ pub fn Drive.connect(
 }
 
 // Unplugs the meter, and gives back its list. All that the host wrote is forgotten.
-pub fn Drive.disconnect(take self) -> List<Measurement> { take @measurements }
+pub fn Drive.disconnect(take self) -> List<Measurement> {
+  claim result == old @measurements
+
+  take @measurements
+}
 
 // Adds to the meter's list. The host won't see the new reading until the next connection, since it
 // may have cached the directory.
 pub fn Drive.add_measurement(edit self, measurement: Measurement) {
+  claim @measurements == old @measurements + [measurement]
+  claim @sector_count() == (old self).sector_count()
+  claim every number in 0..@sector_count() { @read(number) == (old self).read(number) }
+
   @measurements.push(measurement)
 }
 
@@ -76,6 +88,9 @@ pub fn Drive.sector_count(self) -> SectorCount { @layout.sector_count }
 pub fn Drive.free_slots(self) -> Size { @written.room() }
 
 pub fn Drive.read(self, number: Int) -> Sector fails NoSuchSector {
+  claim succeeds == (0 <= number < @sector_count())
+  claim never allocates
+
   if not 0 <= number < @layout.sector_count { fail NoSuchSector { number } }
   @written.get(number) else @computed(number)
 }
@@ -83,6 +98,19 @@ pub fn Drive.read(self, number: Int) -> Sector fails NoSuchSector {
 // The host may write any sector, even a reading's. That only changes what it reads back.
 pub fn Drive.write(edit self, number: Int, bytes: [u8]) fails NoSuchSector | Full {
   require bytes.size == sector_size
+
+  claim @measurements == old @measurements
+  claim if succeeds { @read(number) == bytes } else { identical(self, old self) }
+  claim @sector_count() == (old self).sector_count()
+  claim every other in 0..@sector_count() {
+    other == number or @read(other) == (old self).read(other)
+  }
+
+  // A sector of the drive is only refused when the slots have run out, and it takes at most one.
+  claim (fails NoSuchSector) == (not 0 <= number < @sector_count())
+  claim if fails Full { @free_slots() == 0 and not @has_slot_for(number) }
+  claim @free_slots() >= (old self).free_slots() - Int(not (old self).has_slot_for(number))
+  claim never allocates
 
   if not 0 <= number < @layout.sector_count { fail NoSuchSector { number } }
 
@@ -100,6 +128,8 @@ pub fn Drive.write(edit self, number: Int, bytes: [u8]) fails NoSuchSector | Ful
 }
 
 fn Drive.computed(self, number: Int) -> Sector {
+  proved require 0 <= number < @layout.sector_count
+
   synthesis.sector(@layout, @measurements[..@layout.reading_count], number)
 }
 
@@ -109,8 +139,18 @@ fn Drive.computed(self, number: Int) -> Sector {
 // If `receive` fails, its recipe still counts as delivered, so that a bad one can't block the rest.
 // Those are left for the next call.
 pub fn Drive.deliver_recipes<E>(edit self, receive: fn(Recipe) fails E) fails E {
+  claim @measurements == old @measurements
+  claim @sector_count() == (old self).sector_count()
+  claim every number in 0..@sector_count() { @read(number) == (old self).read(number) }
+
   @inbox.deliver(@layout, @written, receive)
 }
 
 // How many recipes have an entry, but haven't been delivered. They'd be lost by disconnecting now.
-pub fn Drive.waiting_recipes(self) -> Size { @inbox.count_waiting(@layout, @written) }
+pub fn Drive.waiting_recipes(self) -> Size {
+  claim never allocates
+
+  @inbox.count_waiting(@layout, @written)
+}
+
+pub spec fn Drive.has_slot_for(self, number: Int) -> Bool { @written.get(number) is not none }

@@ -20,15 +20,23 @@ pub type SlotCount = Int where 5 <= it <= 0xffff
 
 // The free clusters come first, then one cluster for each reading, and the rest are reserved. In
 // the same way, the directory begins with spare entries, and the readings' entries follow them.
-pub data Layout {
-  sector_count: SectorCount,
-  directory_start: SectorCount,
-  first_reading_entries: SectorCount,
-  data_start: SectorCount,
-  cluster_count: SectorCount,
-  free_clusters: SectorCount,
-  reading_count: ReadingCount,
+pub type Layout {
+  pub readonly sector_count: SectorCount,
+  pub readonly directory_start: SectorCount,
+  pub readonly first_reading_entries: SectorCount,
+  pub readonly data_start: SectorCount,
+  pub readonly cluster_count: SectorCount,
+  pub readonly free_clusters: SectorCount,
+  pub readonly reading_count: ReadingCount,
 }
+  // The parts are in order, and each has room for what's in it.
+  claim table_start < @directory_start < @first_reading_entries <= @data_start
+  claim @data_start + @cluster_count * sectors_per_cluster <= @sector_count
+  claim @free_clusters + @reading_count <= @cluster_count
+  claim @cluster_count < (@directory_start - table_start) * links_per_sector
+  claim (@directory_start - table_start) * links_per_sector <= 1 << 31
+  claim @free_clusters <= (@first_reading_entries - @directory_start) * entries_per_sector
+  claim @reading_count <= (@data_start - @first_reading_entries) * entries_per_sector
 
 // Lays out a drive of `min_sectors`, or a larger one if the readings need it.
 pub fn Layout.new(
@@ -36,6 +44,14 @@ pub fn Layout.new(
   min_sectors: SectorCount,
   slots: SlotCount,
 ) -> Layout {
+  claim result.reading_count == reading_count and result.sector_count >= min_sectors
+
+  // The free clusters fit in the slots, along with their links and the spare entries.
+  claim result.free_clusters * sectors_per_cluster
+      + (result.free_clusters / links_per_sector + 1)
+      + (result.first_reading_entries - result.directory_start)
+    <= slots
+
   free_clusters = clusters_that_fit(slots)
   spare_entry_sectors = free_clusters.ceil_div(entries_per_sector)
   directory_sectors = spare_entry_sectors + reading_count.ceil_div(entries_per_sector)

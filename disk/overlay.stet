@@ -10,8 +10,16 @@ pub data Held { number: u32, slot: u16 }
 // The first `used` items of the index are sorted by sector number.
 pub type Overlay { slots: List<Sector>, index: List<Held>, pub readonly used: Size }
   where used <= slots.size, index.size == slots.size, slots.size <= 0xffff
+  claim every at in 0..@used { @index[at].slot < @used }
+  claim every later in 0..@used {
+    every at in 0..later {
+      @index[at].number < @index[later].number and @index[at].slot != @index[later].slot
+    }
+  }
 
 pub fn Overlay.new(capacity: SlotCount) -> Overlay {
+  claim result.room() == capacity and every number: Int { result.get(number) is none }
+
   Overlay {
     slots: List.filled(capacity, [u8(0); sector_size]),
     index: List.filled(capacity, Held { number: 0, slot: 0 }),
@@ -19,7 +27,9 @@ pub fn Overlay.new(capacity: SlotCount) -> Overlay {
   }
 }
 
-pub fn Overlay.room(self) -> Size { @slots.size - @used }
+pub fn Overlay.capacity(self) -> Size { @slots.size }
+
+pub fn Overlay.room(self) -> Size { @capacity() - @used }
 
 pub fn Overlay.slot_of(self, number: Int) -> u16? {
   at = @position(number)
@@ -41,6 +51,17 @@ pub fn Overlay.between(self, start: Int, end: Int) -> [Held] {
 pub fn Overlay.put(edit self, number: u32, bytes: [u8]) -> Bool {
   require bytes.size == sector_size
 
+  spec is_new = (old self).get(number) is none
+  claim result == (not is_new or (old self).room() > 0)
+  claim if result {
+    @get(number) is some(kept) and kept == bytes
+  } else {
+    identical(self, old self)
+  }
+
+  claim every other: Int { other == number or @get(other) == (old self).get(other) }
+  claim @capacity() == (old self).capacity() and @used == old @used + Int(result and is_new)
+
   at = @position(number)
   if at == @used or @index[at].number != number {
     if @room() == 0 { return false }
@@ -55,5 +76,8 @@ pub fn Overlay.put(edit self, number: u32, bytes: [u8]) -> Bool {
 
 // Where a sector is in the index, or else where it would go.
 fn Overlay.position(self, number: Int) -> Size {
+  claim result <= @used
+  claim every at in 0..@used { (at < result) == (@index[at].number < number) }
+
   @index[..@used].partition_point(held => held.number < number)
 }
