@@ -8,41 +8,136 @@ import ./synthesis { last_link }
 
 // Whether a file's entry, its chain and all of its data sectors agree.
 pub fn agrees(layout: Layout, written: Overlay, entry: Entry) -> Bool {
-  // Most files that are asked about are still arriving, so the checksum is left until last.
-  if not walk(layout, written, entry, (_, _) => {}) { return false }
+  claim if result { is_whole(layout, written, entry) }
 
-  var checksum: u32 = 0
-  _ = walk(layout, written, entry, (_, piece) => { checksum = crc.crc32(checksum, piece) })
-  checksum == entry.checksum
-}
-
-// Calls visit with each sector's part of a file, and where that part begins. It stops and returns
-// false if the chain is broken or has the wrong length, or if a sector hasn't been written.
-pub inline fn walk(layout: Layout, written: Overlay, entry: Entry, visit: fn(Size, [u8])) -> Bool {
   // A file can't be larger than all that was written. This also cuts short a chain that loops.
   sectors = Int(entry.size).ceil_div(sector_size)
   if sectors > written.used { return false }
 
+  // Most files that are asked about are still arriving, so the checksum is left until last.
   var cluster = entry.first_cluster
   for index in 0..sectors {
-    if not 1 <= cluster <= layout.cluster_count { return false }
-    within = index % sectors_per_cluster
-    sector = written.get(layout.cluster_start(cluster) + within) else return false
-    start = index * sector_size
-    visit(start, sector[..min(entry.size - start, sector_size)])
+    invariant cluster == cluster_after(layout, written, entry, index)
+    invariant every earlier in 0..index { has_sector(layout, written, entry, earlier) }
 
-    if within == sectors_per_cluster - 1 or index == sectors - 1 {
-      cluster = link(layout, written, cluster)
-    }
+    if step(layout, written, entry, index, edit cluster) is none { return false }
   }
 
-  cluster == last_link
+  cluster == last_link and checksum(layout, written, entry) == entry.checksum
+}
+
+fn checksum(layout: Layout, written: Overlay, entry: Entry) -> u32 {
+  proved require has_arrived(layout, written, entry)
+
+  claim result == crc.crc32_of(0, contents(layout, written, entry))
+
+  var cluster = entry.first_cluster, sum: u32 = 0
+  proof crc.crc32_of_concatenation(0, [], [])
+  for index in 0..Int(entry.size).ceil_div(sector_size) {
+    invariant cluster == cluster_after(layout, written, entry, index)
+    invariant sum == crc.crc32_of(0, gathered(layout, written, entry, index))
+
+    piece = step(layout, written, entry, index, edit cluster) else never
+    proof crc.crc32_of_concatenation(0, gathered(layout, written, entry, index), piece)
+    sum = crc.crc32(sum, piece)
+  }
+
+  sum
+}
+
+// Copies a file to the start of a buffer.
+pub fn copy_file(layout: Layout, written: Overlay, entry: Entry, edit buffer: [u8]) {
+  proved require has_arrived(layout, written, entry), entry.size <= buffer.size
+
+  claim buffer[..entry.size] == contents(layout, written, entry)
+
+  var cluster = entry.first_cluster
+  for index in 0..Int(entry.size).ceil_div(sector_size) {
+    invariant cluster == cluster_after(layout, written, entry, index)
+    invariant buffer[..min(index * sector_size, entry.size)]
+      == gathered(layout, written, entry, index)
+
+    piece = step(layout, written, entry, index, edit cluster) else never
+    buffer[index * sector_size..index * sector_size + piece.size].copy_from(piece)
+  }
+}
+
+// Returns the part of a file that's in its sector at this index, and follows the cluster's link if
+// that finishes it. Returns none if there's no such cluster, or the sector hasn't been written.
+fn step(layout: Layout, written: Overlay, entry: Entry, index: Size, edit cluster: u32) -> [u8]? {
+  from written
+  proved require index < sector_count(entry),
+    cluster == cluster_after(layout, written, entry, index)
+
+  claim (result is not none) == has_sector(layout, written, entry, index)
+  claim if result is some(piece) {
+    cluster == cluster_after(layout, written, entry, index + 1)
+      and piece.size == min(entry.size - index * sector_size, sector_size)
+      and gathered(layout, written, entry, index + 1)
+        == gathered(layout, written, entry, index) + piece
+  }
+
+  if not 1 <= cluster <= layout.cluster_count { return none }
+  within = index % sectors_per_cluster
+  sector = try written.get(layout.cluster_start(cluster) + within)
+  left = entry.size - index * sector_size
+  if within == sectors_per_cluster - 1 or left <= sector_size {
+    cluster = link(layout, written, cluster)
+  }
+
+  sector[..min(left, sector_size)]
 }
 
 // A cluster's link, as the host would read it now.
-fn link(layout: Layout, written: Overlay, cluster: u32) -> u32 {
+pub fn link(layout: Layout, written: Overlay, cluster: u32) -> u32 {
   match written.get(table_start + Int(cluster) / links_per_sector) {
     some(sector) => sector.load_le32(4 * (Int(cluster) % links_per_sector))
     none => synthesis.link(layout, cluster)
   }
+}
+
+// The claims use these definitions, which follow FORMAT.md's words and numbers.
+
+pub spec fn is_whole(layout: Layout, written: Overlay, entry: Entry) -> Bool {
+  has_arrived(layout, written, entry)
+    and crc.crc32_of(0, contents(layout, written, entry)) == entry.checksum
+}
+
+// The chain ends just where the file does, and every sector on the way has been written.
+pub spec fn has_arrived(layout: Layout, written: Overlay, entry: Entry) -> Bool {
+  cluster_at(layout, written, entry, (sector_count(entry) + 1) / 2) == 0xffff_ffff
+    and every index in 0..sector_count(entry) { has_sector(layout, written, entry, index) }
+}
+
+pub spec fn contents(layout: Layout, written: Overlay, entry: Entry) -> [u8] {
+  gathered(layout, written, entry, sector_count(entry))
+}
+
+pub spec fn sector_count(entry: Entry) -> Int { (Int(entry.size) + 511) / 512 }
+
+pub spec fn cluster_at(layout: Layout, written: Overlay, entry: Entry, links: Int) -> u32 {
+  if links <= 0 { return entry.first_cluster }
+  link(layout, written, cluster_at(layout, written, entry, links - 1))
+}
+
+pub spec fn has_sector(layout: Layout, written: Overlay, entry: Entry, index: Int) -> Bool {
+  cluster = cluster_at(layout, written, entry, index / 2)
+  index >= 0
+    and 1 <= cluster <= layout.cluster_count
+    and written.get(layout.data_start + 2 * (Int(cluster) - 1) + index % 2) is not none
+}
+
+// The part of a file that's in its first few sectors.
+pub spec fn gathered(layout: Layout, written: Overlay, entry: Entry, sectors: Int) -> [u8] {
+  if sectors <= 0 { return [] }
+  index = sectors - 1
+  cluster = cluster_at(layout, written, entry, index / 2)
+  sector = written.get(layout.data_start + 2 * (Int(cluster) - 1) + index % 2) else return []
+  gathered(layout, written, entry, index) + sector[..max(0, min(entry.size - 512 * index, 512))]
+}
+
+// Where a walk is once it has passed some sectors. After the last, it's at the chain's end.
+spec fn cluster_after(layout: Layout, written: Overlay, entry: Entry, sectors: Int) -> u32 {
+  links = if sectors == sector_count(entry) { (sectors + 1) / 2 } else { sectors / 2 }
+  cluster_at(layout, written, entry, links)
 }

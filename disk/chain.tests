@@ -4,9 +4,9 @@ const end = 0xffff_ffff
 
 fn file(size: Size) -> List<u8> { List.filled_by(size, at => u8(at % 251)) }
 
-fn entry_of(contents: [u8], first_cluster: u32) -> Entry {
-  checksum = crc.crc32(0, contents)
-  Entry { name: [0; 48], is_read_only: false, first_cluster, size: u32(contents.size), checksum }
+fn entry_of(bytes: [u8], first_cluster: u32) -> Entry {
+  checksum = crc.crc32(0, bytes)
+  Entry { name: [0; 48], is_read_only: false, first_cluster, size: u32(bytes.size), checksum }
 }
 
 fn Overlay.set_link(edit self, cluster: u32, next: u32) {
@@ -17,10 +17,10 @@ fn Overlay.set_link(edit self, cluster: u32, next: u32) {
 }
 
 // Writes a file to these clusters, apart from one of its sectors if that's to be missing.
-fn saved(contents: [u8], clusters: [u32], missing: Int = -1) -> Overlay {
+fn saved(bytes: [u8], clusters: [u32], missing: Int = -1) -> Overlay {
   var written = Overlay(17)
   for at, cluster in clusters { written.set_link(cluster, clusters.get(at + 1) else end) }
-  for index, piece in contents.chunks(512).list() {
+  for index, piece in bytes.chunks(512).list() {
     var sector = [u8(0xee); 512]
     sector[..piece.size].copy_from(piece)
     number = sample_layout.cluster_start(clusters[index / 2]) + index % 2
@@ -31,24 +31,20 @@ fn saved(contents: [u8], clusters: [u32], missing: Int = -1) -> Overlay {
 }
 
 test "a file can be scattered, run backward, and end anywhere in a cluster" {
-  contents = file(each(2049, 2560, 2561, 3072))
-  written = saved(contents, [200, 1, u32(sample_layout.cluster_count)])
-  expect agrees(sample_layout, written, entry_of(contents, 200))
+  bytes = file(each(2049, 2560, 2561, 3072))
+  written = saved(bytes, [200, 1, u32(sample_layout.cluster_count)])
+  expect agrees(sample_layout, written, entry_of(bytes, 200))
 
-  var gathered = List<u8>()
-  expect walk(sample_layout, written, entry_of(contents, 200), (start, piece) => {
-    expect start == gathered.size
-    gathered.extend(piece)
-  })
-
-  expect gathered == contents
+  var copied = List.filled(bytes.size, u8(0))
+  copy_file(sample_layout, written, entry_of(bytes, 200), edit copied)
+  expect copied == bytes
 }
 
 test "a sector that wasn't written is missing, even if the file has zeros there" {
-  contents = List.filled(2100, u8(0))
-  var written = saved(contents, [1, 2, 3], missing: each(0..5))
+  bytes = List.filled(2100, u8(0))
+  var written = saved(bytes, [1, 2, 3], missing: each(0..5))
   expect written.put(599, [u8(0); 512])
-  expect not agrees(sample_layout, written, entry_of(contents, 1))
+  expect not agrees(sample_layout, written, entry_of(bytes, 1))
 }
 
 test "a chain that's short, long, free, reserved, looped or off the drive doesn't agree" {

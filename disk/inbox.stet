@@ -3,6 +3,7 @@
 // It keeps no picture of a save in progress. It only looks at the sectors as they are now, so the
 // order in which they arrived can't matter.
 
+import crc
 import ./chain
 import ./entry { Entry, entry_size, valid_name }
 import ./layout { Layout, Sector, SlotCount, entries_per_sector, sector_size }
@@ -12,6 +13,8 @@ const recipe_suffix = ".rcp"
 
 // A file that the host has finished saving. It's read straight from the drive's memory.
 pub type Recipe { pub readonly name: Str, entry: Entry, layout: Layout, written: read Overlay }
+  claim chain.is_whole(@layout, @written, @entry)
+  claim is_listed(@layout, @written, @entry) and valid_name(@entry.name) == @name
 
 pub fn Recipe.size(self) -> Size { @entry.size }
 
@@ -19,12 +22,16 @@ pub fn Recipe.size(self) -> Size { @entry.size }
 pub fn Recipe.copy_to(self, edit buffer: [u8]) {
   require buffer.size >= @size()
 
-  _ = chain.walk(@layout, @written, @entry, (start, piece) => {
-    buffer[start..start + piece.size].copy_from(piece)
-  })
+  claim buffer[..@size()] == chain.contents(@layout, @written, @entry)
+  claim never allocates
+
+  chain.copy_file(@layout, @written, @entry, edit buffer)
 }
 
 pub fn Recipe.contents(self) -> List<u8> {
+  claim result == chain.contents(@layout, @written, @entry)
+  claim result.size == @entry.size and crc.crc32(0, result) == @entry.checksum
+
   var contents = List.filled(@size(), u8(0))
   @copy_to(edit contents)
   contents
@@ -60,6 +67,7 @@ pub fn Inbox.deliver<E>(edit self, layout: Layout, written: Overlay, receive: fn
       // is the newer, and delivering both could leave the meter with the older.
       if count_named(layout, written, entry.name) > 1 { continue }
 
+      prove lists(written, held.number, index, entry)
       @delivered[held.slot][index] = true
       receive(Recipe { name, entry, layout, written })
     }
@@ -104,4 +112,17 @@ fn directory(layout: Layout, written: Overlay) -> [Held] {
 
 fn entry_at(written: Overlay, slot: u16, index: Size) -> Entry? {
   Entry.decode(written.in_slot(slot).chunk(index, entry_size))
+}
+
+// Whether an entry is in the directory now.
+spec fn is_listed(layout: Layout, written: Overlay, entry: Entry) -> Bool {
+  any number in layout.directory_start..layout.data_start {
+    any index in 0..8 { lists(written, number, index, entry) }
+  }
+}
+
+spec fn lists(written: Overlay, number: Int, index: Int, entry: Entry) -> Bool {
+  written.get(number) is some(sector)
+    and 0 <= index < 8
+    and Entry.decode(sector[64 * index..64 * index + 64]) == entry
 }

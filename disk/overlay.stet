@@ -44,6 +44,10 @@ pub fn Overlay.in_slot(self, slot: u16) -> read Sector { @slots[slot] }
 pub fn Overlay.between(self, start: Int, end: Int) -> [Held] {
   require start <= end
 
+  claim every held in result {
+    start <= held.number < end and @slot_of(held.number) == held.slot
+  }
+
   @index[@position(start)..@position(end)]
 }
 

@@ -14,6 +14,12 @@ pub const reserved_link: u32 = 0xffff_fffe
 pub fn sector(layout: Layout, readings: [Measurement], number: Int) -> Sector {
   require readings.size == layout.reading_count, 0 <= number < layout.sector_count
 
+  claim if table_start <= number < layout.directory_start {
+    every at in 0..links_per_sector {
+      result.load_le32(4 * at) == link(layout, u32((number - table_start) * links_per_sector + at))
+    }
+  }
+
   var out = [u8(0); sector_size]
   if number >= layout.data_start {
     write_data(layout, readings, number - layout.data_start, edit out)
@@ -45,8 +51,18 @@ pub fn link(layout: Layout, cluster: u32) -> u32 {
 // Each of these fills in the sector that's `offset` sectors into its part of the drive.
 
 simd fn write_links(layout: Layout, offset: Size, edit out: Sector) {
+  require offset < layout.directory_start - table_start
+
+  claim every at in 0..links_per_sector {
+    out.load_le32(4 * at) == link(layout, u32(offset * links_per_sector + at))
+  }
+
   first = u32(offset * links_per_sector)
-  for at in 0..links_per_sector { out.store_le32(4 * at, link(layout, first + u32(at))) }
+  for at in 0..links_per_sector {
+    invariant every done in 0..at { out.load_le32(4 * done) == link(layout, u32(first + done)) }
+
+    out.store_le32(4 * at, link(layout, first + u32(at)))
+  }
 }
 
 fn write_entries(layout: Layout, readings: [Measurement], offset: Size, edit out: Sector) {
