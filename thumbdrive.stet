@@ -5,6 +5,9 @@
 
 pub module
 
+// Whatever a host sends, the meter has to keep running. This covers the modules in disk/ too.
+must not panic
+
 import ./disk/chain
 import ./disk/inbox { Inbox }
 import ./disk/layout { Layout }
@@ -43,7 +46,7 @@ pub unique type Drive {
   written: Overlay,
   inbox: Inbox,
 }
-  claim @layout.reading_count <= @measurements.size
+  claim @layout.reading_count <= @measurements.size and @inbox.capacity() == @written.capacity()
 
 // Plugs the meter in. The drive appears to have `min_sectors`, or more if its readings need them.
 // It sets aside memory for `slots` written sectors, and never takes more.

@@ -37,6 +37,8 @@ pub fn Recipe.contents(self) -> List<u8> {
   contents
 }
 
+type EntryIndex = Int where 0 <= it < entries_per_sector
+
 // For each slot of the overlay that has a directory sector, which of its entries were delivered.
 pub type Inbox { delivered: List<[Bool; entries_per_sector]> }
 
@@ -44,9 +46,12 @@ pub fn Inbox.new(slots: SlotCount) -> Inbox {
   Inbox { delivered: List.filled(slots, [false; entries_per_sector]) }
 }
 
+pub fn Inbox.capacity(self) -> Size { @delivered.size }
+
 // An entry that changes is a new save. Its neighbors are written along with it, and aren't.
 pub fn Inbox.forget_changed(edit self, slot: u16, before: Sector, after: [u8]) {
   require after.size == sector_size
+  proved require slot < @capacity()
 
   for index in 0..entries_per_sector {
     if before.chunk(index, entry_size) != after.chunk(index, entry_size) {
@@ -57,6 +62,8 @@ pub fn Inbox.forget_changed(edit self, slot: u16, before: Sector, after: [u8]) {
 
 pub fn Inbox.deliver<E>(edit self, layout: Layout, written: Overlay, receive: fn(Recipe) fails E)
     fails E {
+  proved require @capacity() == written.capacity()
+
   for held in directory(layout, written) {
     for index in 0..entries_per_sector {
       entry = @waiting_entry(written, held.slot, index) else continue
@@ -75,6 +82,8 @@ pub fn Inbox.deliver<E>(edit self, layout: Layout, written: Overlay, receive: fn
 }
 
 pub fn Inbox.count_waiting(self, layout: Layout, written: Overlay) -> Size {
+  proved require @capacity() == written.capacity()
+
   var count: Size = 0
   for held in directory(layout, written) {
     for index in 0..entries_per_sector {
@@ -87,7 +96,9 @@ pub fn Inbox.count_waiting(self, layout: Layout, written: Overlay) -> Size {
 
 // Returns an entry if it's a recipe's and hasn't been delivered. An empty file isn't a recipe,
 // since hosts often create one before they save into it.
-fn Inbox.waiting_entry(self, written: Overlay, slot: u16, index: Size) -> Entry? {
+fn Inbox.waiting_entry(self, written: Overlay, slot: u16, index: EntryIndex) -> Entry? {
+  proved require slot < @capacity(), @capacity() == written.capacity()
+
   if @delivered[slot][index] { return none }
   entry = try entry_at(written, slot, index)
   name = entry.name[..entry.name.find_or_end(0)]
@@ -110,7 +121,9 @@ fn directory(layout: Layout, written: Overlay) -> [Held] {
   written.between(layout.directory_start, layout.data_start)
 }
 
-fn entry_at(written: Overlay, slot: u16, index: Size) -> Entry? {
+fn entry_at(written: Overlay, slot: u16, index: EntryIndex) -> Entry? {
+  proved require slot < written.capacity()
+
   Entry.decode(written.in_slot(slot).chunk(index, entry_size))
 }
 

@@ -38,7 +38,11 @@ pub fn Overlay.slot_of(self, number: Int) -> u16? {
 
 pub fn Overlay.get(self, number: Int) -> read Sector? { @slots[try @slot_of(number)] }
 
-pub fn Overlay.in_slot(self, slot: u16) -> read Sector { @slots[slot] }
+pub fn Overlay.in_slot(self, slot: u16) -> read Sector {
+  proved require slot < @capacity()
+
+  @slots[slot]
+}
 
 // The sectors whose numbers are at least `start` and less than `end`, in order.
 pub fn Overlay.between(self, start: Int, end: Int) -> [Held] {

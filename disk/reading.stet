@@ -44,6 +44,8 @@ pub fn entry_for(measurement: Measurement, index: ReadingCount, first_cluster: u
 // Each of these writes a field at `at`, with the separator that follows it, and returns its end.
 
 fn put_time(edit out: [u8], at: Size, taken_at: time.UnixSeconds) -> Size {
+  proved require at + 21 <= out.size
+
   date = time.date(taken_at.moment())
   clock = time.time_of_day(taken_at.moment())
   var end = put_digits(edit out, at, u32(date.year), 4, '-')
@@ -57,6 +59,8 @@ fn put_time(edit out: [u8], at: Size, taken_at: time.UnixSeconds) -> Size {
 }
 
 fn put_hundredths(edit out: [u8], at: Size, hundredths: i32, separator: u8) -> Size {
+  proved require at + 8 <= out.size, -99_999 <= hundredths <= 99_999
+
   var end = at
   if hundredths < 0 {
     out[end] = '-'
@@ -68,16 +72,15 @@ fn put_hundredths(edit out: [u8], at: Size, hundredths: i32, separator: u8) -> S
   put_digits(edit out, end, magnitude % 100, 2, separator)
 }
 
-const powers_of_ten: [u32; 9] = [
-  10, 100, 1000, 10_000, 100_000, 1_000_000, 10_000_000, 100_000_000, 1_000_000_000,
-]
-
 fn put_number(edit out: [u8], at: Size, number: u32, separator: u8) -> Size {
-  width = 1 + powers_of_ten.count(power => number >= power)
-  put_digits(edit out, at, number, width, separator)
+  proved require at + digit_count(number) < out.size
+
+  put_digits(edit out, at, number, digit_count(number), separator)
 }
 
 inline fn put_digits(edit out: [u8], at: Size, number: u32, width: Size, separator: u8) -> Size {
+  proved require at + width < out.size
+
   var rest = number
   for place in reverse 0..width {
     out[at + place] = '0' + u8(rest % 10)
@@ -86,4 +89,17 @@ inline fn put_digits(edit out: [u8], at: Size, number: u32, width: Size, separat
 
   out[at + width] = separator
   at + width + 1
+}
+
+table digit_count(number: u32) -> Size {
+  0..=9                     => 1
+  10..=99                   => 2
+  100..=999                 => 3
+  1_000..=9_999             => 4
+  10_000..=99_999           => 5
+  100_000..=999_999         => 6
+  1_000_000..=9_999_999     => 7
+  10_000_000..=99_999_999   => 8
+  100_000_000..=999_999_999 => 9
+  else                      => 10
 }

@@ -66,6 +66,8 @@ simd fn write_links(layout: Layout, offset: Size, edit out: Sector) {
 }
 
 fn write_entries(layout: Layout, readings: [Measurement], offset: Size, edit out: Sector) {
+  proved require readings.size == layout.reading_count
+
   first = offset * entries_per_sector
   for index in first..min(first + entries_per_sector, readings.size) {
     entry = reading.entry_for(readings[index], index, u32(layout.free_clusters + 1 + index))
