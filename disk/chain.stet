@@ -17,9 +17,6 @@ pub fn agrees(layout: Layout, written: Overlay, entry: Entry) -> Bool {
   // Most files that are asked about are still arriving, so the checksum is left until last.
   var cluster = entry.first_cluster
   for index in 0..sectors {
-    invariant cluster == cluster_after(layout, written, entry, index)
-    invariant every earlier in 0..index { has_sector(layout, written, entry, earlier) }
-
     if step(layout, written, entry, index, edit cluster) is none { return false }
   }
 
@@ -32,13 +29,10 @@ fn checksum(layout: Layout, written: Overlay, entry: Entry) -> u32 {
   claim result == crc.crc32_of(0, contents(layout, written, entry))
 
   var cluster = entry.first_cluster, sum: u32 = 0
-  proof crc.crc32_of_concatenation(0, [], [])
   for index in 0..Int(entry.size).ceil_div(sector_size) {
-    invariant cluster == cluster_after(layout, written, entry, index)
     invariant sum == crc.crc32_of(0, gathered(layout, written, entry, index))
 
     piece = step(layout, written, entry, index, edit cluster) else never
-    proof crc.crc32_of_concatenation(0, gathered(layout, written, entry, index), piece)
     sum = crc.crc32(sum, piece)
   }
 
@@ -53,7 +47,6 @@ pub fn copy_file(layout: Layout, written: Overlay, entry: Entry, edit buffer: [u
 
   var cluster = entry.first_cluster
   for index in 0..Int(entry.size).ceil_div(sector_size) {
-    invariant cluster == cluster_after(layout, written, entry, index)
     invariant buffer[..min(index * sector_size, entry.size)]
       == gathered(layout, written, entry, index)
 

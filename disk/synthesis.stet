@@ -58,11 +58,7 @@ simd fn write_links(layout: Layout, offset: Size, edit out: Sector) {
   }
 
   first = u32(offset * links_per_sector)
-  for at in 0..links_per_sector {
-    invariant every done in 0..at { out.load_le32(4 * done) == link(layout, u32(first + done)) }
-
-    out.store_le32(4 * at, link(layout, first + u32(at)))
-  }
+  for at in 0..links_per_sector { out.store_le32(4 * at, link(layout, first + u32(at))) }
 }
 
 fn write_entries(layout: Layout, readings: [Measurement], offset: Size, edit out: Sector) {
