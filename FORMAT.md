@@ -38,12 +38,12 @@ There's one directory, with no folders. Each entry has 64 bytes, and unused ones
 
 | Byte | Field |
 |-|-|
-| 0 | The name, padded to 48 bytes with zeros. It's UTF-8, with no `/`, `\` or ASCII control character |
-| 48 | One byte: 1 for a file, or 2 for a read-only file. With any other value, the entry is unused |
-| 49 | Three bytes that the host may use as it likes |
-| 52 | The file's first cluster, or 0 if it's empty |
-| 56 | The file's size in bytes |
-| 60 | The CRC-32 of those bytes, as in gzip |
+| 0 | The name, padded to 44 bytes with zeros. It's UTF-8, with no `/`, `\` or ASCII control character |
+| 44 | One byte: 1 for a file, or 2 for a read-only file. With any other value, the entry is unused |
+| 45 | Three bytes that the host may use as it likes |
+| 48 | The file's first cluster, or 0 if it's empty |
+| 52 | The file's size in bytes |
+| 56 | The checksum of those bytes, which is their 64-bit XXH64 hash with a seed of 0 |
 
 No two files may have the same name. Capital and small letters count as different.
 
@@ -60,6 +60,6 @@ delivered when all of these hold:
 - Its name is valid, and no other entry has it.
 - Its chain has just enough clusters for its size, they all exist, and the last is marked as last.
 - The host has written every sector that holds part of it, during this connection.
-- Those bytes have the CRC-32 that its entry gives.
+- Those bytes have the checksum that its entry gives.
 
 It isn't delivered again unless a write changes some byte of its entry.

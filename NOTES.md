@@ -7,7 +7,8 @@
   host that error, it shows only as much free space as its memory can hold, however large it looks.
 - **What does it mean for a data sector to "agree"?** A recipe that's saved over another can have the
   same size and chain, so those can't tell an old sector from a new one. The format is ours to
-  invent, so a file's entry has a CRC-32 of its contents.
+  invent, so a file's entry has a 64-bit checksum of its contents. A mix of two saves passes it by
+  accident about once in 2^64 times. It's no defense against a host that crafts a collision.
 - **What is a recipe?** The spec doesn't say what's in one. Here it's any file that isn't empty and
   whose name ends in `.rcp`. Its bytes go to the meter as they are.
 

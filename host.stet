@@ -5,7 +5,7 @@
 
 pub module
 
-import crc
+import xxh
 import ./thumbdrive { Drive, NoSuchSector, Sector }
 
 const end_of_chain = 0xffff_ffff
@@ -18,7 +18,7 @@ Problem is Shown {
       :not_found => "there's no such file"
       :read_only => "the file is read-only"
       :name_taken => "another file has that name"
-      :bad_name => "a name has 1 to 48 bytes, with no slash or control character"
+      :bad_name => "a name has 1 to 44 bytes, with no slash or control character"
       :no_space => "there isn't enough free space"
       :damaged => "the drive's contents are damaged"
     }
@@ -28,7 +28,7 @@ Problem is Shown {
 pub data Write { number: Int, bytes: Sector }
 
 // A position is a count of bytes from the start of the drive.
-data File { name: Text, position: Int, is_read_only: Bool, first: Int, size: Int, checksum: Int }
+data File { name: Text, position: Int, is_read_only: Bool, first: Int, size: Int, checksum: u64 }
 
 pub type Host {
   table: Int,
@@ -66,7 +66,7 @@ pub fn Host.read(self, drive: Drive, name: Str) -> List<u8> fails Problem | NoSu
   }
 
   contents.truncate(file.size)
-  if crc.crc32(0, contents) != file.checksum { fail Problem.damaged }
+  if xxh.xxh64(contents) != file.checksum { fail Problem.damaged }
   contents
 }
 
@@ -94,7 +94,7 @@ pub fn Host.save(edit self, drive: Drive, name: Str, contents: [u8]) fails Probl
 
   var entry = name_field
   for field in [1, chain.first() else 0, contents.size] { entry.put_le32(u32(field)) }
-  entry.put_le32(crc.crc32(0, contents))
+  entry.put_le64(xxh.xxh64(contents))
   @change(drive, position, entry)
 }
 
@@ -107,7 +107,7 @@ pub fn Host.rename(edit self, drive: Drive, name: Str, new_name: Str) fails Prob
 pub fn Host.delete(edit self, drive: Drive, name: Str) fails Problem | NoSuchSector {
   file = @find_writable(drive, name)
   for cluster in @chain(drive, file) { @set_link(drive, cluster, 0) }
-  @change(drive, file.position + 48, [0])
+  @change(drive, file.position + 44, [0])
 }
 
 // Returns the sectors that have changed since the last flush, each once. Give them to the drive in
@@ -119,8 +119,8 @@ pub fn Host.flush(edit self) -> List<Write> {
 
 fn padded_name(name: Str) -> List<u8> {
   has_bad_byte = name.bytes.any(byte => byte < 32 or byte is 127 | '/' | '\\')
-  if has_bad_byte or not 1 <= name.size <= 48 { fail Problem.bad_name }
-  concat([name, List.filled(48 - name.size, u8(0))])
+  if has_bad_byte or not 1 <= name.size <= 44 { fail Problem.bad_name }
+  concat([name, List.filled(44 - name.size, u8(0))])
 }
 
 fn Host.files(self, drive: Drive) -> List<File> {
@@ -128,14 +128,14 @@ fn Host.files(self, drive: Drive) -> List<File> {
   for start in @directory..@data by 512 {
     sector = @sector(drive, start / 512)
     for at in 0..512 by 64 {
-      if sector[at + 48] is not 1 | 2 { continue }
+      if sector[at + 44] is not 1 | 2 { continue }
       files.push(File {
-        name: sector[at..at + 48].cut(0).0.utf8_lossy(),
+        name: sector[at..at + 44].cut(0).0.utf8_lossy(),
         position: start + at,
-        is_read_only: sector[at + 48] == 2,
-        first: sector.load_le32(at + 52),
-        size: sector.load_le32(at + 56),
-        checksum: sector.load_le32(at + 60),
+        is_read_only: sector[at + 44] == 2,
+        first: sector.load_le32(at + 48),
+        size: sector.load_le32(at + 52),
+        checksum: sector.load_le64(at + 56),
       })
     }
   }
@@ -155,7 +155,7 @@ fn Host.find_writable(self, drive: Drive, name: Str) -> File {
 
 fn Host.unused_entry(self, drive: Drive) -> Int {
   for position in @directory..@data by 64 {
-    if @sector(drive, position / 512)[position % 512 + 48] is not 1 | 2 { return position }
+    if @sector(drive, position / 512)[position % 512 + 44] is not 1 | 2 { return position }
   }
 
   fail Problem.no_space

@@ -49,7 +49,7 @@ test "a change that's refused writes nothing" {
   host.sync(edit drive)
 
   expect host.save(drive, "a", contents(2049)) fails Problem.no_space
-  expect host.save(drive, each("", "a/b", "x".repeat(49)), "x") fails Problem.bad_name
+  expect host.save(drive, each("", "a/b", "x".repeat(45)), "x") fails Problem.bad_name
   expect host.save(drive, first_reading, "x") fails Problem.read_only
   expect host.delete(drive, first_reading) fails Problem.read_only
   expect host.rename(drive, "a", first_reading) fails Problem.name_taken

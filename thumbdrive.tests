@@ -17,11 +17,11 @@ test "the table shows the free clusters, then the readings, and reserves the res
 test "a reading's entry leads to its data" {
   drive = small_drive()
   directory = drive.read(4)
-  expect directory.starts_with("reading-0000000009.csv") and directory.load_le32(52) == 11
+  expect directory.starts_with("reading-0000000009.csv") and directory.load_le32(48) == 11
   expect directory[64..] == zeros[64..]
 
   file = "sample,taken_at,L*,a*,b*\n56,2027-01-07T09:38:08Z,78.16,-15.28,-101.52\n"
-  expect directory.load_le32(56) == file.size
+  expect directory.load_le32(52) == file.size
   expect drive.read(25) == concat([file, zeros[file.size..]])
 }
 

@@ -1,6 +1,6 @@
 // Follows a file from its entry, through the table, to the data sectors that the host has written.
 
-import crc
+import xxh
 import ./entry { Entry }
 import ./layout { Layout, links_per_sector, sector_size, sectors_per_cluster, table_start }
 import ./overlay { Overlay }
@@ -23,20 +23,34 @@ pub fn agrees(layout: Layout, written: Overlay, entry: Entry) -> Bool {
   cluster == last_link and checksum(layout, written, entry) == entry.checksum
 }
 
-fn checksum(layout: Layout, written: Overlay, entry: Entry) -> u32 {
+fn checksum(layout: Layout, written: Overlay, entry: Entry) -> u64 {
   proved require has_arrived(layout, written, entry)
 
-  claim result == crc.crc32_of(0, contents(layout, written, entry))
+  claim result == xxh.xxh64_spec(contents(layout, written, entry), 0)
 
-  var cluster = entry.first_cluster, sum: u32 = 0
+  var cluster = entry.first_cluster, hash = xxh.Xxh64()
+  spec start = hash
   for index in 0..Int(entry.size).ceil_div(sector_size) {
-    invariant sum == crc.crc32_of(0, gathered(layout, written, entry, index))
+    invariant if index == 0 {
+      identical(hash, start)
+    } else {
+      hash.is_after_add(start, gathered(layout, written, entry, index))
+    }
 
+    spec before = hash
     piece = step(layout, written, entry, index, edit cluster) else never
-    sum = crc.crc32(sum, piece)
+    hash.add(piece)
+    proof if index > 0 {
+      xxh.adds_join64(start, before, hash, gathered(layout, written, entry, index), piece)
+    }
   }
 
-  sum
+  proof if entry.size > 0 {
+    xxh.adds_concatenate64(start, hash, contents(layout, written, entry), [])
+  }
+
+  proof xxh.new_matches_spec64(start, 0, contents(layout, written, entry))
+  hash.digest()
 }
 
 // Copies a file to the start of a buffer.
@@ -93,7 +107,7 @@ pub fn link(layout: Layout, written: Overlay, cluster: u32) -> u32 {
 
 pub spec fn is_whole(layout: Layout, written: Overlay, entry: Entry) -> Bool {
   has_arrived(layout, written, entry)
-    and crc.crc32_of(0, contents(layout, written, entry)) == entry.checksum
+    and xxh.xxh64_spec(contents(layout, written, entry), 0) == entry.checksum
 }
 
 // The chain ends just where the file does, and every sector on the way has been written.

@@ -5,8 +5,8 @@ const end = 0xffff_ffff
 fn file(size: Size) -> List<u8> { List.filled_by(size, at => u8(at % 251)) }
 
 fn entry_of(bytes: [u8], first_cluster: u32) -> Entry {
-  checksum = crc.crc32(0, bytes)
-  Entry { name: [0; 48], is_read_only: false, first_cluster, size: u32(bytes.size), checksum }
+  checksum = xxh.xxh64(bytes)
+  Entry { name: [0; 44], is_read_only: false, first_cluster, size: u32(bytes.size), checksum }
 }
 
 fn Overlay.set_link(edit self, cluster: u32, next: u32) {

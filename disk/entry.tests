@@ -7,8 +7,8 @@ fn named(name: [u8]) -> Entry {
 test "an entry, worked by hand" {
   var bytes = [u8(0); 64]
   named("a.rcp").encode(edit bytes)
-  expect bytes[..48] == concat(["a.rcp", List.filled(43, u8(0))])
-  expect bytes[48..] == [1, 0, 0, 0, 3, 0, 0, 0, 2, 1, 0, 0, 0xd4, 0xc3, 0xb2, 0xa1]
+  expect bytes[..44] == concat(["a.rcp", List.filled(39, u8(0))])
+  expect bytes[44..] == [1, 0, 0, 0, 3, 0, 0, 0, 2, 1, 0, 0, 0xd4, 0xc3, 0xb2, 0xa1, 0, 0, 0, 0]
 }
 
 test "decoding undoes encoding" (entry: Entry) {
@@ -20,12 +20,12 @@ test "decoding undoes encoding" (entry: Entry) {
 test "an entry of an unknown kind is unused" {
   var bytes = [u8(0); 64]
   named("a.rcp").encode(edit bytes)
-  bytes[48] = each(0, 3, 255)
+  bytes[44] = each(0, 3, 255)
   expect Entry.decode(bytes) is none
 }
 
 test "a name may be in any language, and may fill its field" {
-  name = each("crème brûlée.rcp", "藍.rcp", "x".repeat(48))
+  name = each("crème brûlée.rcp", "藍.rcp", "x".repeat(44))
   expect valid_name(named(name).name) == name
 }
 

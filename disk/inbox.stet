@@ -3,7 +3,7 @@
 // It keeps no picture of a save in progress. It only looks at the sectors as they are now, so the
 // order in which they arrived can't matter.
 
-import crc
+import xxh
 import ./chain
 import ./entry { Entry, entry_size, valid_name }
 import ./layout { Layout, Sector, SlotCount, entries_per_sector, sector_size }
@@ -30,7 +30,7 @@ pub fn Recipe.copy_to(self, edit buffer: [u8]) {
 
 pub fn Recipe.contents(self) -> List<u8> {
   claim result == chain.contents(@layout, @written, @entry)
-  claim result.size == @entry.size and crc.crc32(0, result) == @entry.checksum
+  claim result.size == @entry.size and xxh.xxh64(result) == @entry.checksum
 
   var contents = List.filled(@size(), u8(0))
   @copy_to(edit contents)

@@ -1,7 +1,7 @@
 // The file that shows a measurement. It's computed whenever it's needed, and never stored.
 
-import crc
 import time
+import xxh
 import ./entry { Entry, name_size }
 import ./layout { ReadingCount }
 
@@ -37,7 +37,7 @@ pub fn entry_for(measurement: Measurement, index: ReadingCount, first_cluster: u
 
   var file = [u8(0); max_file_size]
   size = write_file(measurement, edit file)
-  checksum = crc.crc32(0, file[..size])
+  checksum = xxh.xxh64(file[..size])
   Entry { name, is_read_only: true, first_cluster, size: u32(size), checksum }
 }
 

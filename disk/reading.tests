@@ -50,6 +50,6 @@ test "an entry describes its file" {
   entry = entry_for(sage, 41, 7)
   expect valid_name(entry.name) == "reading-0000000042.csv"
   expect entry.is_read_only and entry.first_cluster == 7 and entry.size == 69
-  expect entry.checksum == 0x8073a14c  // From Python's zlib.crc32.
+  expect entry.checksum == 0xa3a8_98db_8f8e_1d51  // From a separate XXH64 in Python.
   expect valid_name(entry_for(sage, 1_999_999_999, 7).name) == "reading-2000000000.csv"
 }

@@ -1,10 +1,10 @@
 // Runs the drive at full size, checks its answers and its memory, and prints how long it took.
 
-import crc
 import random
 import thumbdrive { Drive, Measurement }
 import time
 import unix { Process }
+import xxh
 import ../host { Host }
 
 const reading_count = 1_000_000
@@ -59,9 +59,9 @@ fn read_everything(drive: Drive) {
   timed("readings, with their entries", reading_count, () => {
     for number in directory..data {
       for entry in drive.read(number).chunks(64) {
-        if entry[48] == 0 { continue }
-        file = drive.read(data + 2 * (Int(entry.load_le32(52)) - 1))
-        check(crc.crc32(0, file[..entry.load_le32(56)]) == entry.load_le32(60), "a checksum")
+        if entry[44] == 0 { continue }
+        file = drive.read(data + 2 * (Int(entry.load_le32(48)) - 1))
+        check(xxh.xxh64(file[..entry.load_le32(52)]) == entry.load_le64(56), "a checksum")
         files += 1
       }
     }

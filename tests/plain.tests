@@ -1,8 +1,8 @@
 // A plain version of the drive, which keeps every byte of it. It's written from FORMAT.md, and
 // calls none of the drive's code.
 
-import crc
 import time
+import xxh
 import ../thumbdrive { Measurement }
 
 // The parts' positions are in bytes.
@@ -41,10 +41,10 @@ pub fn PlainDrive.new(header: [u8; 512], measurements: [Measurement], slots: Int
 
     entry = drive.directory + 64 * (free.round_up(8) + index)
     drive.put(entry, "reading-{(index + 1).zero_pad(10)}.csv")
-    drive.image[entry + 48] = 2
-    drive.image.store_le32(entry + 52, u32(cluster))
-    drive.image.store_le32(entry + 56, u32(file.size))
-    drive.image.store_le32(entry + 60, crc.crc32(0, file))
+    drive.image[entry + 44] = 2
+    drive.image.store_le32(entry + 48, u32(cluster))
+    drive.image.store_le32(entry + 52, u32(file.size))
+    drive.image.store_le64(entry + 56, xxh.xxh64(file))
   }
 
   drive
@@ -82,10 +82,10 @@ pub fn PlainDrive.write(edit self, number: Int, bytes: [u8]) -> Bool {
 pub fn PlainDrive.deliver(edit self) -> List<(Text, List<u8>)> {
   var recipes = List<(Text, List<u8>)>()
   for at in @waiting() {
-    field = @image[at..][..48]
+    field = @image[at..][..44]
     name = field.trim_end_chars(ascii_set("\u{0}")).utf8() else continue
     if name.bytes.any(byte => byte < 32 or byte is 127 | '/' | '\\') { continue }
-    if @entries().count(other => @image[other..][..48] == field) > 1 { continue }
+    if @entries().count(other => @image[other..][..44] == field) > 1 { continue }
     contents = @contents(at) else continue
     recipes.push((name, contents))
     @delivered.add(at)
@@ -96,26 +96,26 @@ pub fn PlainDrive.deliver(edit self) -> List<(Text, List<u8>)> {
 
 pub fn PlainDrive.waiting(self) -> List<Int> {
   @entries().filter(at => {
-    is_recipe = @image[at..][..48].cut(0).0.lower_ascii().ends_with(".rcp")
-    is_recipe and @image.load_le32(at + 56) > 0 and not @delivered.has(at)
+    is_recipe = @image[at..][..44].cut(0).0.lower_ascii().ends_with(".rcp")
+    is_recipe and @image.load_le32(at + 52) > 0 and not @delivered.has(at)
   })
 }
 
 fn PlainDrive.entries(self) -> List<Int> {
   List
     .filled_by((@data - @directory) / 64, index => @directory + 64 * index)
-    .filter(at => @image[at + 48] is 1 | 2)
+    .filter(at => @image[at + 44] is 1 | 2)
 }
 
 fn PlainDrive.contents(self, entry: Int) -> List<u8>? {
-  var chain = List<Int>(), cluster = Int(@image.load_le32(entry + 52))
+  var chain = List<Int>(), cluster = Int(@image.load_le32(entry + 48))
   while cluster != 0xffff_ffff {
     if cluster < 1 or cluster > @cluster_count or chain.has(cluster) { return none }
     chain.push(cluster)
     cluster = @image.load_le32(@table + 4 * cluster)
   }
 
-  size = Int(@image.load_le32(entry + 56))
+  size = Int(@image.load_le32(entry + 52))
   if chain.size != size.ceil_div(1024) { return none }
 
   var contents = List<u8>()
@@ -126,5 +126,5 @@ fn PlainDrive.contents(self, entry: Int) -> List<u8>? {
   }
 
   contents.truncate(size)
-  if crc.crc32(0, contents) == @image.load_le32(entry + 60) { contents } else { none }
+  if xxh.xxh64(contents) == @image.load_le64(entry + 56) { contents } else { none }
 }

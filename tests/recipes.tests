@@ -1,3 +1,4 @@
+import crc
 import ../host { Host, Write }
 import ../thumbdrive { Drive }
 import ./samples { contents }
@@ -106,7 +107,7 @@ test "an empty file, or one with another suffix, isn't a recipe" {
 
 test "a recipe's suffix may be in capitals, and its name may fill the field" {
   var bench = Bench()
-  name = each("SAGE.RCP", "é".repeat(22) + ".rcp")
+  name = each("SAGE.RCP", "é".repeat(20) + ".rcp")
   expect bench.save_and_send(name, "x") == only(name, "x")
 }
 
@@ -167,4 +168,20 @@ test "a recipe that the meter rejects doesn't block the others" {
   }
 
   expect bench.drive.deliver_recipes(reject) succeeds
+}
+
+// Instruments' files often end each block with its own CRC-32. All such files of one size have the
+// same CRC-32, and so does any mix of their blocks.
+fn with_own_checksums(version: u8) -> List<u8> {
+  block = contents(508, version)
+  concat([block, crc.crc32(0, block).le_bytes()]).repeat(3)
+}
+
+test "recipes that have their own checksums are still told apart" {
+  for order in 0..120 {
+    var bench = Bench()
+    _ = bench.save_and_send("a.rcp", with_own_checksums(1))
+    writes = in_order(bench.save("a.rcp", with_own_checksums(2)), order)
+    expect bench.send(writes) == only("a.rcp", with_own_checksums(2))
+  }
 }
