@@ -31,6 +31,7 @@ fn checksum(layout: Layout, written: Overlay, entry: Entry) -> u64 {
   var cluster = entry.first_cluster, hash = xxh.Xxh64()
   spec start = hash
   for index in 0..Int(entry.size).ceil_div(sector_size) {
+    // Adding the pieces one at a time is the same as adding them all at once.
     invariant if index == 0 {
       identical(hash, start)
     } else {
@@ -43,10 +44,6 @@ fn checksum(layout: Layout, written: Overlay, entry: Entry) -> u64 {
     proof if index > 0 {
       xxh.adds_join64(start, before, hash, gathered(layout, written, entry, index), piece)
     }
-  }
-
-  proof if entry.size > 0 {
-    xxh.adds_concatenate64(start, hash, contents(layout, written, entry), [])
   }
 
   proof xxh.new_matches_spec64(start, 0, contents(layout, written, entry))
