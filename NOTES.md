@@ -22,3 +22,18 @@
 4. A recipe that I saved reaches the meter once, in whatever order my computer wrote its sectors.
 5. Nothing that my computer writes changes a measurement.
 6. The drive takes the same small amount of memory, however large it looks and whatever I do to it.
+
+## Other rules
+- Saving a recipe again with the same name and bytes leaves its entry as it was, so it isn't delivered
+  again. Renaming it, or deleting it and then saving it, does deliver it again.
+- A recipe that's replaced or deleted before the meter asks for recipes is never delivered.
+- Deleting a recipe on the drive tells the meter nothing.
+- A recipe that the meter's `receive` fails on counts as delivered.
+- A recipe with an invalid name, or whose name another entry has, counts as waiting until that changes.
+- Deleting a file frees no slots, since its sectors still have to read back. Its clusters can be
+  written again at no cost.
+- A write outside the free space, such as over a reading, takes a slot too. So a host that makes some
+  can be refused a later write, though the table still shows free space.
+- A header, table or directory sector that's written just as the drive computes it takes no slot.
+- Writing over the header changes what the host reads there, and doesn't move the drive's parts.
+- A reading's number is its position in the meter's list, and its time is in UTC.

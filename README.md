@@ -46,3 +46,35 @@ fn main() {
 
 A `Host` has `list`, `read`, `save`, `rename`, `delete` and `flush`. demo/main.stet is a longer
 example, which `stet build demo/main.stet -o tmp/demo` builds.
+
+On a desktop, a sector takes 10 to 200 ns to read or write. Each `deliver_recipes` looks again at the
+recipes that are still arriving, at up to 0.2 µs for each KiB of them. That's nothing with 64 slots,
+but if recipes run to megabytes, call it when the host pauses and not after every write.
+
+## What's proved
+- A write that's accepted reads back as written, and changes no other sector. One that's refused
+  changes nothing. A write is only refused if it's off the drive, or needs a slot and none is left.
+- Adding a measurement or delivering recipes changes no sector. So until the meter is unplugged, an
+  unwritten sector always reads the same.
+- No write or delivery changes a measurement, and `disconnect` gives back the list as it stands.
+- A delivered recipe's entry is in the directory. Its chain, as the host would read it, ends just
+  where the file does, and each of its data sectors has been written. The meter gets exactly those
+  bytes, and they have the entry's size and checksum. That this rules out a mix of two saves rests on
+  the checksum, which is 64 bits of XXH64.
+- Nothing that a host sends can make the drive panic. Reading, writing, delivering and `copy_to` never
+  allocate, so the drive needs no more memory than `connect` gave it, apart from new measurements.
+
+The proofs about delivery are for a `receive` that can't fail.
+
+## What's only tested
+- That a whole recipe does get delivered, and just once. Small saves are tried in every order. Long
+  random sessions, with honest and with scribbling hosts, are compared with a plain version that
+  keeps the whole disk.
+- That the computed sectors, the entries' fields and the rules for names are what FORMAT.md says.
+- That a host which keeps to the free space is never refused a write.
+- That memory doesn't depend on the apparent size. That's measured on 2 TiB with a million readings.
+- The simulated host.
+
+## What's checked as it runs
+These are a caller's mistakes, and panic: a write that isn't 512 bytes, a buffer that's too small for
+`copy_to`, a size or a count of slots that's out of range, and over two billion measurements.
