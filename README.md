@@ -63,6 +63,9 @@ but if recipes run to megabytes, call it when the host pauses and not after ever
   the checksum, which is 64 bits of XXH64.
 - Nothing that a host sends can make the drive panic. Reading, writing, delivering and `copy_to` never
   allocate, so the drive needs no more memory than `connect` gave it, apart from new measurements.
+- The heap that `connect` takes is limited by `slots` alone, and not by the readings or the apparent
+  size. The limit is 1,056 bytes a slot and 1,056 more, since the prover allows for an allocator that
+  doubles each block.
 
 The proofs about delivery are for a `receive` that can't fail.
 
@@ -72,7 +75,8 @@ The proofs about delivery are for a `receive` that can't fail.
   keeps the whole disk.
 - That the computed sectors, the entries' fields and the rules for names are what FORMAT.md says.
 - That a host which keeps to the free space is never refused a write.
-- That memory doesn't depend on the apparent size. That's measured on 2 TiB with a million readings.
+- That `connect` asks for exactly 528 bytes a slot, and that a new measurement takes only its place in
+  the list. The whole process's memory, with its stack, is measured on 2 TiB with a million readings.
 - The simulated host.
 
 ## What's checked as it runs

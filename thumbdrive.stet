@@ -8,6 +8,7 @@ pub module
 // Whatever a host sends, the meter has to keep running. This covers the modules in disk/ too.
 must not panic
 
+import cost
 import ./disk/chain
 import ./disk/inbox { Inbox }
 import ./disk/layout { Layout }
@@ -61,6 +62,10 @@ pub fn Drive.connect(
   claim result.measurements == old measurements and result.free_slots() == slots
   claim result.sector_count() >= min_sectors
 
+  // Neither the readings nor the apparent size is in this limit. A slot takes 528 bytes, and the
+  // prover allows for an allocator that doubles each block.
+  claim cost.memory() <= 2 * 528 * (slots + 1)
+
   Drive {
     layout: Layout(measurements.size, min_sectors, slots),
     written: Overlay(slots),
@@ -72,6 +77,7 @@ pub fn Drive.connect(
 // Unplugs the meter, and gives back its list. All that the host wrote is forgotten.
 pub fn Drive.disconnect(take self) -> List<Measurement> {
   claim result == old @measurements
+  claim never allocates
 
   take @measurements
 }

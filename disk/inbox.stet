@@ -3,6 +3,7 @@
 // It keeps no picture of a save in progress. It only looks at the sectors as they are now, so the
 // order in which they arrived can't matter.
 
+import cost
 import xxh
 import ./chain
 import ./entry { Entry, entry_size, valid_name }
@@ -43,6 +44,8 @@ type EntryIndex = Int where 0 <= it < entries_per_sector
 pub type Inbox { delivered: List<[Bool; entries_per_sector]> }
 
 pub fn Inbox.new(slots: SlotCount) -> Inbox {
+  claim cost.memory() <= 16 * (slots + 1)
+
   Inbox { delivered: List.filled(slots, [false; entries_per_sector]) }
 }
 

@@ -116,10 +116,11 @@ fn main() {
   flood(edit drive)
   check(drive.disconnect().size == reading_count, "the count of measurements")
 
-  // A copy of the list would take 24 MB. The margin is for the program's own code and stack.
+  // The drive takes 33 KiB, and the rest of the margin is for the program's own code and stack.
+  // A byte for each reading, or for each MiB of the drive, would go over it.
   growth = peak_memory() - before
   Console.print("memory grew by {growth / 1024} KiB")
-  check(growth < 4 << 20, "the memory")
+  check(growth < 768 << 10, "the memory")
 
   save_largest(64, saves: 2)
   save_largest(2048, saves: 2)

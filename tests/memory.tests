@@ -1,0 +1,31 @@
+// Counts the bytes that the drive asks the heap for. The claim on `connect` is a looser limit,
+// since it allows for an allocator that rounds each block up.
+
+import sim
+import ../thumbdrive { Drive, max_sectors }
+import ./samples
+
+test "connecting takes 528 bytes a slot, whatever the drive's size and its readings" {
+  var measurements = samples.measurements(each(0, 1, 10_000))
+  min_sectors = each(0, 1 << 21, max_sectors)
+  slots = each(5, 64, 0xffff)
+  taken = sim.bytes_allocated(() => {
+    drive = Drive.connect(replace(edit measurements, []), min_sectors, slots)
+    measurements = drive.disconnect()
+  })
+
+  expect taken == 528 * slots
+}
+
+test "by default, connecting takes 33 KiB" {
+  expect sim.bytes_allocated(() => _ = Drive.connect([], max_sectors)) == 33 * 1024
+}
+
+test "a new measurement takes no memory beyond its place in the list" {
+  var measurements = samples.measurements(3)
+  measurements.reserve(100)
+  more = samples.measurements(50)
+  var drive = Drive.connect(measurements, max_sectors)
+  expect sim.bytes_allocated(() => for measurement in more { drive.add_measurement(measurement) })
+    == 0
+}
