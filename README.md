@@ -54,6 +54,9 @@ but if recipes run to megabytes, call it when the host pauses and not after ever
 ## What's proved
 - A write that's accepted reads back as written, and changes no other sector. One that's refused
   changes nothing. A write is only refused if it's off the drive, or needs a slot and none is left.
+- A host that only writes in the free space is never refused. That's any cluster that a new
+  connection shows as free, its link, and any directory sector that shows an unused entry, even after
+  the last reading. It may also flush any header, table or directory sector that it hasn't changed.
 - Adding a measurement or delivering recipes changes no sector. So until the meter is unplugged, an
   unwritten sector always reads the same.
 - No write or delivery changes a measurement, and `disconnect` gives back the list as it stands.
@@ -74,7 +77,7 @@ The proofs about delivery are for a `receive` that can't fail.
   random sessions, with honest and with scribbling hosts, are compared with a plain version that
   keeps the whole disk.
 - That the computed sectors, the entries' fields and the rules for names are what FORMAT.md says.
-- That a host which keeps to the free space is never refused a write.
+- How much free space there is. It's only proved that there's at least one cluster.
 - That `connect` asks for exactly 528 bytes a slot, and that a new measurement takes only its place in
   the list. The whole process's memory, with its stack, is measured on 2 TiB with a million readings.
 - The simulated host.

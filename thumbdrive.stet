@@ -5,6 +5,8 @@
 
 pub module
 
+part rules/free_space
+
 // Whatever a host sends, the meter has to keep running. This covers the modules in disk/ too.
 must not panic
 
@@ -48,6 +50,7 @@ pub unique type Drive {
   inbox: Inbox,
 }
   claim @layout.reading_count <= @measurements.size and @inbox.capacity() == @written.capacity()
+  claim @layout.free_space().size <= @written.capacity()
 
 // Plugs the meter in. The drive appears to have `min_sectors`, or more if its readings need them.
 // It sets aside memory for `slots` written sectors, and never takes more.
@@ -61,6 +64,7 @@ pub fn Drive.connect(
 
   claim result.measurements == old measurements and result.free_slots() == slots
   claim result.sector_count() >= min_sectors
+  claim result.is_new() and result.has_kept_to_free_space()
 
   // Neither the readings nor the apparent size is in this limit. A slot takes 528 bytes, and the
   // prover allows for an allocator that doubles each block.
@@ -88,6 +92,7 @@ pub fn Drive.add_measurement(edit self, measurement: Measurement) {
   claim @measurements == old @measurements + [measurement]
   claim @sector_count() == (old self).sector_count()
   claim every number in 0..@sector_count() { @read(number) == (old self).read(number) }
+  claim identical(self, Drive { ..old self, measurements: @measurements })
 
   @measurements.push(measurement)
 }
@@ -120,6 +125,20 @@ pub fn Drive.write(edit self, number: Int, bytes: [u8]) fails NoSuchSector | Ful
   claim (fails NoSuchSector) == (not 0 <= number < @sector_count())
   claim if fails Full { @free_slots() == 0 and not @has_slot_for(number) }
   claim @free_slots() >= (old self).free_slots() - Int(not (old self).has_slot_for(number))
+
+  // A host that has always kept to the free space is never refused. It may also flush any of the
+  // header, the table and the directory that it hasn't changed.
+  claim if (old self).has_kept_to_free_space() and @is_free_space(number) {
+    succeeds and @has_kept_to_free_space()
+  } by {
+    overlay.has_room_for(old @written, number, @layout.free_space())
+  }
+
+  claim if 0 <= number < @layout.data_start and (old self).read(number) == bytes {
+    succeeds and @has_kept_to_free_space() == (old self).has_kept_to_free_space()
+  }
+
+  claim @layout == old @layout
   claim never allocates
 
   if not 0 <= number < @layout.sector_count { fail NoSuchSector { number } }
@@ -152,6 +171,7 @@ pub fn Drive.deliver_recipes<E>(edit self, receive: fn(Recipe) fails E) fails E 
   claim @measurements == old @measurements
   claim @sector_count() == (old self).sector_count()
   claim every number in 0..@sector_count() { @read(number) == (old self).read(number) }
+  claim identical(self, Drive { ..old self, inbox: @inbox })
 
   @inbox.deliver(@layout, @written, receive)
 }

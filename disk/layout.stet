@@ -46,11 +46,7 @@ pub fn Layout.new(
 ) -> Layout {
   claim result.reading_count == reading_count and result.sector_count >= min_sectors
 
-  // The free clusters fit in the slots, along with their links and the spare entries.
-  claim result.free_clusters * sectors_per_cluster
-      + (result.free_clusters / links_per_sector + 1)
-      + (result.first_reading_entries - result.directory_start)
-    <= slots
+  claim result.free_clusters >= 1 and result.free_space().size <= slots
 
   free_clusters = clusters_that_fit(slots)
   spare_entry_sectors = free_clusters.ceil_div(entries_per_sector)
@@ -74,8 +70,33 @@ pub fn Layout.new(
   }
 }
 
+// Every sector that a host may have to write to use the free clusters and the unused entries: their
+// links, the spare entries, any entries after the last reading's, and the clusters themselves.
+pub spec fn Layout.free_space(self) -> [Int] {
+  claim every number: Int {
+    result.has(number)
+      == (1 <= number <= 1 + @free_clusters / 128
+        or @directory_start <= number < @first_reading_entries
+        or @first_reading_entries + @reading_count / 8 <= number < @data_start + 2 * @free_clusters)
+  }
+
+  span(1, 1 + @free_clusters / 128 + 1)
+    + span(@directory_start, @first_reading_entries)
+    + span(@first_reading_entries + @reading_count / 8, @data_start)
+    + span(@data_start, @data_start + 2 * @free_clusters)
+}
+
+spec fn span(start: Int, end: Int) -> [Int] {
+  decreases end - start
+  claim result.size == max(end - start, 0)
+  claim every number: Int { result.has(number) == (start <= number < end) }
+
+  if start < end { span(start, end - 1) + [end - 1] } else { [] }
+}
+
 // How many clusters a host can fill with this many slots. Each takes its own sectors and a share of
-// a table sector and of a directory sector. Two slots are set aside for rounding those shares up.
+// a table sector and of a directory sector. Two slots are set aside. Rounding those shares up never
+// takes both, which leaves one for the sector that has the last reading's entry.
 fn clusters_that_fit(slots: SlotCount) -> Int {
   slots_per_table_sector =
     links_per_sector * sectors_per_cluster + 1 + links_per_sector / entries_per_sector
@@ -89,10 +110,20 @@ pub fn Layout.cluster_start(self, cluster: u32) -> Int {
 }
 
 pub fn Layout.write_header(self, edit out: Sector) {
+  claim @is_described_by(out)
+
   out[..8].copy_from("PRETEND1")
   out.store_le32(8, u32(@sector_count))
   out.store_le32(12, table_start)
   out.store_le32(16, u32(@directory_start))
   out.store_le32(20, u32(@data_start))
   out.store_le32(24, u32(@cluster_count))
+}
+
+pub spec fn Layout.is_described_by(self, header: Sector) -> Bool {
+  header.load_le32(8) == @sector_count
+    and header.load_le32(12) == 1
+    and header.load_le32(16) == @directory_start
+    and header.load_le32(20) == @data_start
+    and header.load_le32(24) == @cluster_count
 }

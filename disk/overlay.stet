@@ -91,3 +91,19 @@ fn Overlay.position(self, number: Int) -> Size {
 
   @index[..@used].partition_point(held => held.number < number)
 }
+
+// Whether all the sectors that have been kept are among these.
+pub spec fn Overlay.is_within(self, numbers: [Int]) -> Bool {
+  every number: Int { @get(number) is none or numbers.has(number) }
+}
+
+// If there are as many slots as sectors that may be written, the slots can't run out.
+pub proof fn has_room_for(written: Overlay, number: Int, numbers: [Int]) {
+  require written.is_within(numbers), numbers.has(number), numbers.size <= written.capacity()
+
+  claim written.get(number) is not none or written.room() > 0
+
+  held = written.index[..written.used]
+  prove every one in held { written.get(one.number) is not none }
+  pigeonhole(held, one => Int(one.number), numbers)
+}

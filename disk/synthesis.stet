@@ -20,6 +20,15 @@ pub fn sector(layout: Layout, readings: [Measurement], number: Int) -> Sector {
     }
   }
 
+  claim if number == 0 { layout.is_described_by(result) }
+  claim if layout.first_reading_entries <= number < layout.data_start {
+    every at in 0..entries_per_sector {
+      if (number - layout.first_reading_entries) * entries_per_sector + at < readings.size {
+        result[64 * at + 44] == 2
+      }
+    }
+  }
+
   var out = [u8(0); sector_size]
   if number >= layout.data_start {
     write_data(layout, readings, number - layout.data_start, edit out)
@@ -63,6 +72,10 @@ simd fn write_links(layout: Layout, offset: Size, edit out: Sector) {
 
 fn write_entries(layout: Layout, readings: [Measurement], offset: Size, edit out: Sector) {
   proved require readings.size == layout.reading_count
+
+  claim every at in 0..entries_per_sector {
+    if offset * entries_per_sector + at < readings.size { out[64 * at + 44] == 2 }
+  }
 
   first = offset * entries_per_sector
   for index in first..min(first + entries_per_sector, readings.size) {
