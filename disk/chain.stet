@@ -8,10 +8,11 @@ import ./synthesis { last_link }
 
 // Whether a file's entry, its chain and all of its data sectors agree.
 pub fn agrees(layout: Layout, written: Overlay, entry: Entry) -> Bool {
-  claim if result { is_whole(layout, written, entry) }
+  claim result == is_whole(layout, written, entry)
 
   // A file can't be larger than all that was written. This also cuts short a chain that loops.
   sectors = Int(entry.size).ceil_div(sector_size)
+  proof if has_arrived(layout, written, entry) { fits_in_slots(layout, written, entry) }
   if sectors > written.used { return false }
 
   // Most files that are asked about are still arriving, so the checksum is left until last.
@@ -144,4 +145,61 @@ pub spec fn gathered(layout: Layout, written: Overlay, entry: Entry, sectors: In
 spec fn cluster_after(layout: Layout, written: Overlay, entry: Entry, sectors: Int) -> u32 {
   links = if sectors == sector_count(entry) { (sectors + 1) / 2 } else { sectors / 2 }
   cluster_at(layout, written, entry, links)
+}
+
+// A chain that ends has no loop, so each of its sectors has a slot of its own.
+proof fn fits_in_slots(layout: Layout, written: Overlay, entry: Entry) {
+  require has_arrived(layout, written, entry)
+
+  claim sector_count(entry) <= written.used
+
+  numbers = range_list(0, sector_count(entry)).map(index => {
+    layout.data_start + 2 * (Int(cluster_at(layout, written, entry, index / 2)) - 1) + index % 2
+  })
+
+  prove every later in 0..numbers.size {
+    every index in 0..later { numbers[index] != numbers[later] }
+  } by {
+    has_no_loop(layout, written, entry, index / 2, later / 2)
+  }
+
+  prove every index in 0..numbers.size {
+    has_sector(layout, written, entry, index) and written.get(numbers[index]) is not none
+  }
+
+  overlay.each_takes_a_slot(written, numbers)
+}
+
+proof fn has_no_loop(layout: Layout, written: Overlay, entry: Entry, first: Int, second: Int) {
+  spec length = (sector_count(entry) + 1) / 2
+
+  require has_arrived(layout, written, entry), 0 <= first <= second < length
+
+  claim first == second
+    or cluster_at(layout, written, entry, first) != cluster_at(layout, written, entry, second)
+
+  // Otherwise the chain would reach its end from the first one too soon.
+  go_on_together(layout, written, entry, first, second, length - second)
+  prove first == second or has_sector(layout, written, entry, 2 * (first + length - second))
+}
+
+proof fn go_on_together(
+  layout: Layout,
+  written: Overlay,
+  entry: Entry,
+  first: Int,
+  second: Int,
+  links: Int,
+) {
+  require first >= 0, second >= 0, links >= 0
+  decreases links
+
+  claim if cluster_at(layout, written, entry, first) == cluster_at(layout, written, entry, second) {
+    cluster_at(layout, written, entry, first + links)
+      == cluster_at(layout, written, entry, second + links)
+  }
+
+  if links > 0 {
+    go_on_together(layout, written, entry, first, second, links - 1)
+  }
 }

@@ -107,3 +107,19 @@ pub proof fn has_room_for(written: Overlay, number: Int, numbers: [Int]) {
   prove every one in held { written.get(one.number) is not none }
   pigeonhole(held, one => Int(one.number), numbers)
 }
+
+pub proof fn each_takes_a_slot(written: Overlay, numbers: [Int]) {
+  require numbers.all_distinct(number => number)
+  require every number in numbers {
+    0 <= number <= 0xffff_ffff and written.get(number) is not none
+  }
+
+  claim numbers.size <= written.used
+
+  pigeonhole_in_range(
+    numbers,
+    number => if 0 <= number <= 0xffff_ffff { Int(written.position(number)) } else { 0 },
+    0,
+    written.used,
+  )
+}
