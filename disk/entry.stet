@@ -11,6 +11,8 @@ const checksum_at = 56
 const writable_file = 1
 const read_only_file = 2
 
+const recipe_suffix = ".rcp"
+
 // The name is padded with zeros. The checksum is an XXH64 and not a CRC, because files that end in
 // their own CRC all have the same one, and a recipe may be such a file.
 pub data Entry {
@@ -24,6 +26,15 @@ pub data Entry {
 // Returns none if the entry is unused.
 pub fn Entry.decode(bytes: [u8]) -> Entry? {
   require bytes.size == entry_size
+
+  // The claims in this file repeat FORMAT.md's numbers, and don't use the constants above.
+  claim (result is not none) == (bytes[44] is 1 | 2)
+  claim if result is some(entry) {
+    entry.name == bytes[..44]
+      and entry.first_cluster == bytes.load_le32(48)
+      and entry.size == bytes.load_le32(52)
+      and entry.checksum == bytes.load_le64(56)
+  }
 
   kind = bytes[kind_at]
   if kind != writable_file and kind != read_only_file { return none }
@@ -52,8 +63,36 @@ pub fn Entry.encode(self, edit out: [u8]) {
 // Returns an entry's name without its padding, or none if the format doesn't allow it. A meter may
 // show a name or use it in a path, and two that differed only in their padding would look the same.
 pub fn valid_name(padded: [u8]) -> Str? {
+  claim (result is not none) == is_valid_name(padded)
+  claim if result is some(name) { name.bytes == unpadded(padded) }
+
   end = padded.find_or_end(0)
   if padded[end..].any(byte => byte != 0) { return none }
   if padded[..end].any(byte => byte is 0..=31 | 127 | '/' | '\\') { return none }
   padded[..end].utf8()
+}
+
+// An empty file isn't a recipe, since hosts often create one before they save into it.
+pub fn Entry.is_recipe(self) -> Bool {
+  claim result == (@size > 0 and has_recipe_suffix(unpadded(@name)))
+
+  @size > 0 and @name[..@name.find_or_end(0)].ends_with_no_case_ascii(recipe_suffix)
+}
+
+pub spec fn unpadded(field: [u8]) -> [u8] { field[..field.find_or_end(0)] }
+
+pub spec fn is_valid_name(field: [u8]) -> Bool {
+  name = unpadded(field)
+  name.utf8() is not none
+    and every byte in name { byte >= 32 and byte != 127 and byte != '/' and byte != '\\' }
+    and every at in name.size..field.size { field[at] == 0 }
+}
+
+pub spec fn has_recipe_suffix(name: [u8]) -> Bool {
+  end = name.size
+  end >= 4
+    and name[end - 4] == '.'
+    and name[end - 3] is 'r' | 'R'
+    and name[end - 2] is 'c' | 'C'
+    and name[end - 1] is 'p' | 'P'
 }

@@ -10,8 +10,6 @@ import ./entry { Entry, entry_size, valid_name }
 import ./layout { Layout, Sector, SlotCount, entries_per_sector, sector_size }
 import ./overlay { Held, Overlay }
 
-const recipe_suffix = ".rcp"
-
 // A file that the host has finished saving. It's read straight from the drive's memory.
 pub type Recipe { pub readonly name: Str, entry: Entry, layout: Layout, written: read Overlay }
   claim chain.is_whole(@layout, @written, @entry)
@@ -97,15 +95,13 @@ pub fn Inbox.count_waiting(self, layout: Layout, written: Overlay) -> Size {
   count
 }
 
-// Returns an entry if it's a recipe's and hasn't been delivered. An empty file isn't a recipe,
-// since hosts often create one before they save into it.
+// Returns an entry if it's a recipe's and hasn't been delivered.
 fn Inbox.waiting_entry(self, written: Overlay, slot: u16, index: EntryIndex) -> Entry? {
   proved require slot < @capacity(), @capacity() == written.capacity()
 
   if @delivered[slot][index] { return none }
   entry = try entry_at(written, slot, index)
-  name = entry.name[..entry.name.find_or_end(0)]
-  if entry.size > 0 and name.ends_with_no_case_ascii(recipe_suffix) { entry } else { none }
+  if entry.is_recipe() { entry } else { none }
 }
 
 fn count_named(layout: Layout, written: Overlay, name: [u8]) -> Size {
