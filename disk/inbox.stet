@@ -6,14 +6,21 @@
 import cost
 import xxh
 import ./chain
-import ./entry { Entry, entry_size, valid_name }
+import ./entry { Entry, entry_size, is_valid_name, valid_name }
 import ./layout { Layout, Sector, SlotCount, entries_per_sector, sector_size }
 import ./overlay { Held, Overlay }
 
 // A file that the host has finished saving. It's read straight from the drive's memory.
-pub type Recipe { pub readonly name: Str, entry: Entry, layout: Layout, written: read Overlay }
+pub type Recipe {
+  pub readonly name: Str,
+  entry: Entry,
+  layout: Layout,
+  written: read Overlay,
+  place: ProofOnly<Place>,
+}
   claim chain.is_whole(@layout, @written, @entry)
-  claim is_listed(@layout, @written, @entry) and valid_name(@entry.name) == @name
+  claim entry_in(@layout, @written, @place) == @entry and valid_name(@entry.name) == @name
+  claim is_ready(@layout, @written, @place)
 
 pub fn Recipe.size(self) -> Size { @entry.size }
 
@@ -36,7 +43,10 @@ pub fn Recipe.contents(self) -> List<u8> {
   contents
 }
 
-type EntryIndex = Int where 0 <= it < entries_per_sector
+pub type EntryIndex = Int where 0 <= it < entries_per_sector
+
+// Where an entry is: the number of its sector, and which of that sector's entries it is.
+pub data Place { number: u32, index: EntryIndex }
 
 // For each slot of the overlay that has a directory sector, which of its entries were delivered.
 pub type Inbox { delivered: List<[Bool; entries_per_sector]> }
@@ -73,11 +83,11 @@ pub fn Inbox.deliver<E>(edit self, layout: Layout, written: Overlay, receive: fn
 
       // While a host replaces one file with another, both entries may be there. Nothing says which
       // is the newer, and delivering both could leave the meter with the older.
-      if count_named(layout, written, entry.name) > 1 { continue }
+      place = Place { number: held.number, index }
+      if is_named_elsewhere(layout, written, place, entry.name) { continue }
 
-      prove lists(written, held.number, index, entry)
       @delivered[held.slot][index] = true
-      receive(Recipe { name, entry, layout, written })
+      receive(Recipe { name, entry, layout, written, place: proof_only(place) })
     }
   }
 }
@@ -104,15 +114,36 @@ fn Inbox.waiting_entry(self, written: Overlay, slot: u16, index: EntryIndex) -> 
   if entry.is_recipe() { entry } else { none }
 }
 
-fn count_named(layout: Layout, written: Overlay, name: [u8]) -> Size {
-  var count: Size = 0
-  for held in directory(layout, written) {
+fn is_named_elsewhere(layout: Layout, written: Overlay, place: Place, name: [u8]) -> Bool {
+  claim result == not has_name_alone(layout, written, place, name)
+
+  sectors = directory(layout, written)
+  for at, held in sectors {
+    invariant every other: Place {
+      if other != place and other.number < next_number(sectors, at) {
+        not has_name(layout, written, other, name)
+      }
+    }
+
     for index in 0..entries_per_sector {
-      if entry_at(written, held.slot, index) is some(entry) and entry.name == name { count += 1 }
+      invariant every other: Place {
+        if other != place and other.number == held.number and other.index < index {
+          not has_name(layout, written, other, name)
+        }
+      }
+
+      other = Place { number: held.number, index }
+      prove entry_in(layout, written, other) == entry_at(written, held.slot, index)
+      if other != place
+          and entry_at(written, held.slot, index) is some(entry)
+          and entry.name == name {
+        prove has_name(layout, written, other, name)
+        return true
+      }
     }
   }
 
-  count
+  false
 }
 
 // The directory sectors that the host has written. The others have only readings.
@@ -126,15 +157,33 @@ fn entry_at(written: Overlay, slot: u16, index: EntryIndex) -> Entry? {
   Entry.decode(written.in_slot(slot).chunk(index, entry_size))
 }
 
-// Whether an entry is in the directory now.
-spec fn is_listed(layout: Layout, written: Overlay, entry: Entry) -> Bool {
-  any number in layout.directory_start..layout.data_start {
-    any index in 0..8 { lists(written, number, index, entry) }
-  }
+// The claims use these definitions, which follow FORMAT.md's words and numbers.
+
+// Whether there's a recipe at this place that meets all the conditions for delivery.
+pub spec fn is_ready(layout: Layout, written: Overlay, place: Place) -> Bool {
+  entry_in(layout, written, place) is some(found)
+    and found.is_recipe()
+    and is_valid_name(found.name)
+    and has_name_alone(layout, written, place, found.name)
+    and chain.is_whole(layout, written, found)
 }
 
-spec fn lists(written: Overlay, number: Int, index: Int, entry: Entry) -> Bool {
-  written.get(number) is some(sector)
-    and 0 <= index < 8
-    and Entry.decode(sector[64 * index..64 * index + 64]) == entry
+// The entry that the host has written at a place in the directory, if it's in use.
+pub spec fn entry_in(layout: Layout, written: Overlay, place: Place) -> Entry? {
+  if not layout.directory_start <= place.number < layout.data_start { return none }
+  sector = try written.get(place.number)
+  Entry.decode(sector[64 * place.index..64 * place.index + 64])
+}
+
+pub spec fn has_name_alone(layout: Layout, written: Overlay, place: Place, name: [u8]) -> Bool {
+  every other: Place { other == place or not has_name(layout, written, other, name) }
+}
+
+pub spec fn has_name(layout: Layout, written: Overlay, place: Place, name: [u8]) -> Bool {
+  entry_in(layout, written, place) is some(found) and found.name == name
+}
+
+// A walk that has passed some of the written sectors is done with every number below this.
+spec fn next_number(sectors: [Held], passed: Int) -> Int {
+  if 0 <= passed < sectors.size { sectors[passed].number } else { 1 << 32 }
 }

@@ -54,6 +54,16 @@ pub fn Overlay.between(self, start: Int, end: Int) -> [Held] {
     start <= held.number < end and @slot_of(held.number) == held.slot
   }
 
+  claim every later in 0..result.size {
+    every at in 0..later { result[at].number < result[later].number }
+  }
+
+  claim every number in start..end {
+    if @get(number) is not none {
+      any held in result { held.number == number }
+    }
+  }
+
   @index[@position(start)..@position(end)]
 }
 
