@@ -65,13 +65,14 @@ but if recipes run to megabytes, call it when the host pauses and not after ever
   where the file does, and each of its data sectors has been written. The meter gets exactly those
   bytes, and they have the entry's size and checksum. That this rules out a mix of two saves rests on
   the checksum, which is 64 bits of XXH64.
+- `deliver_recipes` calls `receive` once for each recipe that meets those conditions and hasn't been
+  delivered, and for no other. If `receive` fails, so does the call. That recipe counts as delivered,
+  and those that it didn't reach are left for the next call.
 - Nothing that a host sends can make the drive panic. Reading, writing, delivering and `copy_to` never
   allocate, so the drive needs no more memory than `connect` gave it, apart from new measurements.
 - The heap that `connect` takes is limited by `slots` alone, and not by the readings or the apparent
   size. The limit is 1,056 bytes a slot and 1,056 more, since the prover allows for an allocator that
   doubles each block.
-
-The proofs about delivery are for a `receive` that can't fail.
 
 ## What's only tested
 - That a whole recipe does get delivered, and just once. Small saves are tried in every order. Long

@@ -1,6 +1,13 @@
 // This file is only here for its proofs, and the package's users can't import it.
+//
+// A generic function is only proved for the closures that it's given. So these give
+// `deliver_recipes` some that can fail and some that can't.
 
-import ./thumbdrive { Drive }
+import ./disk/inbox { Place, place_of, times_handed }
+import ./host  // The rule below has to see every module that a user can import.
+import ./thumbdrive { Drive, Recipe }
+
+pub data Rejected {}
 
 // A meter's whole response to a write. A claim on `deliver_recipes` itself would have to hold for
 // any closure, so this one passes a closure that doesn't allocate.
@@ -11,4 +18,58 @@ pub fn write_and_deliver(edit drive: Drive, number: Int, bytes: [u8; 512], edit 
 
   drive.write(number, bytes)
   drive.deliver_recipes(recipe => if recipe.size() <= buffer.size { recipe.copy_to(edit buffer) })
+}
+
+// The same, for a meter that rejects a recipe that's too large for it.
+pub fn deliver_or_reject(edit drive: Drive, edit buffer: [u8]) fails Rejected {
+  claim never allocates
+  claim never panics
+  claim terminates
+
+  drive.deliver_recipes(recipe => {
+    if recipe.size() > buffer.size { fail Rejected {} }
+    recipe.copy_to(edit buffer)
+  })
+}
+
+// Stands for any meter, since it may accept or reject each recipe as it likes.
+pub port Meter {
+  accepts(place: Place) -> Bool
+}
+
+fn receive(recipe: Recipe) fails Rejected {
+  if not Meter.accepts(place_of(recipe)) { fail Rejected {} }
+}
+
+// The claims on `deliver_recipes` count the calls of `hand_over`. This rule and the next function
+// show that those are just the calls that the meter gets.
+claim before Meter.accepts(_) inside inbox.hand_over { Meter.accepts never called }
+
+fn hand_over_once(recipe: Recipe) fails Rejected {
+  claim Meter.accepts.calls.size == 1 and Meter.accepts(place_of(recipe)) called
+  claim fails == (Meter.accepts returned false)
+
+  inbox.hand_over(place_of(recipe), recipe, receive)
+}
+
+// This is an export so that the rule above covers it.
+export fn ask_for_recipes(edit drive: Drive) fails Rejected {
+  claim before Meter.accepts(place) { (old drive).is_due(place) }
+  claim fails == (inbox.hand_over failed _)
+  claim if succeeds {
+    every place: Place { times_handed(place) == Int((old drive).is_due(place)) }
+  }
+
+  drive.deliver_recipes(receive)
+}
+
+// A meter that rejects one recipe and asks again loses none of the others, and gets none twice.
+fn ask_twice(edit drive: Drive) fails Rejected {
+  claim every place: Place { times_handed(place) <= 1 }
+  claim if succeeds {
+    every place: Place { times_handed(place) == Int((old drive).is_due(place)) }
+  }
+
+  drive.deliver_recipes(receive) catch _ {}
+  drive.deliver_recipes(receive)
 }

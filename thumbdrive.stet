@@ -5,14 +5,14 @@
 
 pub module
 
-part rules/free_space
+part rules/delivery, rules/free_space
 
 // Whatever a host sends, the meter has to keep running. This covers the modules in disk/ too.
 must not panic
 
 import cost
 import ./disk/chain
-import ./disk/inbox { Inbox }
+import ./disk/inbox { Inbox, Place, times_handed }
 import ./disk/layout { Layout }
 import ./disk/overlay { Overlay }
 import ./disk/reading
@@ -172,6 +172,21 @@ pub fn Drive.deliver_recipes<E>(edit self, receive: fn(Recipe) fails E) fails E 
   claim @sector_count() == (old self).sector_count()
   claim every number in 0..@sector_count() { @read(number) == (old self).read(number) }
   claim identical(self, Drive { ..old self, inbox: @inbox })
+
+  // Each recipe that's due is handed over once, and nothing else is. A failure leaves the rest due.
+  claim every place: Place {
+    times_handed(place) == Int((old self).is_due(place) and not @is_due(place))
+  }
+
+  claim every place: Place {
+    @was_delivered(place) == ((old self).was_delivered(place) or times_handed(place) == 1)
+  }
+
+  claim if succeeds {
+    every place: Place { not @is_due(place) }
+  }
+
+  claim fails == (inbox.hand_over failed _)
 
   @inbox.deliver(@layout, @written, receive)
 }

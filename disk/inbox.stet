@@ -16,13 +16,16 @@ pub type Recipe {
   entry: Entry,
   layout: Layout,
   written: read Overlay,
-  place: ProofOnly<Place>,
+  place: Place,
 }
   claim chain.is_whole(@layout, @written, @entry)
   claim entry_in(@layout, @written, @place) == @entry and valid_name(@entry.name) == @name
   claim is_ready(@layout, @written, @place)
 
 pub fn Recipe.size(self) -> Size { @entry.size }
+
+// This isn't a method, since the package's users have no need of it.
+pub fn place_of(recipe: Recipe) -> Place { recipe.place }
 
 // Copies the recipe to the start of a buffer, without allocating.
 pub fn Recipe.copy_to(self, edit buffer: [u8]) {
@@ -75,8 +78,34 @@ pub fn Inbox.deliver<E>(edit self, layout: Layout, written: Overlay, receive: fn
     fails E {
   proved require @capacity() == written.capacity()
 
-  for held in directory(layout, written) {
+  spec start = old self
+  claim @capacity() == start.capacity()
+  claim @has_marked_those_handed(start, layout, written)
+  claim if succeeds {
+    every place: Place { not @is_due(layout, written, place) }
+  }
+
+  claim fails == (hand_over failed _)
+
+  sectors = directory(layout, written)
+  for at, held in sectors {
+    invariant @capacity() == start.capacity()
+    invariant hand_over never failed _
+    invariant @has_marked_those_handed(start, layout, written)
+    invariant every place: Place {
+      if place.number < next_number(sectors, at) { not @is_due(layout, written, place) }
+    }
+
     for index in 0..entries_per_sector {
+      invariant @capacity() == start.capacity()
+      invariant hand_over never failed _
+      invariant @has_marked_those_handed(start, layout, written)
+      invariant every place: Place {
+        if place.number < held.number or (place.number == held.number and place.index < index) {
+          not @is_due(layout, written, place)
+        }
+      }
+
       entry = @waiting_entry(written, held.slot, index) else continue
       if not chain.agrees(layout, written, entry) { continue }
       name = valid_name(entry.name) else continue
@@ -87,9 +116,16 @@ pub fn Inbox.deliver<E>(edit self, layout: Layout, written: Overlay, receive: fn
       if is_named_elsewhere(layout, written, place, entry.name) { continue }
 
       @delivered[held.slot][index] = true
-      receive(Recipe { name, entry, layout, written, place: proof_only(place) })
+      hand_over(place, Recipe { name, entry, layout, written, place }, receive)
     }
   }
+}
+
+// A claim can't name the calls of a closure, so `receive` is only called through this.
+pub fn hand_over<E>(place: Place, recipe: Recipe, receive: fn(Recipe) fails E) fails E {
+  proved require place_of(recipe) == place
+
+  receive(recipe)
 }
 
 pub fn Inbox.count_waiting(self, layout: Layout, written: Overlay) -> Size {
@@ -158,6 +194,32 @@ fn entry_at(written: Overlay, slot: u16, index: EntryIndex) -> Entry? {
 }
 
 // The claims use these definitions, which follow FORMAT.md's words and numbers.
+
+pub spec fn times_handed(place: Place) -> Int { hand_over(place).calls.size }
+
+pub spec fn Inbox.was_delivered(self, written: Overlay, place: Place) -> Bool {
+  written.slot_of(place.number) is some(slot)
+    and slot < @capacity()
+    and @delivered[slot][place.index]
+}
+
+pub spec fn Inbox.is_due(self, layout: Layout, written: Overlay, place: Place) -> Bool {
+  is_ready(layout, written, place) and not @was_delivered(written, place)
+}
+
+// Each call of `hand_over` has marked one more place as delivered, and its recipe was ready.
+spec fn Inbox.has_marked_those_handed(
+  self,
+  start: Inbox,
+  layout: Layout,
+  written: Overlay,
+) -> Bool {
+  every place: Place {
+    Int(@was_delivered(written, place))
+        == Int(start.was_delivered(written, place)) + times_handed(place)
+      and (times_handed(place) == 0 or is_ready(layout, written, place))
+  }
+}
 
 // Whether there's a recipe at this place that meets all the conditions for delivery.
 pub spec fn is_ready(layout: Layout, written: Overlay, place: Place) -> Bool {

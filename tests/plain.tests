@@ -78,10 +78,11 @@ pub fn PlainDrive.write(edit self, number: Int, bytes: [u8]) -> Bool {
   true
 }
 
-// Returns the name and the contents of each recipe that's ready.
-pub fn PlainDrive.deliver(edit self) -> List<(Text, List<u8>)> {
+// Returns the name and the contents of each recipe that's ready, or of the first few.
+pub fn PlainDrive.deliver(edit self, most: Int = Int.max_value()) -> List<(Text, List<u8>)> {
   var recipes = List<(Text, List<u8>)>()
   for at in @waiting() {
+    if recipes.size == most { break }
     field = @image[at..][..44]
     name = field.trim_end_chars(ascii_set("\u{0}")).utf8() else continue
     if name.bytes.any(byte => byte < 32 or byte is 127 | '/' | '\\') { continue }

@@ -46,6 +46,24 @@ fn Session.poll(edit self) {
   @delivered.append(recipes)
 }
 
+data Rejected {}
+
+// Asks for recipes, and rejects the first or the second that comes.
+fn Session.poll_and_reject(edit self) {
+  most = @rng.between(1, 2)
+  var recipes = List<File>(), has_failed = false
+  @drive.deliver_recipes(recipe => {
+    recipes.push((recipe.name, recipe.contents()))
+    if recipes.size == most { fail Rejected {} }
+  }) catch _ {
+    has_failed = true
+  }
+
+  expect recipes == @plain.deliver(most) and has_failed == (recipes.size == most)
+  expect @drive.waiting_recipes() == @plain.waiting().size
+  @delivered.append(recipes)
+}
+
 // Sends one of the writes that are in flight. Only two writes of the same sector keep their order.
 fn Session.send_one(edit self) {
   number = (@rng.choice(@in_flight) else return).number
@@ -143,6 +161,18 @@ test "an honest host's recipes all arrive, and nothing else does" (seed: Int) {
       expect session.delivered.last_where(file => file.0 == name)?.1 == contents
     }
   }
+}
+
+test "a meter that asks seldom and rejects recipes gets the plain version's answers" (seed: Int) {
+  var session = Session(seed, 64)
+  for _ in 0..20 {
+    for _ in 0..session.rng.between(1, 5) { _ = session.change_a_file() }
+    for _ in 0..session.rng.below(40) { session.send_one() }
+    session.poll_and_reject()
+  }
+
+  session.poll()
+  session.compare_everything()
 }
 
 test "a host that scribbles and overfills the drive gets the plain version's answers" (seed: Int) {
