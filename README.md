@@ -68,6 +68,8 @@ but if recipes run to megabytes, call it when the host pauses and not after ever
 - `deliver_recipes` calls `receive` once for each recipe that meets those conditions and hasn't been
   delivered, and for no other. If `receive` fails, so does the call. That recipe counts as delivered,
   and those that it didn't reach are left for the next call.
+- A recipe stays delivered until a write changes its entry, and then it's a new save. So a save to an
+  unused entry arrives once at most, whatever else is written, and it arrives if it ends up whole.
 - Nothing that a host sends can make the drive panic. Reading, writing, delivering and `copy_to` never
   allocate, so the drive needs no more memory than `connect` gave it, apart from new measurements.
 - The heap that `connect` takes is limited by `slots` alone, and not by the readings or the apparent

@@ -4,7 +4,7 @@
 // `deliver_recipes` some that can fail and some that can't.
 
 import ./disk/inbox { Place, place_of, times_handed }
-import ./host  // The rule below has to see every module that a user can import.
+import ./host { Write }
 import ./thumbdrive { Drive, Recipe }
 
 pub data Rejected {}
@@ -71,5 +71,31 @@ fn ask_twice(edit drive: Drive) fails Rejected {
   }
 
   drive.deliver_recipes(receive) catch _ {}
+  drive.deliver_recipes(receive)
+}
+
+// A host saves a file to an entry that was unused. It may send any writes, in any order and however
+// often, as long as those to the entry's sector all have that entry. The meter asks after each
+// write and at the end, and may reject any recipe.
+fn save_arrives_once(edit drive: Drive, writes: [Write], place: Place, entry: [u8; 64]) {
+  proved require drive.is_in_directory(place), drive.entry_bytes(place)[44] == 0
+  proved require not drive.was_delivered(place)
+  proved require every write in writes {
+    write.number != place.number or write.bytes[64 * place.index..64 * place.index + 64] == entry
+  }
+
+  claim times_handed(place) <= 1
+  claim if succeeds and drive.is_ready(place) { times_handed(place) == 1 }
+
+  for write in writes {
+    invariant drive.is_in_directory(place)
+    invariant times_handed(place) == Int(drive.was_delivered(place))
+    invariant drive.entry_bytes(place) == entry
+      or (drive.entry_bytes(place)[44] == 0 and not drive.was_delivered(place))
+
+    drive.write(write.number, write.bytes) catch _ {}
+    drive.deliver_recipes(receive) catch _ {}
+  }
+
   drive.deliver_recipes(receive)
 }

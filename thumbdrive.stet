@@ -51,6 +51,7 @@ pub unique type Drive {
 }
   claim @layout.reading_count <= @measurements.size and @inbox.capacity() == @written.capacity()
   claim @layout.free_space().size <= @written.capacity()
+  claim @inbox.is_clear_from(@written.used)
 
 // Plugs the meter in. The drive appears to have `min_sectors`, or more if its readings need them.
 // It sets aside memory for `slots` written sectors, and never takes more.
@@ -65,6 +66,7 @@ pub fn Drive.connect(
   claim result.measurements == old measurements and result.free_slots() == slots
   claim result.sector_count() >= min_sectors
   claim result.is_new() and result.has_kept_to_free_space()
+  claim every place: Place { not result.was_delivered(place) }
 
   // Neither the readings nor the apparent size is in this limit. A slot takes 528 bytes, and the
   // prover allows for an allocator that doubles each block.
@@ -136,6 +138,20 @@ pub fn Drive.write(edit self, number: Int, bytes: [u8]) fails NoSuchSector | Ful
 
   claim if 0 <= number < @layout.data_start and (old self).read(number) == bytes {
     succeeds and @has_kept_to_free_space() == (old self).has_kept_to_free_space()
+  }
+
+  // A recipe stays delivered for just as long as its entry stays the same.
+  claim every place: Place {
+    if @is_in_directory(place) {
+      @was_delivered(place)
+        == ((old self).was_delivered(place)
+          and @entry_bytes(place) == (old self).entry_bytes(place))
+    }
+  }
+
+  // The drive knows which data sectors have been written, even with the bytes that they had.
+  claim every data in @layout.data_start..@sector_count() {
+    @has_slot_for(data) == ((old self).has_slot_for(data) or (succeeds and data == number))
   }
 
   claim @layout == old @layout

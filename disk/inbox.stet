@@ -56,6 +56,7 @@ pub type Inbox { delivered: List<[Bool; entries_per_sector]> }
 
 pub fn Inbox.new(slots: SlotCount) -> Inbox {
   claim cost.memory() <= 16 * (slots + 1)
+  claim result.is_clear_from(0)
 
   Inbox { delivered: List.filled(slots, [false; entries_per_sector]) }
 }
@@ -66,6 +67,17 @@ pub fn Inbox.capacity(self) -> Size { @delivered.size }
 pub fn Inbox.forget_changed(edit self, slot: u16, before: Sector, after: [u8]) {
   require after.size == sector_size
   proved require slot < @capacity()
+
+  claim @capacity() == (old self).capacity()
+  claim every other in 0..@capacity() {
+    other == slot or @delivered[other] == (old @delivered)[other]
+  }
+
+  claim every index in 0..8 {
+    @delivered[slot][index]
+      == ((old @delivered)[slot][index]
+        and before[64 * index..64 * index + 64] == after[64 * index..64 * index + 64])
+  }
 
   for index in 0..entries_per_sector {
     if before.chunk(index, entry_size) != after.chunk(index, entry_size) {
@@ -80,6 +92,7 @@ pub fn Inbox.deliver<E>(edit self, layout: Layout, written: Overlay, receive: fn
 
   spec start = old self
   claim @capacity() == start.capacity()
+  claim if start.is_clear_from(written.used) { @is_clear_from(written.used) }
   claim @has_marked_those_handed(start, layout, written)
   claim if succeeds {
     every place: Place { not @is_due(layout, written, place) }
@@ -90,6 +103,7 @@ pub fn Inbox.deliver<E>(edit self, layout: Layout, written: Overlay, receive: fn
   sectors = directory(layout, written)
   for at, held in sectors {
     invariant @capacity() == start.capacity()
+    invariant if start.is_clear_from(written.used) { @is_clear_from(written.used) }
     invariant hand_over never failed _
     invariant @has_marked_those_handed(start, layout, written)
     invariant every place: Place {
@@ -98,6 +112,7 @@ pub fn Inbox.deliver<E>(edit self, layout: Layout, written: Overlay, receive: fn
 
     for index in 0..entries_per_sector {
       invariant @capacity() == start.capacity()
+      invariant if start.is_clear_from(written.used) { @is_clear_from(written.used) }
       invariant hand_over never failed _
       invariant @has_marked_those_handed(start, layout, written)
       invariant every place: Place {
@@ -201,6 +216,13 @@ pub spec fn Inbox.was_delivered(self, written: Overlay, place: Place) -> Bool {
   written.slot_of(place.number) is some(slot)
     and slot < @capacity()
     and @delivered[slot][place.index]
+}
+
+// Whether nothing is marked as delivered in this slot or a later one.
+pub spec fn Inbox.is_clear_from(self, first: Size) -> Bool {
+  every slot in first..@capacity() {
+    every index in 0..8 { not @delivered[slot][index] }
+  }
 }
 
 pub spec fn Inbox.is_due(self, layout: Layout, written: Overlay, place: Place) -> Bool {

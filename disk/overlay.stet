@@ -80,6 +80,14 @@ pub fn Overlay.put(edit self, number: u32, bytes: [u8]) -> Bool {
   }
 
   claim every other: Int { other == number or @get(other) == (old self).get(other) }
+  claim every other: Int {
+    other == number or @slot_of(other) == (old self).slot_of(other)
+  }
+
+  claim if result {
+    @slot_of(number) is some(slot) and slot == ((old self).slot_of(number) else old @used)
+  }
+
   claim @capacity() == (old self).capacity() and @used == old @used + Int(result and is_new)
 
   at = @position(number)

@@ -15,3 +15,18 @@ internal spec fn Drive.was_delivered(self, place: Place) -> Bool {
 internal spec fn Drive.is_due(self, place: Place) -> Bool {
   @is_ready(place) and not @was_delivered(place)
 }
+
+internal spec fn Drive.is_in_directory(self, place: Place) -> Bool {
+  @layout.directory_start <= place.number < @layout.data_start
+}
+
+// The 64 bytes that the host would read at this place.
+internal spec fn Drive.entry_bytes(self, place: Place) -> [u8] {
+  claim result.size == 64
+
+  if @read(place.number) returns sector {
+    sector[64 * place.index..64 * place.index + 64]
+  } else {
+    repeated_byte(0, 64)
+  }
+}
