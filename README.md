@@ -60,8 +60,8 @@ but if recipes run to megabytes, call it when the host pauses and not after ever
 - Adding a measurement or delivering recipes changes no sector. So until the meter is unplugged, an
   unwritten sector always reads the same.
 - No write or delivery changes a measurement, and `disconnect` gives back the list as it stands.
-- A delivered recipe's entry is in the directory, with a valid name that ends in `.rcp` and that the
-  host has written in no other entry. Its chain, as the host would read it, ends just
+- A delivered recipe's entry is in the directory, with a valid name that ends in `.rcp` and that no
+  other entry has. Its chain, as the host would read it, ends just
   where the file does, and each of its data sectors has been written. The meter gets exactly those
   bytes, and they have the entry's size and checksum. That this rules out a mix of two saves rests on
   the checksum, which is 64 bits of XXH64.

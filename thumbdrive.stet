@@ -12,6 +12,7 @@ must not panic
 
 import cost
 import ./disk/chain
+import ./disk/entry { Entry, has_recipe_suffix, unpadded }
 import ./disk/inbox { Inbox, Place, times_handed }
 import ./disk/layout { Layout }
 import ./disk/overlay { Overlay }

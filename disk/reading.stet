@@ -31,6 +31,8 @@ pub fn write_file(measurement: Measurement, edit out: [u8]) -> Size {
 
 // The entry for the file of the measurement at this index in the meter's list.
 pub fn entry_for(measurement: Measurement, index: ReadingCount, first_cluster: u32) -> Entry {
+  claim is_reading_name(result.name)
+
   var name = [u8(0); name_size]
   name[..name_template.size].copy_from(name_template)
   _ = put_digits(edit name, name_digits_at, u32(index + 1), name_digits, '.')
@@ -102,4 +104,9 @@ table digit_count(number: u32) -> Size {
   10_000_000..=99_999_999   => 8
   100_000_000..=999_999_999 => 9
   else                      => 10
+}
+
+// A reading's name ends in a "v", which is enough to tell it from any recipe's.
+pub spec fn is_reading_name(field: [u8]) -> Bool {
+  field.size == 44 and field[21] == 'v' and field[22] == 0 and every at in 0..21 { field[at] != 0 }
 }

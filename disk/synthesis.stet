@@ -29,6 +29,8 @@ pub fn sector(layout: Layout, readings: [Measurement], number: Int) -> Sector {
     }
   }
 
+  claim if layout.directory_start <= number < layout.data_start { lists_only_readings(result) }
+
   var out = [u8(0); sector_size]
   if number >= layout.data_start {
     write_data(layout, readings, number - layout.data_start, edit out)
@@ -77,8 +79,13 @@ fn write_entries(layout: Layout, readings: [Measurement], offset: Size, edit out
     if offset * entries_per_sector + at < readings.size { out[64 * at + 44] == 2 }
   }
 
+  claim if lists_only_readings(old out) { lists_only_readings(out) }
+
   first = offset * entries_per_sector
   for index in first..min(first + entries_per_sector, readings.size) {
+    invariant if lists_only_readings(old out) { lists_only_readings(out) }
+    invariant every at in 0..index - first { out[64 * at + 44] == 2 }
+
     entry = reading.entry_for(readings[index], index, u32(layout.free_clusters + 1 + index))
     entry.encode(edit out.chunk(index - first, entry_size))
   }
@@ -88,5 +95,11 @@ fn write_data(layout: Layout, readings: [Measurement], offset: Size, edit out: S
   index = offset / sectors_per_cluster - layout.free_clusters
   if offset % sectors_per_cluster == 0 and readings.get(index) is some(measurement) {
     _ = reading.write_file(measurement, edit out)
+  }
+}
+
+pub spec fn lists_only_readings(sector: Sector) -> Bool {
+  every at in 0..8 {
+    sector[64 * at + 44] == 0 or reading.is_reading_name(sector[64 * at..64 * at + 44])
   }
 }

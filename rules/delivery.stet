@@ -30,3 +30,14 @@ internal spec fn Drive.entry_bytes(self, place: Place) -> [u8] {
     repeated_byte(0, 64)
   }
 }
+
+// The drive only looks for recipes in the sectors that it has kept. This shows that it finds just
+// the entries that the host would, apart from readings, whose names can't be a recipe's.
+internal proof fn entries_are_as_shown(drive: Drive, place: Place) {
+  require drive.is_in_directory(place)
+
+  spec shown = Entry.decode(drive.entry_bytes(place))
+  spec found = inbox.entry_in(drive.layout, drive.written, place)
+  claim found == shown
+    or (found is none and shown is some(file) and not has_recipe_suffix(unpadded(file.name)))
+}
