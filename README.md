@@ -65,6 +65,8 @@ but if recipes run to megabytes, call it when the host pauses and not after ever
   where the file does, and each of its data sectors has been written. The meter gets exactly those
   bytes, and they have the entry's size and checksum. That this rules out a mix of two saves rests on
   the checksum, which is 64 bits of XXH64.
+- Whether a recipe meets those conditions depends only on how the sectors read now, and on which data
+  sectors have been written. The order of the writes doesn't matter.
 - `deliver_recipes` calls `receive` once for each recipe that meets those conditions and hasn't been
   delivered, and for no other. If `receive` fails, so does the call. That recipe counts as delivered,
   and those that it didn't reach are left for the next call.

@@ -5,7 +5,7 @@
 
 import ./disk/inbox { Place, place_of, times_handed }
 import ./host { Write }
-import ./thumbdrive { Drive, Recipe }
+import ./thumbdrive { Drive, Recipe, history_is_ignored }
 
 pub data Rejected {}
 
@@ -98,4 +98,20 @@ fn save_arrives_once(edit drive: Drive, writes: [Write], place: Place, entry: [u
   }
 
   drive.deliver_recipes(receive)
+}
+
+// Two drives that look alike still do after they accept two writes in opposite orders. Any order
+// can be reached by such swaps, so every order leaves the same recipes ready.
+fn swap_two_writes(edit one: Drive, edit other: Drive, first: Write, second: Write, place: Place) {
+  proved require one.looks_like(other), first.number != second.number
+
+  claim if succeeds { one.looks_like(other) }
+  claim if succeeds and one.is_ready(place) { other.is_ready(place) } by {
+    history_is_ignored(one, other, place)
+  }
+
+  one.write(first.number, first.bytes)
+  one.write(second.number, second.bytes)
+  other.write(second.number, second.bytes)
+  other.write(first.number, first.bytes)
 }

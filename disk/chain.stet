@@ -203,3 +203,40 @@ proof fn go_on_together(
     go_on_together(layout, written, entry, first, second, links - 1)
   }
 }
+
+// Whether two overlays have the same links and the same data sectors.
+pub spec fn hold_the_same_files(layout: Layout, one: Overlay, other: Overlay) -> Bool {
+  (every cluster: u32 {
+    cluster > layout.cluster_count or link(layout, one, cluster) == link(layout, other, cluster)
+  })
+    and every number in layout.data_start..layout.sector_count {
+      one.get(number) == other.get(number)
+    }
+}
+
+pub proof fn is_whole_in_both(layout: Layout, one: Overlay, other: Overlay, entry: Entry) {
+  require hold_the_same_files(layout, one, other), is_whole(layout, one, entry)
+
+  claim is_whole(layout, other, entry)
+    and contents(layout, one, entry) == contents(layout, other, entry)
+
+  same_so_far(layout, one, other, entry, sector_count(entry))
+}
+
+proof fn same_so_far(layout: Layout, one: Overlay, other: Overlay, entry: Entry, sectors: Int) {
+  require hold_the_same_files(layout, one, other), has_arrived(layout, one, entry)
+  require 0 <= sectors <= sector_count(entry)
+  decreases sectors
+
+  claim every links in 0..=(sectors + 1) / 2 {
+    cluster_at(layout, one, entry, links) == cluster_at(layout, other, entry, links)
+  }
+
+  claim every index in 0..sectors { has_sector(layout, other, entry, index) }
+  claim gathered(layout, one, entry, sectors) == gathered(layout, other, entry, sectors)
+
+  if sectors > 0 {
+    same_so_far(layout, one, other, entry, sectors - 1)
+    prove has_sector(layout, one, entry, sectors - 1)
+  }
+}

@@ -41,3 +41,49 @@ internal proof fn entries_are_as_shown(drive: Drive, place: Place) {
   claim found == shown
     or (found is none and shown is some(file) and not has_recipe_suffix(unpadded(file.name)))
 }
+
+// Whether two drives read the same everywhere, and have had the same data sectors written.
+internal spec fn Drive.looks_like(self, other: Drive) -> Bool {
+  @layout == other.layout
+    and (every number in 0..@sector_count() {
+      @read(number) returns sector and other.read(number) returns same and sector == same
+    })
+    and every number in @layout.data_start..@sector_count() {
+      @has_slot_for(number) == other.has_slot_for(number)
+    }
+}
+
+// Which recipes are ready depends on the sectors as they are now, and not on how they got that way.
+internal proof fn history_is_ignored(one: Drive, other: Drive, place: Place) {
+  require one.looks_like(other), one.is_ready(place)
+
+  claim other.is_ready(place)
+
+  prove every cluster: u32 {
+    if cluster <= one.layout.cluster_count {
+      chain.link(one.layout, one.written, cluster) == chain.link(one.layout, other.written, cluster)
+    }
+  } by {
+    links_are_the_tables(one, cluster)
+    links_are_the_tables(other, cluster)
+  }
+
+  prove chain.hold_the_same_files(one.layout, one.written, other.written)
+
+  if inbox.entry_in(one.layout, one.written, place) is some(found) {
+    chain.is_whole_in_both(one.layout, one.written, other.written, found)
+    entries_are_as_shown(one, place)
+    entries_are_as_shown(other, place)
+    prove one.entry_bytes(place) == other.entry_bytes(place)
+    prove inbox.entry_in(one.layout, other.written, place) == found
+    prove every elsewhere: Place {
+      if inbox.has_name(one.layout, other.written, elsewhere, found.name) {
+        inbox.has_name(one.layout, one.written, elsewhere, found.name)
+      }
+    } by {
+      entries_are_as_shown(one, elsewhere)
+      entries_are_as_shown(other, elsewhere)
+      prove one.entry_bytes(elsewhere) == other.entry_bytes(elsewhere)
+    }
+  }
+}
