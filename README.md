@@ -72,6 +72,7 @@ but if recipes run to megabytes, call it when the host pauses and not after ever
   and those that it didn't reach are left for the next call.
 - A recipe stays delivered until a write changes its entry, and then it's a new save. So a save to an
   unused entry arrives once at most, whatever else is written, and it arrives if it ends up whole.
+- `waiting_recipes` is 0 just when every recipe that has an entry has been delivered.
 - Nothing that a host sends can make the drive panic. Reading, writing, delivering and `copy_to` never
   allocate, so the drive needs no more memory than `connect` gave it, apart from new measurements.
 - The heap that `connect` takes is limited by `slots` alone, and not by the readings or the apparent

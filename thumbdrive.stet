@@ -210,6 +210,7 @@ pub fn Drive.deliver_recipes<E>(edit self, receive: fn(Recipe) fails E) fails E 
 
 // How many recipes have an entry, but haven't been delivered. They'd be lost by disconnecting now.
 pub fn Drive.waiting_recipes(self) -> Size {
+  claim (result == 0) == every place: Place { not @inbox.is_waiting(@layout, @written, place) }
   claim never allocates
 
   @inbox.count_waiting(@layout, @written)

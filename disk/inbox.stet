@@ -116,9 +116,7 @@ pub fn Inbox.deliver<E>(edit self, layout: Layout, written: Overlay, receive: fn
       invariant hand_over never failed _
       invariant @has_marked_those_handed(start, layout, written)
       invariant every place: Place {
-        if place.number < held.number or (place.number == held.number and place.index < index) {
-          not @is_due(layout, written, place)
-        }
+        if comes_before(place, held.number, index) { not @is_due(layout, written, place) }
       }
 
       entry = @waiting_entry(written, held.slot, index) else continue
@@ -146,9 +144,22 @@ pub fn hand_over<E>(place: Place, recipe: Recipe, receive: fn(Recipe) fails E) f
 pub fn Inbox.count_waiting(self, layout: Layout, written: Overlay) -> Size {
   proved require @capacity() == written.capacity()
 
+  claim (result == 0) == every place: Place { not @is_waiting(layout, written, place) }
+
   var count: Size = 0
-  for held in directory(layout, written) {
+  sectors = directory(layout, written)
+  for at, held in sectors {
+    invariant (count == 0) == every place: Place {
+      place.number >= next_number(sectors, at) or not @is_waiting(layout, written, place)
+    }
+
     for index in 0..entries_per_sector {
+      invariant (count == 0) == every place: Place {
+        not comes_before(place, held.number, index) or not @is_waiting(layout, written, place)
+      }
+
+      prove @is_waiting(layout, written, Place { number: held.number, index })
+        == (@waiting_entry(written, held.slot, index) is not none)
       if @waiting_entry(written, held.slot, index) is not none { count += 1 }
     }
   }
@@ -225,6 +236,12 @@ pub spec fn Inbox.is_clear_from(self, first: Size) -> Bool {
   }
 }
 
+pub spec fn Inbox.is_waiting(self, layout: Layout, written: Overlay, place: Place) -> Bool {
+  entry_in(layout, written, place) is some(found)
+    and found.is_recipe()
+    and not @was_delivered(written, place)
+}
+
 pub spec fn Inbox.is_due(self, layout: Layout, written: Overlay, place: Place) -> Bool {
   is_ready(layout, written, place) and not @was_delivered(written, place)
 }
@@ -270,4 +287,8 @@ pub spec fn has_name(layout: Layout, written: Overlay, place: Place, name: [u8])
 // A walk that has passed some of the written sectors is done with every number below this.
 spec fn next_number(sectors: [Held], passed: Int) -> Int {
   if 0 <= passed < sectors.size { sectors[passed].number } else { 1 << 32 }
+}
+
+spec fn comes_before(place: Place, number: Int, index: Int) -> Bool {
+  place.number < number or (place.number == number and place.index < index)
 }
