@@ -99,6 +99,9 @@ pub fn Inbox.deliver<E>(edit self, layout: Layout, written: Overlay, receive: fn
   }
 
   claim fails == (hand_over failed _)
+  claim before hand_over(_, recipe) {
+    recipe.layout == layout and identical(recipe.written, written)
+  }
 
   sectors = directory(layout, written)
   for at, held in sectors {
