@@ -9,6 +9,10 @@
   same size and chain, so those can't tell an old sector from a new one. The format is ours to
   invent, so a file's entry has a 64-bit checksum of its contents. A mix of two saves passes it by
   accident about once in 2^64 times. It's no defense against a host that crafts a collision.
+- **When is a recipe a new save?** Raw writes don't say. Here it's whenever any byte of its entry
+  changes. So a host that only marks a recipe as read-only, changes its three spare bytes, or moves it
+  to another entry or first cluster has it delivered again, with the same name and contents. The
+  package's own host does none of those. Ignoring such changes could lose a save that was meant.
 - **What is a recipe?** The spec doesn't say what's in one. Here it's any file that isn't empty and
   whose name ends in `.rcp`. Its bytes go to the meter as they are.
 
@@ -22,10 +26,12 @@
 4. A recipe that I saved reaches the meter once, in whatever order my computer wrote its sectors.
 5. Nothing that my computer writes changes a measurement.
 6. The drive takes the same small amount of memory, however large it looks and whatever I do to it.
+7. If my computer keeps to the free space that a new connection shows, no write is refused, whichever
+   clusters and entries it takes.
 
 ## Other rules
-- Saving a recipe again with the same name and bytes leaves its entry as it was, so it isn't delivered
-  again. Renaming it, or deleting it and then saving it, does deliver it again.
+- Saving a recipe again in place, with the same name and bytes, leaves its entry as it was, so it isn't
+  delivered again. Renaming it, or deleting it and then saving it, does deliver it again.
 - A recipe that's replaced or deleted before the meter asks for recipes is never delivered.
 - Deleting a recipe on the drive tells the meter nothing.
 - A recipe that the meter's `receive` fails on counts as delivered.
