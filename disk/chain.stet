@@ -47,6 +47,7 @@ fn checksum(layout: Layout, written: Overlay, entry: Entry) -> u64 {
     }
   }
 
+  // A new hash that has been given all of the contents has their XXH64.
   proof xxh.new_matches_spec64(start, 0, contents(layout, written, entry))
   hash.digest()
 }
@@ -163,10 +164,6 @@ proof fn fits_in_slots(layout: Layout, written: Overlay, entry: Entry) {
     has_no_loop(layout, written, entry, index / 2, later / 2)
   }
 
-  prove every index in 0..numbers.size {
-    has_sector(layout, written, entry, index) and written.get(numbers[index]) is not none
-  }
-
   overlay.each_takes_a_slot(written, numbers)
 }
 
@@ -235,8 +232,5 @@ proof fn same_so_far(layout: Layout, one: Overlay, other: Overlay, entry: Entry,
   claim every index in 0..sectors { has_sector(layout, other, entry, index) }
   claim gathered(layout, one, entry, sectors) == gathered(layout, other, entry, sectors)
 
-  if sectors > 0 {
-    same_so_far(layout, one, other, entry, sectors - 1)
-    prove has_sector(layout, one, entry, sectors - 1)
-  }
+  if sectors > 0 { same_so_far(layout, one, other, entry, sectors - 1) }
 }

@@ -198,11 +198,9 @@ fn is_named_elsewhere(layout: Layout, written: Overlay, place: Place, name: [u8]
       }
 
       other = Place { number: held.number, index }
-      prove entry_in(layout, written, other) == entry_at(written, held.slot, index)
       if other != place
           and entry_at(written, held.slot, index) is some(entry)
           and entry.name == name {
-        prove has_name(layout, written, other, name)
         return true
       }
     }

@@ -86,6 +86,7 @@ pub spec fn Layout.free_space(self) -> [Int] {
     + span(@data_start, @data_start + 2 * @free_clusters)
 }
 
+// This is `range_list`, with a claim that says which numbers it has.
 spec fn span(start: Int, end: Int) -> [Int] {
   decreases end - start
   claim result.size == max(end - start, 0)

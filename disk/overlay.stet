@@ -122,10 +122,10 @@ pub proof fn has_room_for(written: Overlay, number: Int, numbers: [Int]) {
   claim written.get(number) is not none or written.room() > 0
 
   held = written.index[..written.used]
-  prove every one in held { written.get(one.number) is not none }
   pigeonhole(held, one => Int(one.number), numbers)
 }
 
+// No two sectors share a slot.
 pub proof fn each_takes_a_slot(written: Overlay, numbers: [Int]) {
   require numbers.all_distinct(number => number)
   require every number in numbers {

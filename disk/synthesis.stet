@@ -83,7 +83,6 @@ fn write_entries(layout: Layout, readings: [Measurement], offset: Size, edit out
 
   first = offset * entries_per_sector
   for index in first..min(first + entries_per_sector, readings.size) {
-    invariant if lists_only_readings(old out) { lists_only_readings(out) }
     invariant every at in 0..index - first { out[64 * at + 44] == 2 }
 
     entry = reading.entry_for(readings[index], index, u32(layout.free_clusters + 1 + index))

@@ -64,18 +64,15 @@ internal proof fn history_is_ignored(one: Drive, other: Drive, place: Place) {
       chain.link(one.layout, one.written, cluster) == chain.link(one.layout, other.written, cluster)
     }
   } by {
+    // Each drive's links are the ones in its table, and the two tables read the same.
     links_are_the_tables(one, cluster)
     links_are_the_tables(other, cluster)
   }
-
-  prove chain.hold_the_same_files(one.layout, one.written, other.written)
 
   if inbox.entry_in(one.layout, one.written, place) is some(found) {
     chain.is_whole_in_both(one.layout, one.written, other.written, found)
     entries_are_as_shown(one, place)
     entries_are_as_shown(other, place)
-    prove one.entry_bytes(place) == other.entry_bytes(place)
-    prove inbox.entry_in(one.layout, other.written, place) == found
     prove every elsewhere: Place {
       if inbox.has_name(one.layout, other.written, elsewhere, found.name) {
         inbox.has_name(one.layout, one.written, elsewhere, found.name)

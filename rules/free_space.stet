@@ -22,10 +22,6 @@ pub proof fn any_free_cluster_may_be_used(drive: Drive, cluster: u32) {
       and drive.is_free_space(start)
       and drive.is_free_space(start + 1)
   }
-
-  links_are_the_tables(drive, cluster)
-  prove not drive.has_slot_for(0) and not drive.has_slot_for(1 + cluster / 128)
-  prove drive.layout.is_described_by(drive.read(0))
 }
 
 // It also has every entry that's shown as unused, wherever that is in the directory.
@@ -36,7 +32,4 @@ pub proof fn any_unused_entry_may_be_used(drive: Drive, number: u32, index: Int)
   claim if is_in_directory and drive.read(number)[64 * index + 44] is not 1 | 2 {
     drive.is_free_space(number)
   }
-
-  prove not drive.has_slot_for(0) and not drive.has_slot_for(number)
-  prove drive.layout.is_described_by(drive.read(0))
 }
