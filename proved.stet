@@ -78,7 +78,7 @@ fn ask_twice(edit drive: Drive) fails Rejected {
 // often, as long as those to the entry's sector all have that entry. The meter asks after each
 // write and at the end, and may reject any recipe.
 fn save_arrives_once(edit drive: Drive, writes: [Write], place: Place, entry: [u8; 64]) {
-  proved require drive.is_in_directory(place), drive.entry_bytes(place)[44] == 0
+  proved require drive.is_in_directory(place), drive.entry_bytes(place)[44] is not 1 | 2
   proved require not drive.was_delivered(place)
   proved require every write in writes {
     write.number != place.number or write.bytes[64 * place.index..64 * place.index + 64] == entry
@@ -91,7 +91,7 @@ fn save_arrives_once(edit drive: Drive, writes: [Write], place: Place, entry: [u
     invariant drive.is_in_directory(place)
     invariant times_handed(place) == Int(drive.was_delivered(place))
     invariant drive.entry_bytes(place) == entry
-      or (drive.entry_bytes(place)[44] == 0 and not drive.was_delivered(place))
+      or (drive.entry_bytes(place)[44] is not 1 | 2 and not drive.was_delivered(place))
 
     drive.write(write.number, write.bytes) catch _ {}
     drive.deliver_recipes(receive) catch _ {}
