@@ -52,6 +52,7 @@ recipes that are still arriving, at up to 0.2 µs for each KiB of them. That's n
 but if recipes run to megabytes, call it when the host pauses and not after every write.
 
 ## What's proved
+**Sectors**
 - A write that's accepted reads back as written, and changes no other sector. One that's refused
   changes nothing. A write is only refused if it's off the drive, or needs a slot and none is left.
 - A host that only writes in the free space is never refused. That's any cluster that a new
@@ -60,33 +61,50 @@ but if recipes run to megabytes, call it when the host pauses and not after ever
 - Adding a measurement or delivering recipes changes no sector. So until the meter is unplugged, an
   unwritten sector always reads the same.
 - No write or delivery changes a measurement, and `disconnect` gives back the list as it stands.
-- A delivered recipe's entry is in the directory, with a valid name that ends in `.rcp` and that no
-  other entry has. Its chain, as the host would read it, ends just
-  where the file does, and each of its data sectors has been written. The meter gets exactly those
-  bytes, and they have the entry's size and checksum. That this rules out a mix of two saves rests on
-  the checksum, which is 64 bits of XXH64.
-- Whether a recipe meets those conditions depends only on how the sectors read now, and on which data
-  sectors have been written. The order of the writes doesn't matter.
-- `deliver_recipes` calls `receive` once for each recipe that meets those conditions and hasn't been
-  delivered, and for no other. If `receive` fails, so does the call. That recipe counts as delivered,
-  and those that it didn't reach are left for the next call.
-- A recipe stays delivered until a write changes its entry, and then it's a new save. So a save to an
-  unused entry arrives once at most, whatever else is written, and it arrives if it ends up whole.
+
+**Recipes**
+- `deliver_recipes` calls `receive` once for each recipe that's ready and hasn't been delivered, and
+  for no other. If `receive` fails, so does the call. That recipe counts as delivered, and those that
+  weren't reached are left for the next call.
+- A recipe is ready just when it meets FORMAT.md's conditions. Its name is valid, and no other entry
+  has it. Its chain, as the host would read it, ends just where the file does. Each of its data
+  sectors has been written, and their bytes have the entry's size and checksum. The meter gets
+  exactly those bytes.
+- Whether it's ready depends only on how the sectors read now, and on which data sectors have been
+  written. So the order of writes to different sectors doesn't matter, if all are accepted.
+- A recipe stays delivered until a write changes its entry, which makes it a new save. So if a host
+  fills in an unused entry and then leaves it alone, that recipe arrives once at most, whatever else
+  is written. If it's ready when the meter asks, and that call succeeds, it has arrived.
 - `waiting_recipes` is 0 just when every recipe that has an entry has been delivered.
-- Nothing that a host sends can make the drive panic. Reading, writing, delivering and `copy_to` never
-  allocate, so the drive needs no more memory than `connect` gave it, apart from new measurements.
+
+**Memory and panics**
 - The heap that `connect` takes is limited by `slots` alone, and not by the readings or the apparent
   size. The limit is 1,056 bytes a slot and 1,056 more, since the prover allows for an allocator that
   doubles each block.
+- Reading, writing, delivering, `copy_to` and `disconnect` never allocate.
+- Nothing that a host sends can make the drive panic.
+
+### Where the proofs stop
+- That a checksum rules out a mix of two saves isn't proved. It rests on 64 bits of XXH64.
+- The proofs about delivery are for the `receive` functions in proved.stet, one of which may accept or
+  reject each recipe as it likes. They say nothing of what yours allocates, or whether it panics.
+- The limit on `connect` is about Stet's model of the heap. It leaves out the stack and the meter's
+  list, which grows with `add_measurement`, and is copied if the caller goes on using it.
+
+The claims are on the functions in thumbdrive.stet, and rules/ defines their words. Those about
+several calls are in proved.stet.
 
 ## What's only tested
-- That a whole recipe does get delivered, and just once. Small saves are tried in every order. Long
-  random sessions, with honest and with scribbling hosts, are compared with a plain version that
-  keeps the whole disk.
-- That the computed sectors, the entries' fields and the rules for names are what FORMAT.md says.
+- That the readings' files, their entries and the rest of a new drive's bytes are what FORMAT.md says.
 - How much free space there is. It's only proved that there's at least one cluster.
-- That `connect` asks for exactly 528 bytes a slot, and that a new measurement takes only its place in
-  the list. The whole process's memory, with its stack, is measured on 2 TiB with a million readings.
+- That `connect` asks for exactly 528 bytes a slot, which is the 33 KiB above, and that a new
+  measurement takes only its place in the list. The whole process's memory is measured on 2 TiB with
+  a million readings.
+- The exact count that `waiting_recipes` gives, and the order in which several recipes arrive.
+- That a host's saves do leave recipes ready, and that the meter ends up with the latest of each.
+  Small saves are tried in every order, and random ones go to any free cluster and entry. Long random
+  sessions, with scribbling hosts and with meters that reject recipes, are compared with a plain
+  version that keeps the whole disk.
 - The simulated host.
 
 ## What's checked as it runs
