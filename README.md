@@ -78,9 +78,8 @@ but if recipes run to megabytes, call it when the host pauses and not after ever
 - `waiting_recipes` is 0 just when every recipe that has an entry has been delivered.
 
 **Memory and panics**
-- The heap that `connect` takes is limited by `slots` alone, and not by the readings or the apparent
-  size. The limit is 1,056 bytes a slot and 1,056 more, since the prover allows for an allocator that
-  doubles each block.
+- A new drive holds the meter's list, a layout that takes no heap, and storage that's made from
+  `slots` alone. So nothing else in it grows with the readings or the apparent size.
 - Reading, writing, delivering, `copy_to` and `disconnect` never allocate.
 - Nothing that a host sends can make the drive panic.
 
@@ -88,8 +87,9 @@ but if recipes run to megabytes, call it when the host pauses and not after ever
 - That a checksum rules out a mix of two saves isn't proved. It rests on 64 bits of XXH64.
 - The proofs about delivery are for the `receive` functions in proved.stet, one of which may accept or
   reject each recipe as it likes. They say nothing of what yours allocates, or whether it panics.
-- The limit on `connect` is about Stet's model of the heap. It leaves out the stack and the meter's
-  list, which grows with `add_measurement`, and is copied if the caller goes on using it.
+- The claim on `connect` is about what a drive holds, and doesn't count bytes. It leaves out a list's
+  spare room, memory that's freed before `connect` returns, and the stack. The meter's list grows with
+  `add_measurement`, and is copied if the caller goes on using it.
 
 The claims are on the functions in thumbdrive.stet, and rules/ defines their words. Those about
 several calls are in proved.stet.

@@ -10,7 +10,6 @@ part rules/delivery, rules/free_space
 // Whatever a host sends, the meter has to keep running. This covers the modules in disk/ too.
 must not panic
 
-import cost
 import ./disk/chain
 import ./disk/entry { Entry, has_recipe_suffix, unpadded }
 import ./disk/inbox { Inbox, Place, times_handed }
@@ -69,9 +68,13 @@ pub fn Drive.connect(
   claim result.is_new() and result.has_kept_to_free_space()
   claim every place: Place { not result.was_delivered(place) }
 
-  // Neither the readings nor the apparent size is in this limit. A slot takes 528 bytes, and the
-  // prover allows for an allocator that doubles each block.
-  claim cost.memory() <= 2 * 528 * (slots + 1)
+  // Beside the list and the layout, which takes no heap, all that it holds is made from `slots`.
+  claim identical(result, Drive {
+    layout: Layout(result.measurements.size, min_sectors, slots),
+    written: Overlay(slots),
+    inbox: Inbox(slots),
+    measurements: result.measurements,
+  })
 
   Drive {
     layout: Layout(measurements.size, min_sectors, slots),

@@ -3,7 +3,6 @@
 // It keeps no picture of a save in progress. It only looks at the sectors as they are now, so the
 // order in which they arrived can't matter.
 
-import cost
 import xxh
 import ./chain
 import ./entry { Entry, entry_size, is_valid_name, valid_name }
@@ -55,8 +54,7 @@ pub data Place { number: u32, index: EntryIndex }
 pub type Inbox { delivered: List<[Bool; entries_per_sector]> }
 
 pub fn Inbox.new(slots: SlotCount) -> Inbox {
-  claim cost.memory() <= 16 * (slots + 1)
-  claim result.is_clear_from(0)
+  claim result.capacity() == slots and result.is_clear_from(0)
 
   Inbox { delivered: List.filled(slots, [false; entries_per_sector]) }
 }

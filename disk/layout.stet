@@ -47,6 +47,7 @@ pub fn Layout.new(
   claim result.reading_count == reading_count and result.sector_count >= min_sectors
 
   claim result.free_clusters >= 1 and result.free_space().size <= slots
+  claim never allocates
 
   free_clusters = clusters_that_fit(slots)
   spare_entry_sectors = free_clusters.ceil_div(entries_per_sector)

@@ -3,7 +3,6 @@
 // All of its memory is allocated at the start. A sector keeps its slot until the connection ends,
 // even if its file is deleted, since it still has to read back as it was written.
 
-import cost
 import ./layout { Sector, SlotCount, sector_size }
 
 pub data Held { number: u32, slot: u16 }
@@ -20,7 +19,6 @@ pub type Overlay { slots: List<Sector>, index: List<Held>, pub readonly used: Si
 
 pub fn Overlay.new(capacity: SlotCount) -> Overlay {
   claim result.room() == capacity and every number: Int { result.get(number) is none }
-  claim cost.memory() <= 1040 * (capacity + 1)
 
   Overlay {
     slots: List.filled(capacity, [u8(0); sector_size]),

@@ -1,5 +1,5 @@
-// Counts the bytes that the drive asks the heap for. The claim on `connect` is a looser limit,
-// since it allows for an allocator that rounds each block up.
+// Counts the bytes that the drive asks the heap for. The claim on `connect` only says what a drive
+// holds, so it can't see a list's spare room, or memory that's used for a moment and freed.
 
 import sim
 import ../thumbdrive { Drive, max_sectors }
