@@ -133,15 +133,13 @@ test "a recipe is delivered again if it's deleted and then saved again" {
   expect bench.save_and_send("a.rcp", "x") == only("a.rcp", "x")
 }
 
-test "a recipe is delivered again if any byte of its entry changes, even one that's the host's own" {
+test "marking a recipe as read-only, or setting a spare byte, doesn't deliver it again" {
   var bench = Bench()
   var writes = bench.save("a.rcp", "x").sorted_by(write => write.number)
   expect bench.send(writes) == only("a.rcp", "x")
 
-  // This marks the file as read-only, or sets one of the three spare bytes.
   writes[1].bytes[each(44..48)] = 2
-  expect bench.send(writes) == only("a.rcp", "x")
-  expect bench.send(writes).is_empty()
+  expect bench.send(writes).is_empty() and bench.drive.waiting_recipes() == 0
 }
 
 test "while two entries have one name, neither is delivered" {
