@@ -3,6 +3,7 @@
 // A generic function is only proved for the closures that it's given. So these give
 // `deliver_recipes` some that can fail and some that can't.
 
+import ./disk/entry { is_same_file }
 import ./disk/inbox { Place, place_of, times_handed }
 import ./host { Write }
 import ./thumbdrive { Drive, Recipe, history_is_ignored }
@@ -75,13 +76,14 @@ fn ask_twice(edit drive: Drive) fails Rejected {
 }
 
 // A host saves a file to an entry that was unused. It may send any writes, in any order and however
-// often, as long as those to the entry's sector all have that entry. The meter asks after each
+// often, as long as those to the entry's sector all have that file there. The meter asks after each
 // write and at the end, and may reject any recipe.
-fn save_arrives_once(edit drive: Drive, writes: [Write], place: Place, entry: [u8; 64]) {
+fn save_arrives_once(edit drive: Drive, writes: [Write], place: Place, saved: [u8; 64]) {
   proved require drive.is_in_directory(place), drive.entry_bytes(place)[44] is not 1 | 2
   proved require not drive.was_delivered(place)
   proved require every write in writes {
-    write.number != place.number or write.bytes[64 * place.index..64 * place.index + 64] == entry
+    write.number != place.number
+      or is_same_file(saved, write.bytes[64 * place.index..64 * place.index + 64])
   }
 
   claim times_handed(place) <= 1
@@ -90,7 +92,7 @@ fn save_arrives_once(edit drive: Drive, writes: [Write], place: Place, entry: [u
   for write in writes {
     invariant drive.is_in_directory(place)
     invariant times_handed(place) == Int(drive.was_delivered(place))
-    invariant drive.entry_bytes(place) == entry
+    invariant is_same_file(saved, drive.entry_bytes(place))
       or (drive.entry_bytes(place)[44] is not 1 | 2 and not drive.was_delivered(place))
 
     drive.write(write.number, write.bytes) catch _ {}

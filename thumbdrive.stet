@@ -11,7 +11,7 @@ part rules/delivery, rules/free_space
 must not panic
 
 import ./disk/chain
-import ./disk/entry { Entry, has_recipe_suffix, unpadded }
+import ./disk/entry { Entry, has_recipe_suffix, is_same_file, unpadded }
 import ./disk/inbox { Inbox, Place, times_handed }
 import ./disk/layout { Layout }
 import ./disk/overlay { Overlay }
@@ -144,12 +144,12 @@ pub fn Drive.write(edit self, number: Int, bytes: [u8]) fails NoSuchSector | Ful
     succeeds and @has_kept_to_free_space() == (old self).has_kept_to_free_space()
   }
 
-  // A recipe stays delivered for just as long as its entry stays the same.
+  // A recipe stays delivered for just as long as its entry describes the same file.
   claim every place: Place {
     if @is_in_directory(place) {
       @was_delivered(place)
         == ((old self).was_delivered(place)
-          and @entry_bytes(place) == (old self).entry_bytes(place))
+          and is_same_file((old self).entry_bytes(place), @entry_bytes(place)))
     }
   }
 

@@ -79,6 +79,18 @@ pub fn Entry.is_recipe(self) -> Bool {
   @size > 0 and @name[..@name.find_or_end(0)].ends_with_no_case_ascii(recipe_suffix)
 }
 
+// Whether two entries give the same name, size and checksum, or are both unused. Nothing else in an
+// entry makes any difference to what the meter gets.
+pub spec fn is_same_file(one: [u8], other: [u8]) -> Bool {
+  if one.size != 64 or other.size != 64 { return false }
+  if one[44] is not 1 | 2 { return other[44] is not 1 | 2 }
+
+  other[44] is 1 | 2
+    and one[..44] == other[..44]
+    and one.load_le32(52) == other.load_le32(52)
+    and one.load_le64(56) == other.load_le64(56)
+}
+
 pub spec fn unpadded(field: [u8]) -> [u8] { field[..field.find_or_end(0)] }
 
 pub spec fn is_valid_name(field: [u8]) -> Bool {

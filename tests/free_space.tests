@@ -41,9 +41,12 @@ fn RoamingHost.set_link(edit self, cluster: Int, link: Int) {
   @put(512 + 4 * cluster, u32(link).le_bytes())
 }
 
+fn RoamingHost.find(self, name: Str) -> Int? {
+  @entries().first_where(at => @image[at + 44] is 1 | 2 and @image[at..][..44].cut(0).0 == name)
+}
+
 fn RoamingHost.delete(edit self, name: Str) {
-  entry = @entries().first_where(at => @image[at + 44] == 1 and @image[at..][..44].cut(0).0 == name)
-    else return
+  entry = @find(name) else return
   var cluster = Int(@image.load_le32(entry + 48))
   while cluster != 0xffff_ffff {
     next = @link(cluster)
@@ -72,12 +75,42 @@ fn RoamingHost.save(edit self, edit rng: random.Rng, name: Str, contents: [u8]) 
   @put(unused[rng.below(unused.size)], entry)
 }
 
+// Changes a recipe's entry in a way that isn't a save, since its name and contents stay the same.
+fn RoamingHost.tidy(edit self, edit rng: random.Rng, name: Str) {
+  entry = @find(name) else return
+  match rng.below(3) {
+    0 => @put(entry + 44, [u8(rng.between(1, 2))])
+    1 => @put(entry + 45, rng.bytes(3))
+    else => {
+      first = Int(@image.load_le32(entry + 48))
+      free = @free_clusters()
+      moved = rng.choice(free) else return
+      @put(@data + 1024 * (moved - 1), copy @image[@data + 1024 * (first - 1)..][..1024])
+      @set_link(moved, @link(first))
+      @set_link(first, 0)
+      @put(entry + 48, u32(moved).le_bytes())
+    }
+  }
+}
+
 fn RoamingHost.flush(edit self) -> List<Write> {
   replace(edit @unflushed, Set()).keys().map(number => {
     var bytes = [u8(0); 512]
     bytes.copy_from(@image.chunk(number, 512))
     Write { number, bytes }
   })
+}
+
+// Flushes in a random order, and returns what the meter got by asking after each write.
+fn RoamingHost.sync(edit self, edit rng: random.Rng, edit drive: Drive) -> List<(Text, List<u8>)> {
+  var writes = @flush(), delivered = List<(Text, List<u8>)>()
+  rng.shuffle(edit writes)
+  for write in writes {
+    expect drive.write(write.number, write.bytes) succeeds
+    drive.deliver_recipes(recipe => delivered.push((recipe.name, recipe.contents())))
+  }
+
+  delivered
 }
 
 // Writes to every free cluster, link and unused entry. Returns how many slots are left.
@@ -122,16 +155,24 @@ test "each save arrives once and is never refused, wherever the host puts it" (s
     name = "{rng.below(4)}.rcp"
     contents = samples.contents(rng.between(1, 3072), u8(version))
     host.save(edit rng, name, contents)
-
-    var writes = host.flush(), delivered = List<(Text, List<u8>)>()
-    rng.shuffle(edit writes)
-    for write in writes {
-      expect drive.write(write.number, write.bytes) succeeds
-      drive.deliver_recipes(recipe => delivered.push((recipe.name, recipe.contents())))
-    }
-
-    expect delivered == [(name, contents)]
+    expect host.sync(edit rng, edit drive) == [(name, contents)]
     expect drive.waiting_recipes() == 0
+    expect Host.mount(drive).read(drive, name) == contents
+  }
+}
+
+test "only a save delivers a recipe, however the host marks it or moves its data" (seed: Int) {
+  var rng = random.new(seed), drive = Drive.connect(samples.measurements(rng.below(20)))
+  var host = RoamingHost.mount(drive)
+  for version in 0..20 {
+    name = "{rng.below(4)}.rcp"
+    contents = samples.contents(rng.between(1, 3072), u8(version))
+    host.save(edit rng, name, contents)
+    host.tidy(edit rng, "{rng.below(4)}.rcp")
+    expect host.sync(edit rng, edit drive) == [(name, contents)]
+
+    for _ in 0..3 { host.tidy(edit rng, "{rng.below(4)}.rcp") }
+    expect host.sync(edit rng, edit drive).is_empty() and drive.waiting_recipes() == 0
     expect Host.mount(drive).read(drive, name) == contents
   }
 }

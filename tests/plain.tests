@@ -70,12 +70,19 @@ pub fn PlainDrive.write(edit self, number: Int, bytes: [u8]) -> Bool {
   if not @kept.has(number) and @kept.size == @slots { return false }
 
   for at in 0..512 by 64 {
-    if @image[start + at..][..64] != bytes[at..][..64] { _ = @delivered.swap_remove(start + at) }
+    if essentials(@image[start + at..][..64]) != essentials(bytes[at..][..64]) {
+      _ = @delivered.swap_remove(start + at)
+    }
   }
 
   @kept.add(number)
   @put(start, bytes)
   true
+}
+
+// The parts of an entry that make a new save if they change.
+fn essentials(entry: [u8]) -> List<u8> {
+  if entry[44] is 1 | 2 { concat([entry[..44], entry[52..]]) } else { [] }
 }
 
 // Returns the name and the contents of each recipe that's ready, or of the first few.
