@@ -9,10 +9,10 @@
   same size and chain, so those can't tell an old sector from a new one. The format is ours to
   invent, so a file's entry has a 64-bit checksum of its contents. A mix of two saves passes it by
   accident about once in 2^64 times. It's no defense against a host that crafts a collision.
-- **When is a recipe a new save?** Raw writes don't say. Here it's whenever any byte of its entry
-  changes. So a host that only marks a recipe as read-only, changes its three spare bytes, or moves it
-  to another entry or first cluster has it delivered again, with the same name and contents. The
-  package's own host does none of those. Ignoring such changes could lose a save that was meant.
+- **Should a recipe that moves to another entry be delivered again?** It is, with the same name and
+  contents, since its writes look just like a deletion and a new save. So a host that compacts its
+  directory repeats recipes. The alternative is to remember the last checksum that was delivered under
+  each name, which takes more memory, and leaves a user no way to send the same recipe again.
 - **What is a recipe?** The spec doesn't say what's in one. Here it's any file that isn't empty and
   whose name ends in `.rcp`. Its bytes go to the meter as they are.
 
@@ -30,8 +30,8 @@
    clusters and entries it takes.
 
 ## Other rules
-- Saving a recipe again in place, with the same name and bytes, leaves its entry as it was, so it isn't
-  delivered again. Renaming it, or deleting it and then saving it, does deliver it again.
+- Saving a recipe again in the same entry, with the same name and bytes, doesn't deliver it again.
+  Renaming it does. So does deleting it and then saving it, if the host flushes in between.
 - A recipe that's replaced or deleted before the meter asks for recipes is never delivered.
 - Deleting a recipe on the drive tells the meter nothing.
 - A recipe that the meter's `receive` fails on counts as delivered.

@@ -72,9 +72,10 @@ but if recipes run to megabytes, call it when the host pauses and not after ever
   exactly those bytes.
 - Whether it's ready depends only on how the sectors read now, and on which data sectors have been
   written. So the order of writes to different sectors doesn't matter, if all are accepted.
-- A recipe stays delivered until a write changes its entry, which makes it a new save. So if a host
-  fills in an unused entry and then leaves it alone, that recipe arrives once at most, whatever else
-  is written. If it's ready when the meter asks, and that call succeeds, it has arrived.
+- A recipe stays delivered until a write deletes its entry, or changes the name, size or checksum
+  there. So if a host fills in an unused entry and then does neither, that entry's recipe arrives once
+  at most, whatever else is written. If it's ready when the meter asks, and that call succeeds, it has
+  arrived.
 - `waiting_recipes` is 0 just when every recipe that has an entry has been delivered.
 
 **Memory and panics**

@@ -96,6 +96,7 @@ fn save_arrives_once(edit drive: Drive, writes: [Write], place: Place, saved: [u
       or (drive.entry_bytes(place)[44] is not 1 | 2 and not drive.was_delivered(place))
 
     drive.write(write.number, write.bytes) catch _ {}
+    prove times_handed(place) == Int(drive.was_delivered(place))
     drive.deliver_recipes(receive) catch _ {}
   }
 

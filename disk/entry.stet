@@ -60,6 +60,9 @@ pub fn Entry.encode(self, edit out: [u8]) {
   out.store_le64(checksum_at, @checksum)
 }
 
+// What tells one save from another. A host may mark a file or move its data without saving it.
+pub fn Entry.identity(self) -> ([u8; name_size], u32, u64) { (@name, @size, @checksum) }
+
 // Returns an entry's name without its padding, or none if the format doesn't allow it. A meter may
 // show a name or use it in a path, and two that differed only in their padding would look the same.
 pub fn valid_name(padded: [u8]) -> Str? {

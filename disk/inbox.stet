@@ -5,7 +5,7 @@
 
 import xxh
 import ./chain
-import ./entry { Entry, entry_size, is_valid_name, valid_name }
+import ./entry { Entry, entry_size, is_same_file, is_valid_name, valid_name }
 import ./layout { Layout, Sector, SlotCount, entries_per_sector, sector_size }
 import ./overlay { Held, Overlay }
 
@@ -61,7 +61,7 @@ pub fn Inbox.new(slots: SlotCount) -> Inbox {
 
 pub fn Inbox.capacity(self) -> Size { @delivered.size }
 
-// An entry that changes is a new save. Its neighbors are written along with it, and aren't.
+// Forgets the delivery of each file that this write deletes, renames or gives new contents.
 pub fn Inbox.forget_changed(edit self, slot: u16, before: Sector, after: [u8]) {
   require after.size == sector_size
   proved require slot < @capacity()
@@ -74,13 +74,14 @@ pub fn Inbox.forget_changed(edit self, slot: u16, before: Sector, after: [u8]) {
   claim every index in 0..8 {
     @delivered[slot][index]
       == ((old @delivered)[slot][index]
-        and before[64 * index..64 * index + 64] == after[64 * index..64 * index + 64])
+        and is_same_file(before[64 * index..64 * index + 64], after[64 * index..64 * index + 64]))
   }
 
   for index in 0..entries_per_sector {
-    if before.chunk(index, entry_size) != after.chunk(index, entry_size) {
-      @delivered[slot][index] = false
-    }
+    if not @delivered[slot][index] { continue }
+    was = Entry.decode(before.chunk(index, entry_size))
+    now = Entry.decode(after.chunk(index, entry_size))
+    if was?.identity() != now?.identity() { @delivered[slot][index] = false }
   }
 }
 

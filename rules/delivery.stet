@@ -7,7 +7,7 @@ internal spec fn Drive.is_ready(self, place: Place) -> Bool {
   inbox.is_ready(@layout, @written, place)
 }
 
-// Whether the meter has been given this entry's recipe since the entry last changed.
+// Whether the meter has been given this entry's recipe since it was last saved.
 internal spec fn Drive.was_delivered(self, place: Place) -> Bool {
   @inbox.was_delivered(@written, place)
 }
