@@ -55,6 +55,8 @@ but if recipes run to megabytes, call it when the host pauses and not after ever
 **Sectors**
 - A write that's accepted reads back as written, and changes no other sector. One that's refused
   changes nothing. A write is only refused if it's off the drive, or needs a slot and none is left.
+- A new connection's table shows at least `(slots - 2) * 15 / 32` free clusters, which is 29 KiB by
+  default, and its directory shows as many unused entries.
 - A host that only writes in the free space is never refused. That's any cluster that a new
   connection shows as free, its link, and any directory sector that shows an unused entry, even after
   the last reading. It may also flush any header, table or directory sector that it hasn't changed.
@@ -97,7 +99,6 @@ several calls are in proved.stet.
 
 ## What's only tested
 - That the readings' files, their entries and the rest of a new drive's bytes are what FORMAT.md says.
-- How much free space there is. It's only proved that there's at least one cluster.
 - That `connect` asks for exactly 528 bytes a slot, which is the 33 KiB above, and that a new
   measurement takes only its place in the list. The whole process's memory is measured on 2 TiB with
   a million readings.

@@ -66,6 +66,10 @@ pub fn Drive.connect(
   claim result.measurements == old measurements and result.free_slots() == slots
   claim result.sector_count() >= min_sectors
   claim result.is_new() and result.has_kept_to_free_space()
+  claim result.shows_room_for((slots - 2) * 15 / 32) by {
+    free_space_is_shown(result, (slots - 2) * 15 / 32)
+  }
+
   claim every place: Place { not result.was_delivered(place) }
 
   // Beside the list and the layout, which takes no heap, all that it holds is made from `slots`.

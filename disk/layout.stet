@@ -46,7 +46,7 @@ pub fn Layout.new(
 ) -> Layout {
   claim result.reading_count == reading_count and result.sector_count >= min_sectors
 
-  claim result.free_clusters >= 1 and result.free_space().size <= slots
+  claim result.free_clusters >= (slots - 2) * 15 / 32 and result.free_space().size <= slots
   claim never allocates
 
   free_clusters = clusters_that_fit(slots)

@@ -1,5 +1,5 @@
-// What the claims mean by keeping to the free space. The two lemmas show that it covers any choice
-// that FORMAT.md leaves to a host.
+// What the claims mean by keeping to the free space. The lemmas show that a host can find it, and
+// that it covers any choice that FORMAT.md leaves to a host.
 
 part of thumbdrive
 
@@ -11,6 +11,31 @@ pub spec fn Drive.is_new(self) -> Bool {
 pub spec fn Drive.is_free_space(self, number: Int) -> Bool { @layout.free_space().has(number) }
 
 pub spec fn Drive.has_kept_to_free_space(self) -> Bool { @written.is_within(@layout.free_space()) }
+
+// Whether the host reads that this many clusters are free, and as many entries are unused.
+pub spec fn Drive.shows_room_for(self, count: Int) -> Bool {
+  every index in 0..count { @shows_link(index + 1, 0) and @shows_unused_entry(index) }
+}
+
+spec fn Drive.shows_link(self, cluster: Int, link: Int) -> Bool {
+  1 <= cluster <= @layout.cluster_count
+    and @read(1 + cluster / 128) returns links
+    and links.load_le32(4 * (cluster % 128)) == link
+}
+
+spec fn Drive.shows_unused_entry(self, index: Int) -> Bool {
+  number = @layout.directory_start + index / 8
+  index >= 0
+    and number < @layout.data_start
+    and @read(number) returns entries
+    and entries[64 * (index % 8) + 44] is not 1 | 2
+}
+
+proof fn free_space_is_shown(drive: Drive, count: Int) {
+  require drive.is_new(), count <= drive.layout.free_clusters
+
+  claim drive.shows_room_for(count)
+}
 
 // The free space has every cluster that a new connection shows as free, and its link.
 pub proof fn any_free_cluster_may_be_used(drive: Drive, cluster: u32) {
