@@ -71,7 +71,7 @@ but if recipes run to megabytes, call it when the host pauses and not after ever
 - A recipe is ready just when it meets FORMAT.md's conditions. Its name is valid, and no other entry
   has it. Its chain, as the host would read it, ends just where the file does. Each of its data
   sectors has been written, and their bytes have the entry's size and checksum. The meter gets
-  exactly those bytes.
+  exactly those bytes, and `copy_to` leaves the rest of its buffer alone.
 - Whether it's ready depends only on how the sectors read now, and on which data sectors have been
   written. So the order of writes to different sectors doesn't matter, if all are accepted.
 - A recipe stays delivered until a write deletes its entry, or changes the name, size or checksum

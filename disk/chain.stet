@@ -57,6 +57,7 @@ pub fn copy_file(layout: Layout, written: Overlay, entry: Entry, edit buffer: [u
   proved require has_arrived(layout, written, entry), entry.size <= buffer.size
 
   claim buffer[..entry.size] == contents(layout, written, entry)
+  claim buffer[entry.size..] == (old buffer)[entry.size..]
 
   var cluster = entry.first_cluster
   for index in 0..Int(entry.size).ceil_div(sector_size) {

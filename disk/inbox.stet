@@ -31,6 +31,7 @@ pub fn Recipe.copy_to(self, edit buffer: [u8]) {
   require buffer.size >= @size()
 
   claim buffer[..@size()] == chain.contents(@layout, @written, @entry)
+  claim buffer[@size()..] == (old buffer)[@size()..]
   claim never allocates
 
   chain.copy_file(@layout, @written, @entry, edit buffer)
