@@ -52,6 +52,10 @@ recipes that are still arriving, at up to 0.2 µs for each KiB of them. That's n
 but if recipes run to megabytes, call it when the host pauses and not after every write.
 
 ## What's proved
+**Readings**
+- A new connection shows every measurement, however many there are. Each has a read-only entry of its
+  own, whose chain leads to that measurement's file, and which has that file's size and checksum.
+
 **Sectors**
 - A write that's accepted reads back as written, and changes no other sector. One that's refused
   changes nothing. A write is only refused if it's off the drive, or needs a slot and none is left.
@@ -98,7 +102,7 @@ The claims are on the functions in thumbdrive.stet, and rules/ defines their wor
 several calls are in proved.stet.
 
 ## What's only tested
-- That the readings' files, their entries and the rest of a new drive's bytes are what FORMAT.md says.
+- That a reading's name and text, and the rest of a new drive's bytes, are what FORMAT.md says.
 - That `connect` asks for exactly 528 bytes a slot, which is the 33 KiB above, and that a new
   measurement takes only its place in the list. The whole process's memory is measured on 2 TiB with
   a million readings.

@@ -5,7 +5,7 @@
 
 pub module
 
-part rules/delivery, rules/free_space
+part rules/delivery, rules/free_space, rules/readings
 
 // Whatever a host sends, the meter has to keep running. This covers the modules in disk/ too.
 must not panic
@@ -68,6 +68,10 @@ pub fn Drive.connect(
   claim result.is_new() and result.has_kept_to_free_space()
   claim result.shows_room_for((slots - 2) * 15 / 32) by {
     free_space_is_shown(result, (slots - 2) * 15 / 32)
+  }
+
+  claim every index in 0..result.measurements.size { result.shows_reading(index) } by {
+    reading_is_shown(result, index)
   }
 
   claim every place: Place { not result.was_delivered(place) }

@@ -31,6 +31,7 @@ pub fn Entry.decode(bytes: [u8]) -> Entry? {
   claim (result is not none) == (bytes[44] is 1 | 2)
   claim if result is some(entry) {
     entry.name == bytes[..44]
+      and entry.is_read_only == (bytes[44] == 2)
       and entry.first_cluster == bytes.load_le32(48)
       and entry.size == bytes.load_le32(52)
       and entry.checksum == bytes.load_le64(56)
@@ -52,6 +53,8 @@ pub fn Entry.decode(bytes: [u8]) -> Entry? {
 
 pub fn Entry.encode(self, edit out: [u8]) {
   require out.size == entry_size
+
+  claim Entry.decode(out) == self
 
   out[..name_size].copy_from(@name)
   out[kind_at] = if @is_read_only { read_only_file } else { writable_file }

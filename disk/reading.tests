@@ -1,10 +1,6 @@
 import ./entry { valid_name }
 
-fn file_text(measurement: Measurement) -> Text {
-  var file = [u8(0); max_file_size]
-  size = write_file(measurement, edit file)
-  file[..size].utf8_lossy()
-}
+fn file_text(measurement: Measurement) -> Text { file_of(measurement).contents().utf8_lossy() }
 
 const sage = Measurement {
   sample: 1042,
@@ -52,4 +48,8 @@ test "an entry describes its file" {
   expect entry.is_read_only and entry.first_cluster == 7 and entry.size == 69
   expect entry.checksum == 0xa3a8_98db_8f8e_1d51  // From a separate XXH64 in Python.
   expect valid_name(entry_for(sage, 1_999_999_999, 7).name) == "reading-2000000000.csv"
+}
+
+test "a reading's name has its number, however large that is" (index: ReadingCount) {
+  expect valid_name(entry_for(sage, index, 7).name) == "reading-{(index + 1).zero_pad(10)}.csv"
 }

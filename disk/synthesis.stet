@@ -1,6 +1,6 @@
 // Computes what a sector holds before the host has written it.
 
-import ./entry { entry_size }
+import ./entry { Entry, entry_size }
 import ./layout {
   Layout, Sector, entries_per_sector, links_per_sector, sector_size, sectors_per_cluster,
   table_start,
@@ -23,13 +23,12 @@ pub fn sector(layout: Layout, readings: [Measurement], number: Int) -> Sector {
   claim if number == 0 { layout.is_described_by(result) }
   claim if layout.first_reading_entries <= number < layout.data_start {
     every at in 0..entries_per_sector {
-      if (number - layout.first_reading_entries) * entries_per_sector + at < readings.size {
-        result[64 * at + 44] == 2
-      }
+      lists_its_reading(layout, readings, number - layout.first_reading_entries, result, at)
     }
   }
 
   claim if layout.directory_start <= number < layout.data_start { lists_only_readings(result) }
+  claim has_its_reading(layout, readings, number - layout.data_start, result)
 
   var out = [u8(0); sector_size]
   if number >= layout.data_start {
@@ -75,15 +74,13 @@ simd fn write_links(layout: Layout, offset: Size, edit out: Sector) {
 fn write_entries(layout: Layout, readings: [Measurement], offset: Size, edit out: Sector) {
   proved require readings.size == layout.reading_count
 
-  claim every at in 0..entries_per_sector {
-    if offset * entries_per_sector + at < readings.size { out[64 * at + 44] == 2 }
-  }
+  claim every at in 0..entries_per_sector { lists_its_reading(layout, readings, offset, out, at) }
 
   claim if lists_only_readings(old out) { lists_only_readings(out) }
 
   first = offset * entries_per_sector
   for index in first..min(first + entries_per_sector, readings.size) {
-    invariant every at in 0..index - first { out[64 * at + 44] == 2 }
+    invariant every at in 0..index - first { lists_its_reading(layout, readings, offset, out, at) }
 
     entry = reading.entry_for(readings[index], index, u32(layout.free_clusters + 1 + index))
     entry.encode(edit out.chunk(index - first, entry_size))
@@ -91,9 +88,11 @@ fn write_entries(layout: Layout, readings: [Measurement], offset: Size, edit out
 }
 
 fn write_data(layout: Layout, readings: [Measurement], offset: Size, edit out: Sector) {
+  claim has_its_reading(layout, readings, offset, out)
+
   index = offset / sectors_per_cluster - layout.free_clusters
   if offset % sectors_per_cluster == 0 and readings.get(index) is some(measurement) {
-    _ = reading.write_file(measurement, edit out)
+    out[..reading.max_file_size].copy_from(reading.file_of(measurement).padded)
   }
 }
 
@@ -101,4 +100,33 @@ pub spec fn lists_only_readings(sector: Sector) -> Bool {
   every at in 0..8 {
     sector[64 * at + 44] == 0 or reading.is_reading_name(sector[64 * at..64 * at + 44])
   }
+}
+
+// If a reading belongs at this entry of the sector, the entry describes it and gives its cluster.
+pub spec fn lists_its_reading(
+  layout: Layout,
+  readings: [Measurement],
+  offset: Int,
+  sector: Sector,
+  at: Int,
+) -> Bool {
+  index = 8 * offset + at
+  if not (0 <= at < 8 and 0 <= index < readings.size) { return true }
+
+  Entry.decode(sector[64 * at..64 * at + 64]) is some(found)
+    and reading.describes(found, readings[index])
+    and found.first_cluster == layout.free_clusters + 1 + index
+}
+
+// If this is the first sector of a reading's cluster, it begins with that reading's file.
+pub spec fn has_its_reading(
+  layout: Layout,
+  readings: [Measurement],
+  offset: Int,
+  sector: Sector,
+) -> Bool {
+  index = offset / 2 - layout.free_clusters
+  if not (offset % 2 == 0 and 0 <= index < readings.size) { return true }
+
+  reading.begins_with_file(sector, readings[index])
 }
