@@ -13,6 +13,15 @@
   contents, since its writes look just like a deletion and a new save. So a host that compacts its
   directory repeats recipes. The alternative is to remember the last checksum that was delivered under
   each name, which takes more memory, and leaves a user no way to send the same recipe again.
+- **Should a recipe that the meter fails on be offered again?** It counts as delivered, so that a bad
+  one can't block the rest. But if the meter was only busy, the recipe is lost: nothing is waiting, and
+  saving it unchanged doesn't send it again. The alternative is to let `receive` answer "later".
+- **May a host flush part of a save?** If its entry has the size and checksum of the part so far, it
+  agrees with its chain and data, so the meter gets that part and later the whole. The package's own
+  host never does so. The alternative is a mark in the entry for a file that's still open.
+- **Should the simulated host repair a save that was cut short?** It doesn't. If a new host mounts after
+  an entry arrived without its chain, it can't save over that file or delete it, so the recipe stays
+  waiting. It may also give that cluster to another file, which a save of the first then damages.
 - **What is a recipe?** The spec doesn't say what's in one. Here it's any file that isn't empty and
   whose name ends in `.rcp`. Its bytes go to the meter as they are.
 
@@ -34,7 +43,6 @@
   Renaming it does. So does deleting it and then saving it, if the host flushes in between.
 - A recipe that's replaced or deleted before the meter asks for recipes is never delivered.
 - Deleting a recipe on the drive tells the meter nothing.
-- A recipe that the meter's `receive` fails on counts as delivered.
 - A recipe with an invalid name, or whose name another entry has, counts as waiting until that changes.
 - Deleting a file frees no slots, since its sectors still have to read back. Its clusters can be
   written again at no cost.

@@ -133,6 +133,23 @@ test "a recipe is delivered again if it's deleted and then saved again" {
   expect bench.save_and_send("a.rcp", "x") == only("a.rcp", "x")
 }
 
+test "deleting a recipe and saving it again in one flush doesn't deliver it again" {
+  var bench = Bench()
+  expect bench.save_and_send("a.rcp", "x") == only("a.rcp", "x")
+  bench.host.delete(bench.drive, "a.rcp")
+  expect bench.save_and_send("a.rcp", "x").is_empty()
+}
+
+test "a recipe that moves to another entry is delivered again" {
+  var bench = Bench()
+  var writes = bench.save("a.rcp", "x").sorted_by(write => write.number)
+  expect bench.send(writes) == only("a.rcp", "x")
+
+  writes[1].bytes.copy_items(0, 64, 64)
+  writes[1].bytes[44] = 0
+  expect bench.send(writes) == only("a.rcp", "x")
+}
+
 test "marking a recipe as read-only, or setting a spare byte, doesn't deliver it again" {
   var bench = Bench()
   var writes = bench.save("a.rcp", "x").sorted_by(write => write.number)
@@ -177,6 +194,14 @@ test "a recipe that the meter rejects doesn't block the others" {
   }
 
   expect bench.drive.deliver_recipes(reject) succeeds
+}
+
+test "a recipe that was rejected isn't waiting, and saving it unchanged doesn't offer it again" {
+  var bench = Bench()
+  for write in bench.save("a.rcp", "a") { bench.drive.write(write.number, write.bytes) }
+  expect bench.drive.deliver_recipes(reject) fails Rejected(_)
+  expect bench.drive.waiting_recipes() == 0
+  expect bench.save_and_send("a.rcp", "a").is_empty()
 }
 
 // Instruments' files often end each block with its own CRC-32. All such files of one size have the
