@@ -19,6 +19,9 @@
 - **May a host flush part of a save?** If its entry has the size and checksum of the part so far, it
   agrees with its chain and data, so the meter gets that part and later the whole. The package's own
   host never does so. The alternative is a mark in the entry for a file that's still open.
+- **Will a meter ever use thousands of slots?** Asking for recipes can then be slow, as README.md shows.
+  A cure takes an index of names, and a checksum that can be updated a sector at a time, so it needs
+  more memory and a change of format. The alternative is a lower limit on `slots`.
 - **Should the simulated host repair a save that was cut short?** It doesn't. If a new host mounts after
   an entry arrived without its chain, it can't save over that file or delete it, so the recipe stays
   waiting. It may also give that cluster to another file, which a save of the first then damages.

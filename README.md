@@ -48,8 +48,13 @@ A `Host` has `list`, `read`, `save`, `rename`, `delete` and `flush`. demo/main.s
 example, which `stet build demo/main.stet -o tmp/demo` builds.
 
 On a desktop, a sector takes 10 to 200 ns to read or write. Each `deliver_recipes` looks again at the
-recipes that are still arriving, at up to 0.2 µs for each KiB of them. That's nothing with 64 slots,
-but if recipes run to megabytes, call it when the host pauses and not after every write.
+recipes that are waiting, at up to 0.3 µs for each KiB of them, and compares the name of each whole one
+with every other entry's. With 64 slots that takes under 1 ms, but it can grow with the square of the
+slots. With the most slots:
+- Saving 30 MiB over another such recipe takes nine minutes if the meter asks after every write. So if
+  recipes run to megabytes, ask when the host pauses.
+- Delivering 30,000 small recipes takes 9 s. If they share their names in pairs, every call takes 5 s.
+- A hostile host can point all of its entries at one long chain, and make every call take minutes.
 
 ## What's proved
 **Readings**
@@ -94,9 +99,12 @@ but if recipes run to megabytes, call it when the host pauses and not after ever
 - That a checksum rules out a mix of two saves isn't proved. It rests on 64 bits of XXH64.
 - The proofs about delivery are for the `receive` functions in proved.stet, one of which may accept or
   reject each recipe as it likes. They say nothing of what yours allocates, or whether it panics.
-- The claim on `connect` is about what a drive holds, and doesn't count bytes. It leaves out a list's
-  spare room, memory that's freed before `connect` returns, and the stack. The meter's list grows with
-  `add_measurement`, and is copied if the caller goes on using it.
+- A program that says `must not panic` can't yet be released with this package, since Stet doesn't use
+  the package's claims for that line. Write `must only panic explicitly`, and put `claim never panics`
+  on your function that calls the drive.
+- The claim on `connect`'s memory is about what a drive holds, and doesn't count bytes. It leaves out
+  a list's spare room, memory that's freed before `connect` returns, and the stack. The meter's list
+  grows with `add_measurement`, and is copied if the caller goes on using it.
 
 The claims are on the functions in thumbdrive.stet, and rules/ defines their words. Those about
 several calls are in proved.stet.
