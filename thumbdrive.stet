@@ -66,9 +66,7 @@ pub fn Drive.connect(
   claim result.measurements == old measurements and result.free_slots() == slots
   claim result.sector_count() >= min_sectors
   claim result.is_new() and result.has_kept_to_free_space()
-  claim result.shows_room_for((slots - 2) * 15 / 32) by {
-    free_space_is_shown(result, (slots - 2) * 15 / 32)
-  }
+  claim result.shows_room_for((slots - 2) * 15 / 32)
 
   claim every index in 0..result.measurements.size { result.shows_reading(index) } by {
     reading_is_shown(result, index)

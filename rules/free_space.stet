@@ -1,5 +1,5 @@
-// What the claims mean by keeping to the free space. The lemmas show that a host can find it, and
-// that it covers any choice that FORMAT.md leaves to a host.
+// What the claims mean by showing the free space, and by keeping to it. The two lemmas show that it
+// covers any choice that FORMAT.md leaves to a host.
 
 part of thumbdrive
 
@@ -29,12 +29,6 @@ spec fn Drive.shows_unused_entry(self, index: Int) -> Bool {
     and number < @layout.data_start
     and @read(number) returns entries
     and entries[64 * (index % 8) + 44] is not 1 | 2
-}
-
-proof fn free_space_is_shown(drive: Drive, count: Int) {
-  require drive.is_new(), count <= drive.layout.free_clusters
-
-  claim drive.shows_room_for(count)
 }
 
 // The free space has every cluster that a new connection shows as free, and its link.
