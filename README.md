@@ -49,8 +49,8 @@ example, which `stet build demo/main.stet -o tmp/demo` builds.
 
 On a desktop, a sector takes 10 to 200 ns to read or write. Each `deliver_recipes` looks again at the
 recipes that are waiting, at up to 0.3 µs for each KiB of them, and compares the name of each whole one
-with every other entry's. With 64 slots that takes under 1 ms, but it can grow with the square of the
-slots. With the most slots:
+with every other entry's. With 64 slots that takes a few ms at worst, but it can grow with the square
+of the slots. With the most slots:
 - Saving 30 MiB over another such recipe takes nine minutes if the meter asks after every write. So if
   recipes run to megabytes, ask when the host pauses.
 - Delivering 30,000 small recipes takes 9 s. If they share their names in pairs, every call takes 5 s.
