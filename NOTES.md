@@ -1,32 +1,12 @@
 # Notes
 
 ## Open questions
-- **What should give when the host writes more than a small memory holds?** The spec asks for small
-  memory, and for every written sector to read back. Both can't hold without limit, so the drive
-  refuses the write that doesn't fit, and never forgets one that it accepted. To spare an ordinary
-  host that error, it shows only as much free space as its memory can hold, however large it looks.
-- **What does it mean for a data sector to "agree"?** A recipe that's saved over another can have the
-  same size and chain, so those can't tell an old sector from a new one. The format is ours to
-  invent, so a file's entry has a 64-bit checksum of its contents. A mix of two saves passes it by
-  accident about once in 2^64 times. It's no defense against a host that crafts a collision.
-- **Should a recipe that moves to another entry be delivered again?** It is, with the same name and
-  contents, since its writes look just like a deletion and a new save. So a host that compacts its
-  directory repeats recipes. The alternative is to remember the last checksum that was delivered under
-  each name, which takes more memory, and leaves a user no way to send the same recipe again.
-- **Should a recipe that the meter fails on be offered again?** It counts as delivered, so that a bad
-  one can't block the rest. But if the meter was only busy, the recipe is lost: nothing is waiting, and
-  saving it unchanged doesn't send it again. The alternative is to let `receive` answer "later".
-- **May a host flush part of a save?** If its entry has the size and checksum of the part so far, it
-  agrees with its chain and data, so the meter gets that part and later the whole. The package's own
-  host never does so. The alternative is a mark in the entry for a file that's still open.
-- **Will a meter ever use thousands of slots?** Asking for recipes can then be slow, as README.md shows.
-  A cure takes an index of names, and a checksum that can be updated a sector at a time, so it needs
-  more memory and a change of format. The alternative is a lower limit on `slots`.
+- **Should an asking go on after the meter rejects a recipe?** It stops there, as it always has, since
+  the call can only fail with one failure. So a recipe that was put off, and comes later in the
+  directory, misses that one asking. It still counts as waiting, and the next asking offers it.
 - **Should the simulated host repair a save that was cut short?** It doesn't. If a new host mounts after
   an entry arrived without its chain, it can't save over that file or delete it, so the recipe stays
   waiting. It may also give that cluster to another file, which a save of the first then damages.
-- **What is a recipe?** The spec doesn't say what's in one. Here it's any file that isn't empty and
-  whose name ends in `.rcp`. Its bytes go to the meter as they are.
 
 ## Rules that must always hold
 1. Until I unplug the meter, a sector that I haven't written always reads the same, even if the
@@ -35,13 +15,31 @@
    nothing changes.
 3. The meter never gets a recipe that's incomplete, or a mix of two saves. Its entry, its chain and
    every one of its data sectors agree.
-4. A recipe that I saved reaches the meter once, in whatever order my computer wrote its sectors.
+4. A recipe that I saved reaches the meter, in whatever order my computer wrote its sectors. The
+   meter takes each save once at most.
 5. Nothing that my computer writes changes a measurement.
 6. The drive takes the same small amount of memory, however large it looks and whatever I do to it.
 7. If my computer keeps to the free space that a new connection shows, no write is refused, whichever
    clusters and entries it takes.
+8. A recipe that the meter puts off stays waiting until the meter takes or rejects it, or my computer
+   replaces or deletes it.
 
 ## Other rules
+- A write that doesn't fit in the slots is refused. The drive never forgets one that it accepted.
+- The entry's checksum decides whether a file's data agrees. It's no defense against a host that crafts
+  a collision.
+- An entry's size and checksum are the host's word that the file is complete. So part of a save that's
+  flushed with a matching entry is delivered, and later the whole.
+- A recipe is any file that isn't empty and whose name ends in `.rcp`. Its bytes go to the meter as
+  they are.
+- A drive may have up to 65,535 slots, with the costs that README.md gives.
+- A recipe that the meter answers "later" for isn't delivered, and is offered again each time the meter
+  asks. That isn't a failure, holds up no other recipe, takes no memory and changes no sector. One
+  asking offers each recipe once at most.
+- Once a write replaces or deletes a recipe that was put off, its old contents aren't offered. The new
+  ones are offered when they're whole.
+- A failure rejects a recipe for good. It counts as delivered, and is no longer waiting.
+- A recipe that moves to another entry is delivered again.
 - Saving a recipe again in the same entry, with the same name and bytes, doesn't deliver it again.
   Renaming it does. So does deleting it and then saving it, if the host flushes in between.
 - A recipe that's replaced or deleted before the meter asks for recipes is never delivered.
