@@ -62,5 +62,6 @@ delivered when all of these hold:
 - The host has written every sector that holds part of it, during this connection.
 - Those bytes have the checksum that its entry gives.
 
-It isn't delivered again while its entry stays in use with the same name, size and checksum. So a
+If the meter puts it off, it's offered again whenever those still hold. Once it's taken or rejected,
+it isn't delivered again while its entry stays in use with the same name, size and checksum. So a
 host may mark it as read-only, change its three spare bytes or move its data.

@@ -39,10 +39,22 @@ fn main() {
 | `read(number)` | Returns a sector's 512 bytes. |
 | `write(number, bytes)` | Keeps a sector. If it fails with `Full`, report a write error to the host. |
 | `deliver_recipes(receive)` | Calls `receive` with each recipe that has become whole. A recipe has `name`, `size()`, `contents()` and `copy_to(buffer)`. |
-| `waiting_recipes()` | Counts the recipes that have an entry but haven't been delivered, as for a "don't unplug" light. |
+| `offer_recipes(receive)` | The same, for a meter that may be busy. `receive` answers `:taken`, or `:later` to leave the recipe waiting and be offered it again at the next call. With either call, a `receive` that fails rejects its recipe for good. |
+| `waiting_recipes()` | Counts the recipes that have an entry but haven't been taken or rejected, as for a "don't unplug" light. |
 | `add_measurement(measurement)` | Adds to `measurements`. The host sees it at the next connection. |
 | `sector_count()`, `free_slots()` | The drive's apparent size, and how many more sectors it can keep. |
 | `disconnect()` | Gives back the list, and forgets all that the host wrote. |
+
+A meter that can't always take a recipe should put it off, and ask again when it's free, since no
+further write may come:
+
+```stet
+drive.offer_recipes(recipe => {
+  if meter.is_busy() { return :later }
+  meter.load(recipe.contents())
+  :taken
+})
+```
 
 A `Host` has `list`, `read`, `save`, `rename`, `delete` and `flush`. demo/main.stet is a longer
 example, which `stet build demo/main.stet -o tmp/demo` builds.

@@ -50,7 +50,10 @@ fn hand_over_once(recipe: Recipe) fails Rejected {
   claim Meter.accepts.calls.size == 1 and Meter.accepts(place_of(recipe)) called
   claim fails == (Meter.accepts returned false)
 
-  inbox.hand_over(place_of(recipe), recipe, receive)
+  _ = inbox.hand_over(place_of(recipe), recipe, offered => {
+    receive(offered)
+    :taken
+  })
 }
 
 // This is an export so that the rule above covers it.

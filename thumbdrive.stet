@@ -12,7 +12,7 @@ must not panic
 
 import ./disk/chain
 import ./disk/entry { Entry, has_recipe_suffix, is_same_file, unpadded }
-import ./disk/inbox { Inbox, Place, times_handed }
+import ./disk/inbox { Inbox, Place, times_handed, was_put_off }
 import ./disk/layout { Layout }
 import ./disk/overlay { Overlay }
 import ./disk/reading
@@ -22,6 +22,7 @@ pub const sector_size = layout.sector_size
 pub const max_sectors = layout.max_sectors
 pub const max_readings = layout.max_readings
 
+pub type Answer = inbox.Answer
 pub type Measurement = reading.Measurement
 pub type Recipe = inbox.Recipe
 pub type Sector = layout.Sector
@@ -191,8 +192,33 @@ fn Drive.computed(self, number: Int) -> Sector {
 // Calls `receive` with each recipe whose entry, chain and data sectors agree, and that hasn't been
 // delivered before. Call it after each write, or a recipe may be replaced before it's seen.
 //
+// If `receive` answers `:later`, its recipe stays waiting, and the next call offers it again.
 // If `receive` fails, its recipe still counts as delivered, so that a bad one can't block the rest.
 // Those are left for the next call.
+pub fn Drive.offer_recipes<E>(edit self, receive: fn(Recipe) -> Answer fails E) fails E {
+  claim @measurements == old @measurements
+  claim @sector_count() == (old self).sector_count()
+  claim every number in 0..@sector_count() { @read(number) == (old self).read(number) }
+  claim identical(self, Drive { ..old self, inbox: @inbox })
+
+  // Each recipe that's due is offered once, and nothing else is. Only a failure leaves any out.
+  claim every place: Place { times_handed(place) <= Int((old self).is_due(place)) }
+  claim if succeeds {
+    every place: Place { times_handed(place) == Int((old self).is_due(place)) }
+  }
+
+  // One that's offered counts as delivered, unless the meter puts it off.
+  claim every place: Place {
+    @was_delivered(place)
+      == ((old self).was_delivered(place) or (times_handed(place) == 1 and not was_put_off(place)))
+  }
+
+  claim fails == (inbox.hand_over failed _)
+
+  @inbox.offer(@layout, @written, can_put_off: true, receive)
+}
+
+// The same, for a meter that never puts a recipe off. It takes each one that it doesn't fail on.
 pub fn Drive.deliver_recipes<E>(edit self, receive: fn(Recipe) fails E) fails E {
   claim @measurements == old @measurements
   claim @sector_count() == (old self).sector_count()
@@ -209,12 +235,15 @@ pub fn Drive.deliver_recipes<E>(edit self, receive: fn(Recipe) fails E) fails E 
   }
 
   claim if succeeds {
-    every place: Place { not @is_due(place) }
+    every place: Place { times_handed(place) == Int((old self).is_due(place)) }
   }
 
   claim fails == (inbox.hand_over failed _)
 
-  @inbox.deliver(@layout, @written, receive)
+  @inbox.offer(@layout, @written, can_put_off: false, recipe => {
+    receive(recipe)
+    :taken
+  })
 }
 
 // How many recipes have an entry, but haven't been delivered. They'd be lost by disconnecting now.

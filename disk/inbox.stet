@@ -1,4 +1,5 @@
-// Finds the recipes among the host's files, and remembers which ones the meter has been given.
+// Finds the recipes among the host's files, and remembers which ones the meter has taken or
+// rejected.
 //
 // It keeps no picture of a save in progress. It only looks at the sectors as they are now, so the
 // order in which they arrived can't matter.
@@ -46,6 +47,9 @@ pub fn Recipe.contents(self) -> List<u8> {
   contents
 }
 
+// What the meter says of a recipe that it's offered. To reject one, it fails instead.
+pub type Answer = taken | later
+
 pub type EntryIndex = Int where 0 <= it < entries_per_sector
 
 // Where an entry is: the number of its sector, and which of that sector's entries it is.
@@ -86,16 +90,25 @@ pub fn Inbox.forget_changed(edit self, slot: u16, before: Sector, after: [u8]) {
   }
 }
 
-pub fn Inbox.deliver<E>(edit self, layout: Layout, written: Overlay, receive: fn(Recipe) fails E)
-    fails E {
+// A claim can't see what a closure answers. So a caller whose `receive` never says `:later` also
+// passes false for `can_put_off`, which lets it prove that all that's offered is delivered.
+pub fn Inbox.offer<E>(
+  edit self,
+  layout: Layout,
+  written: Overlay,
+  can_put_off: Bool,
+  receive: fn(Recipe) -> Answer fails E,
+) fails E {
   proved require @capacity() == written.capacity()
 
   spec start = old self
   claim @capacity() == start.capacity()
   claim if start.is_clear_from(written.used) { @is_clear_from(written.used) }
-  claim @has_marked_those_handed(start, layout, written)
+  claim @has_marked_those_handed(start, layout, written, can_put_off)
   claim if succeeds {
-    every place: Place { not @is_due(layout, written, place) }
+    every place: Place {
+      times_handed(place) == Int(start.is_due(layout, written, place))
+    }
   }
 
   claim fails == (hand_over failed _)
@@ -108,18 +121,20 @@ pub fn Inbox.deliver<E>(edit self, layout: Layout, written: Overlay, receive: fn
     invariant @capacity() == start.capacity()
     invariant if start.is_clear_from(written.used) { @is_clear_from(written.used) }
     invariant hand_over never failed _
-    invariant @has_marked_those_handed(start, layout, written)
+    invariant @has_marked_those_handed(start, layout, written, can_put_off)
     invariant every place: Place {
-      if place.number < next_number(sectors, at) { not @is_due(layout, written, place) }
+      times_handed(place)
+        == Int(place.number < next_number(sectors, at) and start.is_due(layout, written, place))
     }
 
     for index in 0..entries_per_sector {
       invariant @capacity() == start.capacity()
       invariant if start.is_clear_from(written.used) { @is_clear_from(written.used) }
       invariant hand_over never failed _
-      invariant @has_marked_those_handed(start, layout, written)
+      invariant @has_marked_those_handed(start, layout, written, can_put_off)
       invariant every place: Place {
-        if comes_before(place, held.number, index) { not @is_due(layout, written, place) }
+        times_handed(place)
+          == Int(comes_before(place, held.number, index) and start.is_due(layout, written, place))
       }
 
       entry = @waiting_entry(written, held.slot, index) else continue
@@ -131,14 +146,17 @@ pub fn Inbox.deliver<E>(edit self, layout: Layout, written: Overlay, receive: fn
       place = Place { number: held.number, index }
       if is_named_elsewhere(layout, written, place, entry.name) { continue }
 
+      // It's marked first, so that it stays marked if the meter rejects it.
       @delivered[held.slot][index] = true
-      hand_over(place, Recipe { name, entry, layout, written, place }, receive)
+      answer = hand_over(place, Recipe { name, entry, layout, written, place }, receive)
+      if can_put_off and answer is :later { @delivered[held.slot][index] = false }
     }
   }
 }
 
 // A claim can't name the calls of a closure, so `receive` is only called through this.
-pub fn hand_over<E>(place: Place, recipe: Recipe, receive: fn(Recipe) fails E) fails E {
+pub fn hand_over<E>(place: Place, recipe: Recipe, receive: fn(Recipe) -> Answer fails E) -> Answer
+    fails E {
   proved require place_of(recipe) == place
 
   receive(recipe)
@@ -224,6 +242,8 @@ fn entry_at(written: Overlay, slot: u16, index: EntryIndex) -> Entry? {
 
 pub spec fn times_handed(place: Place) -> Int { hand_over(place).calls.size }
 
+pub spec fn was_put_off(place: Place) -> Bool { hand_over(place) returned :later }
+
 pub spec fn Inbox.was_delivered(self, written: Overlay, place: Place) -> Bool {
   written.slot_of(place.number) is some(slot)
     and slot < @capacity()
@@ -247,17 +267,20 @@ pub spec fn Inbox.is_due(self, layout: Layout, written: Overlay, place: Place) -
   is_ready(layout, written, place) and not @was_delivered(written, place)
 }
 
-// Each call of `hand_over` has marked one more place as delivered, and its recipe was ready.
+// Each call of `hand_over` was for another recipe that was due, and has marked it as delivered
+// unless the meter put it off.
 spec fn Inbox.has_marked_those_handed(
   self,
   start: Inbox,
   layout: Layout,
   written: Overlay,
+  can_put_off: Bool,
 ) -> Bool {
   every place: Place {
-    Int(@was_delivered(written, place))
-        == Int(start.was_delivered(written, place)) + times_handed(place)
-      and (times_handed(place) == 0 or is_ready(layout, written, place))
+    times_handed(place) <= Int(start.is_due(layout, written, place))
+      and @was_delivered(written, place)
+        == (start.was_delivered(written, place)
+          or (times_handed(place) == 1 and not (can_put_off and was_put_off(place))))
   }
 }
 

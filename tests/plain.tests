@@ -85,8 +85,13 @@ fn essentials(entry: [u8]) -> List<u8> {
   if entry[44] is 1 | 2 { concat([entry[..44], entry[52..]]) } else { [] }
 }
 
-// Returns the name and the contents of each recipe that's ready, or of the first few.
-pub fn PlainDrive.deliver(edit self, most: Int = Int.max_value()) -> List<(Text, List<u8>)> {
+// Returns the name and the contents of each recipe that's ready, or of the first few. Those that
+// the meter puts off aren't delivered.
+pub fn PlainDrive.deliver(
+  edit self,
+  most: Int = Int.max_value(),
+  put_off: [Text] = [],
+) -> List<(Text, List<u8>)> {
   var recipes = List<(Text, List<u8>)>()
   for at in @waiting() {
     if recipes.size == most { break }
@@ -96,7 +101,7 @@ pub fn PlainDrive.deliver(edit self, most: Int = Int.max_value()) -> List<(Text,
     if @entries().count(other => @image[other..][..44] == field) > 1 { continue }
     contents = @contents(at) else continue
     recipes.push((name, contents))
-    @delivered.add(at)
+    if not put_off.has(name) { @delivered.add(at) }
   }
 
   recipes

@@ -64,6 +64,24 @@ fn Session.poll_and_reject(edit self) {
   @delivered.append(recipes)
 }
 
+// Asks for recipes, puts off about half of them, and may reject one of the others.
+fn Session.poll_while_busy(edit self) {
+  put_off = names.filter(_ => @rng.chance(0.5))
+  var offers = List<File>(), most = Int.max_value()
+  @drive.offer_recipes(recipe => {
+    offers.push((recipe.name, recipe.contents()))
+    if put_off.has(recipe.name) { return :later }
+    if @rng.chance(0.2) { fail Rejected {} }
+    :taken
+  }) catch _ {
+    most = offers.size
+  }
+
+  expect offers == @plain.deliver(most, put_off)
+  expect @drive.waiting_recipes() == @plain.waiting().size
+  @delivered.append(offers.filter(file => not put_off.has(file.0)))
+}
+
 // Sends one of the writes that are in flight. Only two writes of the same sector keep their order.
 fn Session.send_one(edit self) {
   number = (@rng.choice(@in_flight) else return).number
@@ -133,7 +151,7 @@ test "a new drive has the plain version's bytes" {
   for number in 0..drive.sector_count() { expect drive.read(number) == plain.read(number) }
 }
 
-test "an honest host's recipes all arrive, and nothing else does" (seed: Int) {
+fn honest_session(seed: Int, is_meter_busy: Bool) {
   var session = Session(seed, 40), saved = List<File>()
   for _ in 0..30 {
     if session.change_a_file() is some(name) {
@@ -143,7 +161,8 @@ test "an honest host's recipes all arrive, and nothing else does" (seed: Int) {
     if session.rng.chance(0.2) { session.measure() }
     for _ in 0..session.rng.below(10) {
       session.send_one()
-      if session.rng.chance(0.7) { session.poll() }
+      if not session.rng.chance(0.7) { continue }
+      if is_meter_busy { session.poll_while_busy() } else { session.poll() }
     }
   }
 
@@ -161,6 +180,14 @@ test "an honest host's recipes all arrive, and nothing else does" (seed: Int) {
       expect session.delivered.last_where(file => file.0 == name)?.1 == contents
     }
   }
+}
+
+test "an honest host's recipes all arrive, and nothing else does" (seed: Int) {
+  honest_session(seed, is_meter_busy: false)
+}
+
+test "they still do if the meter often puts them off" (seed: Int) {
+  honest_session(seed, is_meter_busy: true)
 }
 
 test "a meter that asks seldom and rejects recipes gets the plain version's answers" (seed: Int) {

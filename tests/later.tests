@@ -1,0 +1,113 @@
+// A meter that's sometimes too busy for a recipe.
+
+import sim
+import ../host { Host, Write }
+import ../thumbdrive { Answer, Drive, Recipe }
+
+data Rejected {}
+
+// It notes each offer as "name: contents".
+type Bench { drive: Drive, host: Host, offers: List<Text> = [] }
+
+fn Bench.new() -> Bench {
+  drive = Drive.connect([])
+  Bench { host: Host.mount(drive), drive }
+}
+
+fn Bench.send(edit self, writes: [Write]) {
+  for write in writes { @drive.write(write.number, write.bytes) }
+}
+
+fn Bench.sync(edit self) {
+  writes = @host.flush()
+  @send(writes)
+}
+
+fn Bench.save(edit self, name: Str, file: Str) {
+  @host.save(@drive, name, file)
+  @sync()
+}
+
+// Returns what was offered. The meter takes each recipe that isn't named here.
+fn Bench.ask(edit self, put_off: [Str] = [], reject: [Str] = []) -> List<Text> {
+  @offers.clear()
+  @drive.offer_recipes(recipe => {
+    @offers.push("{recipe.name}: {recipe.contents().utf8_lossy()}")
+    if reject.has(recipe.name) { fail Rejected {} }
+    if put_off.has(recipe.name) { :later } else { :taken }
+  })
+
+  @offers
+}
+
+fn Bench.waiting(self) -> Int { @drive.waiting_recipes() }
+
+test "a recipe that's put off waits, and is offered each time until it's taken" {
+  var bench = Bench()
+  bench.save("a.rcp", "first")
+  for _ in 0..3 {
+    expect bench.ask(put_off: ["a.rcp"]) == ["a.rcp: first"] and bench.waiting() == 1
+  }
+
+  expect bench.ask() == ["a.rcp: first"] and bench.waiting() == 0
+  expect bench.ask().is_empty()
+}
+
+test "one asking can put off one recipe, take another and reject a third" {
+  var bench = Bench()
+  for name in ["a", "b", "c"] { bench.save("{name}.rcp", name) }
+  expect bench.ask(put_off: ["a.rcp"], reject: ["c.rcp"]) fails Rejected {}
+  expect bench.offers == ["a.rcp: a", "b.rcp: b", "c.rcp: c"] and bench.waiting() == 1
+  expect bench.ask() == ["a.rcp: a"]
+}
+
+test "a recipe that's put off isn't offered once it's replaced or deleted" {
+  var bench = Bench()
+  bench.save("a.rcp", "first")
+  expect bench.ask(put_off: ["a.rcp"]) == ["a.rcp: first"]
+
+  bench.host.save(bench.drive, "a.rcp", "second")
+  [table, directory, data] =
+    bench.host.flush().sorted_by(write => write.number) else panic("a small save has three writes")
+  bench.send([data])
+  expect bench.ask().is_empty() and bench.waiting() == 1
+  bench.send([table, directory])
+  expect bench.ask(put_off: ["a.rcp"]) == ["a.rcp: second"]
+
+  bench.host.delete(bench.drive, "a.rcp")
+  bench.sync()
+  expect bench.ask().is_empty() and bench.waiting() == 0
+}
+
+test "a recipe that was put off can be rejected for good" {
+  var bench = Bench()
+  bench.save("a.rcp", "a")
+  expect bench.ask(put_off: ["a.rcp"]) == ["a.rcp: a"]
+  expect bench.ask(reject: ["a.rcp"]) fails Rejected {}
+  bench.save("a.rcp", "a")
+  expect bench.ask().is_empty() and bench.waiting() == 0
+}
+
+test "a rejection ends the asking, and a recipe that was put off waits for the next" {
+  var bench = Bench()
+  bench.save("a.rcp", "")
+  bench.save("b.rcp", "b")
+  expect bench.ask(put_off: ["b.rcp"]) == ["b.rcp: b"]
+  bench.save("a.rcp", "a")
+  expect bench.ask(reject: ["a.rcp"]) fails Rejected {}
+  expect bench.offers == ["a.rcp: a"] and bench.waiting() == 1
+  expect bench.ask() == ["b.rcp: b"]
+}
+
+fn always_later(_recipe: Recipe) -> Answer { :later }
+
+test "putting a recipe off takes no memory, and changes no sector" {
+  var bench = Bench()
+  bench.save("a.rcp", "a")
+  sectors = List.filled_by(bench.drive.sector_count(), number => bench.drive.read(number))
+  free_slots = bench.drive.free_slots()
+
+  expect sim.bytes_allocated(() => bench.drive.offer_recipes(always_later)) == 0
+  expect bench.drive.free_slots() == free_slots and bench.waiting() == 1
+  for number, sector in sectors { expect bench.drive.read(number) == sector }
+}
