@@ -59,13 +59,14 @@ drive.offer_recipes(recipe => {
 A `Host` has `list`, `read`, `save`, `rename`, `delete` and `flush`. demo/main.stet is a longer
 example, which `stet build demo/main.stet -o tmp/demo` builds.
 
-On a desktop, a sector takes 10 to 200 ns to read or write. Each `deliver_recipes` looks again at the
-recipes that are waiting, at up to 0.3 µs for each KiB of them, and compares the name of each whole one
-with every other entry's. With 64 slots that takes a few ms at worst, but it can grow with the square
-of the slots. With the most slots:
+On a desktop, a sector takes 10 to 200 ns to read or write. Each asking looks again at the recipes that
+are waiting, including those put off, at up to 0.3 µs for each KiB of them, and compares the name of
+each whole one with every other entry's. With 64 slots that takes a few ms at worst, but it can grow
+with the square of the slots. With the most slots:
 - Saving 30 MiB over another such recipe takes nine minutes if the meter asks after every write. So if
   recipes run to megabytes, ask when the host pauses.
-- Delivering 30,000 small recipes takes 9 s. If they share their names in pairs, every call takes 5 s.
+- Delivering 30,000 small recipes takes 9 s. So does every call while they're all put off. If they
+  share their names in pairs, every call takes 5 s.
 - A hostile host can point all of its entries at one long chain, and make every call take minutes.
 
 ## What's proved
@@ -81,14 +82,18 @@ of the slots. With the most slots:
 - A host that only writes in the free space is never refused. That's any cluster that a new
   connection shows as free, its link, and any directory sector that shows an unused entry, even after
   the last reading. It may also flush any header, table or directory sector that it hasn't changed.
-- Adding a measurement or delivering recipes changes no sector. So until the meter is unplugged, an
-  unwritten sector always reads the same.
+- Adding a measurement, or delivering or putting off recipes, changes no sector. So until the meter is
+  unplugged, an unwritten sector always reads the same.
 - No write or delivery changes a measurement, and `disconnect` gives back the list as it stands.
 
 **Recipes**
 - `deliver_recipes` calls `receive` once for each recipe that's ready and hasn't been delivered, and
   for no other. If `receive` fails, so does the call. That recipe counts as delivered, and those that
   weren't reached are left for the next call.
+- So does `offer_recipes`, except that a recipe that's put off isn't delivered. It's still ready and
+  waiting afterward, and putting it off doesn't fail the call or stop the other offers.
+- While no write deletes a waiting recipe's entry, or changes the name, size or checksum there, it waits
+  for just as long as the meter doesn't take or reject it. After that it's never offered again.
 - A recipe is ready just when it meets FORMAT.md's conditions. Its name is valid, and no other entry
   has it. Its chain, as the host would read it, ends just where the file does. Each of its data
   sectors has been written, and their bytes have the entry's size and checksum. The meter gets
@@ -104,13 +109,13 @@ of the slots. With the most slots:
 **Memory and panics**
 - A new drive holds the meter's list, a layout that takes no heap, and storage that's made from
   `slots` alone. So nothing else in it grows with the readings or the apparent size.
-- Reading, writing, delivering, `copy_to` and `disconnect` never allocate.
+- Reading, writing, delivering, putting off, `copy_to` and `disconnect` never allocate.
 - Nothing that a host sends can make the drive panic.
 
 ### Where the proofs stop
 - That a checksum rules out a mix of two saves isn't proved. It rests on 64 bits of XXH64.
-- The proofs about delivery are for the `receive` functions in proved.stet, one of which may accept or
-  reject each recipe as it likes. They say nothing of what yours allocates, or whether it panics.
+- The proofs about delivery are for the `receive` functions in proved.stet, one of which may take, put
+  off or reject each recipe as it likes. They say nothing of what yours allocates, or whether it panics.
 - A program that says `must not panic` can't yet be released with this package, since Stet doesn't use
   the package's claims for that line. Write `must only panic explicitly`, and put `claim never panics`
   on your function that calls the drive.
@@ -129,8 +134,8 @@ several calls are in proved.stet.
 - The exact count that `waiting_recipes` gives, and the order in which several recipes arrive.
 - That a host's saves do leave recipes ready, and that the meter ends up with the latest of each.
   Small saves are tried in every order, and random ones go to any free cluster and entry. Long random
-  sessions, with scribbling hosts and with meters that reject recipes, are compared with a plain
-  version that keeps the whole disk.
+  sessions, with scribbling hosts and with meters that put off or reject recipes, are compared with a
+  plain version that keeps the whole disk.
 - The simulated host.
 
 ## What's checked as it runs

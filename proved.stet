@@ -1,12 +1,12 @@
 // This file is only here for its proofs, and the package's users can't import it.
 //
 // A generic function is only proved for the closures that it's given. So these give
-// `deliver_recipes` some that can fail and some that can't.
+// `deliver_recipes` and `offer_recipes` some that can fail and some that can't.
 
 import ./disk/entry { is_same_file }
-import ./disk/inbox { Place, place_of, times_handed }
+import ./disk/inbox { Place, place_of, times_handed, was_put_off, was_taken_or_rejected }
 import ./host { Write }
-import ./thumbdrive { Drive, Recipe, history_is_ignored }
+import ./thumbdrive { Answer, Drive, Recipe, entries_are_as_shown, history_is_ignored }
 
 pub data Rejected {}
 
@@ -33,27 +33,44 @@ pub fn deliver_or_reject(edit drive: Drive, edit buffer: [u8]) fails Rejected {
   })
 }
 
-// Stands for any meter, since it may accept or reject each recipe as it likes.
+// The same, for a meter that puts a recipe off until it has a large enough buffer.
+pub fn take_or_put_off(edit drive: Drive, edit buffer: [u8]) {
+  claim never allocates
+  claim never panics
+  claim terminates
+
+  drive.offer_recipes(recipe => {
+    if recipe.size() > buffer.size { return :later }
+    recipe.copy_to(edit buffer)
+    :taken
+  })
+}
+
+// Stands for any meter, since it may take, put off or reject each recipe as it likes.
 pub port Meter {
   accepts(place: Place) -> Bool
+  is_busy() -> Bool
 }
 
 fn receive(recipe: Recipe) fails Rejected {
   if not Meter.accepts(place_of(recipe)) { fail Rejected {} }
 }
 
-// The claims on `deliver_recipes` count the calls of `hand_over`. This rule and the next function
-// show that those are just the calls that the meter gets.
+fn answer(recipe: Recipe) -> Answer fails Rejected {
+  receive(recipe)
+  if Meter.is_busy() { :later } else { :taken }
+}
+
+// The drive's claims count the calls of `hand_over`. This rule and the next function show that
+// those are just the calls that the meter gets, and that they end as the meter chose.
 claim before Meter.accepts(_) inside inbox.hand_over { Meter.accepts never called }
 
 fn hand_over_once(recipe: Recipe) fails Rejected {
   claim Meter.accepts.calls.size == 1 and Meter.accepts(place_of(recipe)) called
   claim fails == (Meter.accepts returned false)
+  claim was_put_off(place_of(recipe)) == (Meter.is_busy returned true)
 
-  _ = inbox.hand_over(place_of(recipe), recipe, offered => {
-    receive(offered)
-    :taken
-  })
+  _ = inbox.hand_over(place_of(recipe), recipe, answer)
 }
 
 // This is an export so that the rule above covers it.
@@ -104,6 +121,32 @@ fn save_arrives_once(edit drive: Drive, writes: [Write], place: Place, saved: [u
   }
 
   drive.deliver_recipes(receive)
+}
+
+// A recipe is waiting, and the host sends any writes that don't replace or delete it. The meter
+// asks after each, and may put off, take or reject any recipe.
+fn waits_until_taken(edit drive: Drive, writes: [Write], place: Place, saved: [u8; 64]) {
+  proved require drive.is_waiting(place), is_same_file(saved, drive.entry_bytes(place))
+  proved require every write in writes {
+    write.number != place.number
+      or is_same_file(saved, write.bytes[64 * place.index..64 * place.index + 64])
+  }
+
+  claim drive.is_waiting(place) == not was_taken_or_rejected(place) by {
+    entries_are_as_shown(old drive, place)
+    entries_are_as_shown(drive, place)
+  }
+
+  claim before inbox.hand_over(offered) { offered != place or not was_taken_or_rejected(place) }
+
+  for write in writes {
+    invariant drive.is_in_directory(place) and is_same_file(saved, drive.entry_bytes(place))
+    invariant drive.was_delivered(place) == was_taken_or_rejected(place)
+
+    drive.write(write.number, write.bytes) catch _ {}
+    prove drive.was_delivered(place) == was_taken_or_rejected(place)
+    drive.offer_recipes(answer) catch _ {}
+  }
 }
 
 // Two drives that look alike still do after they accept two writes in opposite orders. Any order

@@ -12,7 +12,7 @@ must not panic
 
 import ./disk/chain
 import ./disk/entry { Entry, has_recipe_suffix, is_same_file, unpadded }
-import ./disk/inbox { Inbox, Place, times_handed, was_put_off }
+import ./disk/inbox { Inbox, Place, times_handed, was_put_off, was_taken_or_rejected }
 import ./disk/layout { Layout }
 import ./disk/overlay { Overlay }
 import ./disk/reading
@@ -203,14 +203,22 @@ pub fn Drive.offer_recipes<E>(edit self, receive: fn(Recipe) -> Answer fails E) 
 
   // Each recipe that's due is offered once, and nothing else is. Only a failure leaves any out.
   claim every place: Place { times_handed(place) <= Int((old self).is_due(place)) }
+  claim before inbox.hand_over(offered) {
+    not (old self).was_delivered(offered) and inbox.hand_over(offered) never called
+  }
+
   claim if succeeds {
     every place: Place { times_handed(place) == Int((old self).is_due(place)) }
   }
 
   // One that's offered counts as delivered, unless the meter puts it off.
   claim every place: Place {
-    @was_delivered(place)
-      == ((old self).was_delivered(place) or (times_handed(place) == 1 and not was_put_off(place)))
+    @was_delivered(place) == ((old self).was_delivered(place) or was_taken_or_rejected(place))
+  }
+
+  // The "don't unplug" light stays on for a recipe that's put off.
+  claim every place: Place {
+    if was_put_off(place) { @is_due(place) and @is_waiting(place) }
   }
 
   claim fails == (inbox.hand_over failed _)
@@ -248,7 +256,7 @@ pub fn Drive.deliver_recipes<E>(edit self, receive: fn(Recipe) fails E) fails E 
 
 // How many recipes have an entry, but haven't been delivered. They'd be lost by disconnecting now.
 pub fn Drive.waiting_recipes(self) -> Size {
-  claim (result == 0) == every place: Place { not @inbox.is_waiting(@layout, @written, place) }
+  claim (result == 0) == every place: Place { not @is_waiting(place) }
   claim never allocates
 
   @inbox.count_waiting(@layout, @written)

@@ -116,6 +116,10 @@ pub fn Inbox.offer<E>(
     recipe.layout == layout and identical(recipe.written, written)
   }
 
+  claim before hand_over(offered) {
+    not start.was_delivered(written, offered) and hand_over(offered) never called
+  }
+
   sectors = directory(layout, written)
   for at, held in sectors {
     invariant @capacity() == start.capacity()
@@ -244,6 +248,10 @@ pub spec fn times_handed(place: Place) -> Int { hand_over(place).calls.size }
 
 pub spec fn was_put_off(place: Place) -> Bool { hand_over(place) returned :later }
 
+pub spec fn was_taken_or_rejected(place: Place) -> Bool {
+  hand_over(place) returned :taken or hand_over(place) failed _
+}
+
 pub spec fn Inbox.was_delivered(self, written: Overlay, place: Place) -> Bool {
   written.slot_of(place.number) is some(slot)
     and slot < @capacity()
@@ -278,6 +286,7 @@ spec fn Inbox.has_marked_those_handed(
 ) -> Bool {
   every place: Place {
     times_handed(place) <= Int(start.is_due(layout, written, place))
+      and was_taken_or_rejected(place) == (times_handed(place) == 1 and not was_put_off(place))
       and @was_delivered(written, place)
         == (start.was_delivered(written, place)
           or (times_handed(place) == 1 and not (can_put_off and was_put_off(place))))

@@ -7,9 +7,14 @@ internal spec fn Drive.is_ready(self, place: Place) -> Bool {
   inbox.is_ready(@layout, @written, place)
 }
 
-// Whether the meter has been given this entry's recipe since it was last saved.
+// Whether the meter has taken or rejected this entry's recipe since it was last saved.
 internal spec fn Drive.was_delivered(self, place: Place) -> Bool {
   @inbox.was_delivered(@written, place)
+}
+
+// Whether `waiting_recipes` counts this entry.
+internal spec fn Drive.is_waiting(self, place: Place) -> Bool {
+  @inbox.is_waiting(@layout, @written, place)
 }
 
 internal spec fn Drive.is_due(self, place: Place) -> Bool {
