@@ -1,12 +1,14 @@
 // A host's flush is cut short, and a new host mounts on the same connection.
 
+import random
 import ../host { Host, Problem }
 import ../thumbdrive { Drive }
+import ./samples
 
 type Bench { drive: Drive, host: Host }
 
-fn Bench.new() -> Bench {
-  drive = Drive.connect([])
+fn Bench.new(slots: thumbdrive.SlotCount = 64) -> Bench {
+  drive = Drive.connect([], slots: slots)
   Bench { host: Host.mount(drive), drive }
 }
 
@@ -69,4 +71,62 @@ test "deleting an interrupted file spares the file that took its cluster" {
   bench.delete("a.rcp")
   expect bench.list() == ["b.rcp"] and bench.read("b.rcp") == "blue"
   expect bench.ask() == ["b.rcp: blue"] and bench.drive.waiting_recipes() == 0
+}
+
+const names: List<Text> = ["a.rcp", "b.rcp", "c.rcp", "d.rcp", "e.rcp"]
+
+// Files here straddle two table sectors and two directory sectors, either of which can arrive
+// alone. Only 15 clusters are left, so they're often reused and sometimes run out.
+fn crowded_bench() -> Bench {
+  var bench = Bench(slots: 300)
+  bench.save("filler", samples.contents(124 * 1024))
+  for n in 0..5 { bench.save("{n}.txt", "") }
+  bench
+}
+
+// Files are often alike, so that two entries can lead to the same clusters and both be readable.
+fn draw_contents(edit rng: random.Rng) -> List<u8> {
+  samples.contents(rng.below(5) * 700, u8(rng.below(2)))
+}
+
+fn Bench.readable(self) -> Map<Text, List<u8>> {
+  var files = Map<Text, List<u8>>()
+  for name in names {
+    files[name] = @host.read(@drive, name) catch Problem(_) { continue }
+  }
+
+  files
+}
+
+fn Bench.expect_to_read(self, files: Map<Text, List<u8>>) {
+  for name, contents in files { expect @host.read(@drive, name) == contents }
+}
+
+// Saves or deletes a few files, and loses any of the writes. Each change has to spare the other
+// files, both as its own host sees them and as the next one does.
+fn Bench.run_interrupted_host(edit self, edit rng: random.Rng) {
+  var untouched = @readable()
+  for _ in 0..rng.between(1, 3) {
+    name = names[rng.below(names.size)]
+    var others = @readable()
+    _ = others.swap_remove(name)
+    _ = untouched.swap_remove(name)
+    if rng.chance(0.3) {
+      @host.delete(@drive, name) catch Problem(_) {}
+    } else {
+      @host.save(@drive, name, draw_contents(edit rng)) catch Problem(_) {}
+    }
+
+    @expect_to_read(others)
+  }
+
+  share = if rng.chance(0.3) { 1.0 } else { 0.6 }
+  @interrupt(_ => rng.chance(share))
+  @expect_to_read(untouched)
+}
+
+test "saving or deleting a file spares the others, whichever writes were lost" (seed: Int) {
+  var rng = random.new(seed), bench = crowded_bench()
+  for _ in 0..30 { bench.run_interrupted_host(edit rng) }
+  expect bench.host.read(bench.drive, "filler") == samples.contents(124 * 1024)
 }
