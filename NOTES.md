@@ -6,7 +6,7 @@
   directory, misses that one asking. It still counts as waiting, and the next asking offers it.
 - **Should the simulated host repair a save that was cut short?** It doesn't. If a new host mounts after
   an entry arrived without its chain, it can't save over that file or delete it, so the recipe stays
-  waiting. It may also give that cluster to another file, which a save of the first then damages.
+  waiting.
 
 ## Rules that must always hold
 1. Until I unplug the meter, a sector that I haven't written always reads the same, even if the
@@ -23,6 +23,8 @@
    clusters and entries it takes.
 8. A recipe that the meter puts off stays waiting until the meter takes or rejects it, or my computer
    replaces or deletes it.
+9. Saving or deleting one file with the simulated host never damages another, however an earlier save
+   or deletion was cut short.
 
 ## Other rules
 - A write that doesn't fit in the slots is refused. The drive never forgets one that it accepted.

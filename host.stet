@@ -57,20 +57,11 @@ pub fn Host.list(self, drive: Drive) -> List<Text> fails NoSuchSector {
 }
 
 pub fn Host.read(self, drive: Drive, name: Str) -> List<u8> fails Problem | NoSuchSector {
-  file = @find(drive, name) else fail Problem.not_found
-  var contents = List<u8>()
-  for cluster in @chain(drive, file) {
-    for half in 0..2 {
-      contents.extend(@sector(drive, @cluster_position(cluster) / 512 + half))
-    }
-  }
-
-  contents.truncate(file.size)
-  if xxh.xxh64(contents) != file.checksum { fail Problem.damaged }
-  contents
+  @contents(drive, @find(drive, name) else fail Problem.not_found)
 }
 
-// Creates or replaces a file. A file that's replaced is overwritten in place.
+// Creates or replaces a file. A file that's replaced is overwritten in place, apart from any
+// clusters that another file needs.
 pub fn Host.save(edit self, drive: Drive, name: Str, contents: [u8]) fails Problem | NoSuchSector {
   name_field = padded_name(name)
   existing = @find(drive, name)
@@ -78,7 +69,7 @@ pub fn Host.save(edit self, drive: Drive, name: Str, contents: [u8]) fails Probl
 
   position = existing?.position else @unused_entry(drive)
   needed = contents.size.ceil_div(1024)
-  var chain = if existing is some(file) { @chain(drive, file) } else { List<Int>() }
+  var chain = if existing is some(file) { @own_clusters(drive, file) } else { List<Int>() }
   chain.append(@free_clusters(drive, needed - chain.size))
 
   // Nothing has changed until here, so a save that's refused leaves the old file as it was.
@@ -106,7 +97,7 @@ pub fn Host.rename(edit self, drive: Drive, name: Str, new_name: Str) fails Prob
 
 pub fn Host.delete(edit self, drive: Drive, name: Str) fails Problem | NoSuchSector {
   file = @find_writable(drive, name)
-  for cluster in @chain(drive, file) { @set_link(drive, cluster, 0) }
+  for cluster in @own_clusters(drive, file) { @set_link(drive, cluster, 0) }
   @change(drive, file.position + 44, [0])
 }
 
@@ -161,6 +152,19 @@ fn Host.unused_entry(self, drive: Drive) -> Int {
   fail Problem.no_space
 }
 
+fn Host.contents(self, drive: Drive, file: File) -> List<u8> {
+  var contents = List<u8>()
+  for cluster in @chain(drive, file) {
+    for half in 0..2 {
+      contents.extend(@sector(drive, @cluster_position(cluster) / 512 + half))
+    }
+  }
+
+  contents.truncate(file.size)
+  if xxh.xxh64(contents) != file.checksum { fail Problem.damaged }
+  contents
+}
+
 fn Host.chain(self, drive: Drive, file: File) -> List<Int> {
   var chain = List<Int>(), cluster = file.first
   for _ in 0..file.size.ceil_div(1024) {
@@ -172,6 +176,27 @@ fn Host.chain(self, drive: Drive, file: File) -> List<Int> {
 
   if file.size > 0 and cluster != end_of_chain { fail Problem.damaged }
   chain
+}
+
+// The clusters that may be overwritten or freed along with a file. An interruption can leave its
+// chain leading into another file's, so this leaves out all that a readable file needs.
+fn Host.own_clusters(self, drive: Drive, file: File) -> List<Int> {
+  var own = Set.of(@chain(drive, file))
+  for other in @files(drive) {
+    if other.name == file.name { continue }
+    chain = @chain(drive, other) catch Problem.damaged { continue }
+    if chain.any(cluster => own.has(cluster)) and @is_readable(drive, other) {
+      needed = Set.of(chain)
+      own.retain(cluster => not needed.has(cluster))
+    }
+  }
+
+  own.into_list()
+}
+
+fn Host.is_readable(self, drive: Drive, file: File) -> Bool {
+  _ = @contents(drive, file) catch Problem.damaged { return false }
+  true
 }
 
 // Returns the lowest free clusters, or none of them if the count isn't positive.

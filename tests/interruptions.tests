@@ -73,6 +73,27 @@ test "deleting an interrupted file spares the file that took its cluster" {
   expect bench.ask() == ["b.rcp: blue"] and bench.drive.waiting_recipes() == 0
 }
 
+test "two readable files can share a cluster, which is free again when both have gone" {
+  var bench = with_entry_alone()
+  bench.save("b.rcp", "first")
+  expect bench.read("a.rcp") == "first"
+  (changed, other) = each(("a.rcp", "b.rcp"), ("b.rcp", "a.rcp"))
+  if each(true, false) { bench.save(changed, "again") }
+  bench.delete(changed)
+  expect bench.read(other) == "first"
+
+  bench.delete(other)
+  expect bench.save("all", samples.contents(29 * 1024)) succeeds
+}
+
+test "a damaged entry doesn't stop another file from being overwritten in place" {
+  var bench = with_entry_alone()
+  bench.save("b.rcp", "blue")
+  bench.save("rest", samples.contents(28 * 1024))
+  bench.save("b.rcp", "green")
+  expect bench.read("b.rcp") == "green"
+}
+
 const names: List<Text> = ["a.rcp", "b.rcp", "c.rcp", "d.rcp", "e.rcp"]
 
 // Files here straddle two table sectors and two directory sectors, either of which can arrive
