@@ -39,6 +39,8 @@ fn Bench.delete(edit self, name: Str) {
 
 fn Bench.list(self) -> List<Text> { @host.list(@drive) }
 
+fn Bench.entries_named(self, name: Str) -> Int { @list().count(listed => listed == name) }
+
 fn Bench.read(self, name: Str) -> Text { @host.read(@drive, name).utf8_lossy() }
 
 // Returns what the meter gets, each as "name: contents".
@@ -92,6 +94,49 @@ test "a damaged entry doesn't stop another file from being overwritten in place"
   bench.save("rest", samples.contents(28 * 1024))
   bench.save("b.rcp", "green")
   expect bench.read("b.rcp") == "green"
+}
+
+test "a new host can save over an interrupted file" {
+  var bench = with_entry_alone()
+  expect bench.read("a.rcp") fails Problem.damaged
+  bench.save("a.rcp", "again")
+  expect bench.ask() == ["a.rcp: again"] and bench.ask().is_empty()
+}
+
+test "a new host can delete an interrupted file" {
+  var bench = with_entry_alone()
+  bench.delete("a.rcp")
+  expect bench.list().is_empty() and bench.drive.waiting_recipes() == 0
+}
+
+// A host has moved a.rcp to the directory's first sector, and its second sector hasn't arrived.
+fn with_two_entries() -> Bench {
+  var bench = Bench()
+  for n in 1..=8 { bench.save("{n}.txt", "") }
+  bench.save("a.rcp", "first")
+  expect bench.ask() == ["a.rcp: first"]
+
+  bench.host.delete(bench.drive, "1.txt")
+  bench.host.delete(bench.drive, "a.rcp")
+  bench.host.save(bench.drive, "a.rcp", "second")
+  lost = bench.directory_start() + 1
+  bench.interrupt(number => number != lost)
+  expect bench.entries_named("a.rcp") == 2
+  bench
+}
+
+test "a save leaves one of two entries with its name" {
+  var bench = with_two_entries()
+  bench.save("a.rcp", "third")
+  expect bench.entries_named("a.rcp") == 1
+  expect bench.ask() == ["a.rcp: third"] and bench.drive.waiting_recipes() == 0
+}
+
+test "a deletion leaves neither of two entries with its name" {
+  var bench = with_two_entries()
+  bench.delete("a.rcp")
+  expect bench.entries_named("a.rcp") == 0
+  expect bench.ask().is_empty() and bench.drive.waiting_recipes() == 0
 }
 
 const names: List<Text> = ["a.rcp", "b.rcp", "c.rcp", "d.rcp", "e.rcp"]
