@@ -196,3 +196,33 @@ test "saving or deleting a file spares the others, whichever writes were lost" (
   for _ in 0..30 { bench.run_interrupted_host(edit rng) }
   expect bench.host.read(bench.drive, "filler") == samples.contents(124 * 1024)
 }
+
+fn Bench.free_bytes(self) -> Int {
+  var free = 0
+  for number in 1..@directory_start() {
+    free += 1024 * @drive.read(number).chunks(4).list().count(link => link.load_le32(0) == 0)
+  }
+
+  free
+}
+
+test "a new host can save or delete any file, whichever writes were lost" (seed: Int) {
+  var rng = random.new(seed), bench = crowded_bench()
+  for _ in 0..rng.between(1, 30) { bench.run_interrupted_host(edit rng) }
+
+  // Each file is dealt with once, so each is still as the interruptions left it.
+  for name in names {
+    _ = bench.ask()
+    contents = samples.contents(rng.between(1, 3000), version: 2)
+    if contents.size <= bench.free_bytes() and rng.chance(0.6) {
+      bench.save(name, contents)
+      expect bench.entries_named(name) == 1 and bench.host.read(bench.drive, name) == contents
+      expect bench.ask().count(recipe => recipe == "{name}: {contents.utf8_lossy()}") == 1
+    } else if bench.list().has(name) {
+      bench.delete(name)
+      expect bench.entries_named(name) == 0
+    }
+  }
+
+  expect bench.drive.waiting_recipes() == 0
+}
