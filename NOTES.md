@@ -4,9 +4,6 @@
 - **Should an asking go on after the meter rejects a recipe?** It stops there, as it always has, since
   the call can only fail with one failure. So a recipe that was put off, and comes later in the
   directory, misses that one asking. It still counts as waiting, and the next asking offers it.
-- **Should the simulated host repair a save that was cut short?** It doesn't. If a new host mounts after
-  an entry arrived without its chain, it can't save over that file or delete it, so the recipe stays
-  waiting.
 
 ## Rules that must always hold
 1. Until I unplug the meter, a sector that I haven't written always reads the same, even if the
@@ -38,13 +35,16 @@
 - A recipe that the meter answers "later" for isn't delivered, and is offered again each time the meter
   asks. That isn't a failure, holds up no other recipe, takes no memory and changes no sector. One
   asking offers each recipe once at most.
-- Once a write replaces or deletes a recipe that was put off, its old contents aren't offered. The new
-  ones are offered when they're whole.
+- Once a write replaces or deletes the entry of a recipe that was put off, its old contents are never
+  offered again, and the new ones are offered when they're whole. Until that write arrives, the old
+  ones are offered only while their chain and data still agree.
 - A failure rejects a recipe for good. It counts as delivered, and is no longer waiting.
 - A recipe that moves to another entry is delivered again.
 - Saving a recipe again in the same entry, with the same name and bytes, doesn't deliver it again.
   Renaming it does. So does deleting it and then saving it, if the host flushes in between.
 - A recipe that's replaced or deleted before the meter asks for recipes is never delivered.
+- The simulated host refuses to save over or delete a name if any of its entries is read-only. It
+  reads and renames just the first entry with a name.
 - Deleting a recipe on the drive tells the meter nothing.
 - A recipe with an invalid name, or whose name another entry has, counts as waiting until that changes.
 - Deleting a file frees no slots, since its sectors still have to read back. Its clusters can be

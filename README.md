@@ -59,6 +59,11 @@ drive.offer_recipes(recipe => {
 A `Host` has `list`, `read`, `save`, `rename`, `delete` and `flush`. demo/main.stet is a longer
 example, which `stet build demo/main.stet -o tmp/demo` builds.
 
+If a flush is cut short, a new host can mount and carry on. Reading a damaged file fails, but the host
+can delete it, or save over it if the free space has room. A save leaves one entry with the name, and a
+deletion none. Neither harms another file that can be read. **Clusters that an interruption left marked
+as used may stay lost until the meter is unplugged,** even if that's all of the free space.
+
 On a desktop, a sector takes 10 to 200 ns to read or write. Each asking looks again at the recipes that
 are waiting, including those put off, at up to 0.3 µs for each KiB of them, and compares the name of
 each whole one with every other entry's. With 64 slots that takes a few ms at worst, but it can grow
@@ -136,7 +141,8 @@ several calls are in proved.stet.
   Small saves are tried in every order, and random ones go to any free cluster and entry. Long random
   sessions, with scribbling hosts and with meters that put off or reject recipes, are compared with a
   plain version that keeps the whole disk.
-- The simulated host.
+- The simulated host. That it spares other files, and can save over or delete a damaged one, is tried
+  after random runs of hosts that lose any of their writes.
 
 ## What's checked as it runs
 These are a caller's mistakes, and panic: a write that isn't 512 bytes, a buffer that's too small for

@@ -60,16 +60,15 @@ pub fn Host.read(self, drive: Drive, name: Str) -> List<u8> fails Problem | NoSu
   @contents(drive, @find(drive, name) else fail Problem.not_found)
 }
 
-// Creates or replaces a file. A file that's replaced is overwritten in place, apart from any
-// clusters that another file needs.
+// Creates or replaces a file, even a damaged one, and leaves one entry with its name. A file that's
+// replaced is overwritten in place, apart from any clusters that another file needs.
 pub fn Host.save(edit self, drive: Drive, name: Str, contents: [u8]) fails Problem | NoSuchSector {
   name_field = padded_name(name)
-  existing = @find(drive, name)
-  if existing is some(file) and file.is_read_only { fail Problem.read_only }
-
-  position = existing?.position else @unused_entry(drive)
+  files = @files(drive)
+  existing = writable_entries(files, name)
+  position = @entry_for_save(drive, existing)
   needed = contents.size.ceil_div(1024)
-  var chain = if existing is some(file) { @own_clusters(drive, file) } else { List<Int>() }
+  var chain = @own_clusters(drive, files, name)
   chain.append(@free_clusters(drive, needed - chain.size))
 
   // Nothing has changed until here, so a save that's refused leaves the old file as it was.
@@ -87,18 +86,25 @@ pub fn Host.save(edit self, drive: Drive, name: Str, contents: [u8]) fails Probl
   for field in [1, chain.first() else 0, contents.size] { entry.put_le32(u32(field)) }
   entry.put_le64(xxh.xxh64(contents))
   @change(drive, position, entry)
+  for file in existing {
+    if file.position != position { @remove_entry(drive, file) }
+  }
 }
 
 pub fn Host.rename(edit self, drive: Drive, name: Str, new_name: Str) fails Problem | NoSuchSector {
-  file = @find_writable(drive, name)
+  file = @find(drive, name) else fail Problem.not_found
+  if file.is_read_only { fail Problem.read_only }
   if @find(drive, new_name) is not none { fail Problem.name_taken }
   @change(drive, file.position, padded_name(new_name))
 }
 
+// Deletes a file, even a damaged one, and leaves no entry with its name.
 pub fn Host.delete(edit self, drive: Drive, name: Str) fails Problem | NoSuchSector {
-  file = @find_writable(drive, name)
-  for cluster in @own_clusters(drive, file) { @set_link(drive, cluster, 0) }
-  @change(drive, file.position + 44, [0])
+  files = @files(drive)
+  existing = writable_entries(files, name)
+  if existing.is_empty() { fail Problem.not_found }
+  for cluster in @own_clusters(drive, files, name) { @set_link(drive, cluster, 0) }
+  for file in existing { @remove_entry(drive, file) }
 }
 
 // Returns the sectors that have changed since the last flush, each once. Give them to the drive in
@@ -138,10 +144,22 @@ fn Host.find(self, drive: Drive, name: Str) -> File? {
   @files(drive).first_where(file => file.name == name)
 }
 
-fn Host.find_writable(self, drive: Drive, name: Str) -> File {
-  file = @find(drive, name) else fail Problem.not_found
-  if file.is_read_only { fail Problem.read_only }
-  file
+// An interruption can leave several entries with one name.
+fn writable_entries(files: [File], name: Str) -> List<File> {
+  entries = files.filter(file => file.name == name)
+  if entries.any(file => file.is_read_only) { fail Problem.read_only }
+  entries
+}
+
+// Of several entries, a save keeps a damaged one if it can. The others' removal may arrive first,
+// and the meter would then be offered what a readable one held.
+fn Host.entry_for_save(self, drive: Drive, existing: [File]) -> Int {
+  if existing.size > 1
+      and existing.first_where(file => not @is_readable(drive, file)) is some(damaged) {
+    return damaged.position
+  }
+
+  existing.first()?.position else @unused_entry(drive)
 }
 
 fn Host.unused_entry(self, drive: Drive) -> Int {
@@ -178,12 +196,20 @@ fn Host.chain(self, drive: Drive, file: File) -> List<Int> {
   chain
 }
 
-// The clusters that may be overwritten or freed along with a file. An interruption can leave its
-// chain leading into another file's, so this leaves out all that a readable file needs.
-fn Host.own_clusters(self, drive: Drive, file: File) -> List<Int> {
-  var own = Set.of(@chain(drive, file))
-  for other in @files(drive) {
-    if other.name == file.name { continue }
+// The clusters that may be overwritten or freed along with a name's entries. An interruption can
+// leave a chain leading into another file's, so this leaves out all that a readable file needs.
+// A broken chain can't be trusted, and gives none.
+fn Host.own_clusters(self, drive: Drive, files: [File], name: Str) -> List<Int> {
+  var own = Set<Int>()
+  for file in files {
+    if file.name == name {
+      own.extend(@chain(drive, file) catch Problem.damaged { continue })
+    }
+  }
+
+  if own.is_empty() { return [] }
+  for other in files {
+    if other.name == name { continue }
     chain = @chain(drive, other) catch Problem.damaged { continue }
     if chain.any(cluster => own.has(cluster)) and @is_readable(drive, other) {
       needed = Set.of(chain)
@@ -218,6 +244,10 @@ fn Host.cluster_position(self, cluster: Int) -> Int { @data + 1024 * (cluster - 
 
 fn Host.set_link(edit self, drive: Drive, cluster: Int, link: Int) {
   @change(drive, @table + 4 * cluster, u32(link).le_bytes())
+}
+
+fn Host.remove_entry(edit self, drive: Drive, file: File) {
+  @change(drive, file.position + 44, [0])
 }
 
 fn Host.sector(self, drive: Drive, number: Int) -> Sector {

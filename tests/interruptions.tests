@@ -132,11 +132,59 @@ test "a save leaves one of two entries with its name" {
   expect bench.ask() == ["a.rcp: third"] and bench.drive.waiting_recipes() == 0
 }
 
+test "in every order, a save over two entries gives the meter nothing older" {
+  var bench = with_two_entries(), recipes = List<Text>()
+  bench.host.save(bench.drive, "a.rcp", "third")
+  var writes = bench.host.flush()
+  while not writes.is_empty() {
+    write = writes.remove(each(0..writes.size))
+    bench.drive.write(write.number, write.bytes)
+    recipes.append(bench.ask())
+  }
+
+  expect recipes == ["a.rcp: third"]
+}
+
 test "a deletion leaves neither of two entries with its name" {
   var bench = with_two_entries()
   bench.delete("a.rcp")
   expect bench.entries_named("a.rcp") == 0
   expect bench.ask().is_empty() and bench.drive.waiting_recipes() == 0
+}
+
+test "a name is refused if any of its entries is read-only, even a damaged one" {
+  var bench = with_two_entries()
+  number = bench.directory_start() + each(0, 1)
+  var sector = bench.drive.read(number)
+  sector[44] = 2
+  bench.drive.write(number, sector)
+
+  expect bench.host.save(bench.drive, "a.rcp", "third") fails Problem.read_only
+  expect bench.host.delete(bench.drive, "a.rcp") fails Problem.read_only
+  expect bench.host.flush().is_empty()
+}
+
+test "a file whose data was lost can be saved again on a full drive" {
+  var bench = Bench()
+  directory = bench.directory_start()
+  bench.host.save(bench.drive, "a.rcp", samples.contents(29 * 1024))
+  bench.interrupt(number => number <= directory)
+  expect bench.read("a.rcp") fails Problem.damaged
+  bench.save("a.rcp", samples.contents(29 * 1024))
+  expect bench.ask().size == 1
+}
+
+test "a broken chain's clusters stay lost, so a save over it can run out of room" {
+  var bench = Bench()
+  directory = bench.directory_start()
+  bench.save("a.rcp", samples.contents(29 * 1024))
+  bench.host.save(bench.drive, "a.rcp", "short")
+  bench.interrupt(number => number == directory)
+
+  expect bench.host.save(bench.drive, "a.rcp", "again") fails Problem.no_space
+  expect bench.host.flush().is_empty()
+  bench.delete("a.rcp")
+  expect bench.drive.waiting_recipes() == 0 and bench.free_bytes() == 0
 }
 
 const names: List<Text> = ["a.rcp", "b.rcp", "c.rcp", "d.rcp", "e.rcp"]
