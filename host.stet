@@ -187,6 +187,9 @@ fn Host.chain(self, drive: Drive, file: File) -> List<Int> {
   var chain = List<Int>(), cluster = file.first
   for _ in 0..file.size.ceil_div(1024) {
     if not 1 <= cluster <= @cluster_count { fail Problem.damaged }
+
+    // A chain that loops soon meets its own midpoint, so a huge size can't make this walk long.
+    if chain.get(chain.size / 2) == cluster { fail Problem.damaged }
     chain.push(cluster)
     position = @table + 4 * cluster
     cluster = @sector(drive, position / 512).load_le32(position % 512)

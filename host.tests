@@ -1,3 +1,4 @@
+import sim
 import ./tests/samples { contents }
 
 fn Host.sync(edit self, edit drive: Drive) {
@@ -88,4 +89,15 @@ test "a host doesn't use a cluster that's marked as free but doesn't exist" {
   drive.write(1, table)
   var host = Host.mount(drive)
   expect host.save(drive, "a", contents(2049)) fails Problem.no_space
+}
+
+test "a file whose chain loops doesn't make it costly to save another" {
+  var drive = Drive.connect([]), host = Host.mount(drive)
+  host.save(drive, "loop", contents(5 * 1024))
+  host.save(drive, "a", "x")
+  host.set_link(drive, 5, each(1..=5))
+  host.change(drive, host.directory + 52, u32(0xffff_ffff).le_bytes())
+
+  expect sim.bytes_allocated(() => host.save(drive, "a", "y")) < 10_000
+  expect host.read(drive, "loop") fails Problem.damaged
 }
