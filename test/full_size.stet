@@ -108,6 +108,39 @@ fn save_largest(slots: thumbdrive.SlotCount, saves: Int) {
   }
 }
 
+// Only a recipe's entry arrives. A new host gives all of its clusters to another, and deletes the
+// first. The meter puts the other off before it takes it.
+fn recover_and_put_off() {
+  var drive = Drive.connect([], thumbdrive.max_sectors, 0xffff)
+  var host = Host.mount(drive), rng = random.new(4)
+  size = (0xffff - 2) * 128 / 273 * 1024
+  directory = Int(drive.read(0).load_le32(16))
+  host.save(drive, "cut.rcp", rng.bytes(size))
+  for write in host.flush() {
+    if write.number == directory { drive.write(write.number, write.bytes) }
+  }
+
+  recipe = rng.bytes(size)
+  host = Host.mount(drive)
+  host.save(drive, "large.rcp", recipe)
+  host.delete(drive, "cut.rcp")
+  for write in host.flush() { drive.write(write.number, write.bytes) }
+
+  var offers = 0
+  timed("askings that put off {size} bytes", 10, () => {
+    for _ in 0..10 {
+      drive.offer_recipes(_ => {
+        offers += 1
+        :later
+      })
+    }
+  })
+
+  check(offers == 10 and drive.waiting_recipes() == 1, "the count of offers")
+  drive.deliver_recipes(arrived => check(arrived.contents() == recipe, "the recipe that waited"))
+  check(drive.waiting_recipes() == 0, "the count of waiting recipes")
+}
+
 fn main() {
   list = measurements()
   before = peak_memory()
@@ -125,4 +158,5 @@ fn main() {
   save_largest(64, saves: 2)
   save_largest(2048, saves: 2)
   save_largest(0xffff, saves: 1)
+  recover_and_put_off()
 }
