@@ -133,7 +133,6 @@ fn waits_until_taken(edit drive: Drive, writes: [Write], place: Place, saved: [u
   }
 
   claim drive.is_waiting(place) == not was_taken_or_rejected(place) by {
-    entries_are_as_shown(old drive, place)
     entries_are_as_shown(drive, place)
   }
 

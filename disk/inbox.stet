@@ -122,9 +122,6 @@ pub fn Inbox.offer<E>(
 
   sectors = directory(layout, written)
   for at, held in sectors {
-    invariant @capacity() == start.capacity()
-    invariant if start.is_clear_from(written.used) { @is_clear_from(written.used) }
-    invariant hand_over never failed _
     invariant @has_marked_those_handed(start, layout, written, can_put_off)
     invariant every place: Place {
       times_handed(place)
@@ -132,9 +129,7 @@ pub fn Inbox.offer<E>(
     }
 
     for index in 0..entries_per_sector {
-      invariant @capacity() == start.capacity()
       invariant if start.is_clear_from(written.used) { @is_clear_from(written.used) }
-      invariant hand_over never failed _
       invariant @has_marked_those_handed(start, layout, written, can_put_off)
       invariant every place: Place {
         times_handed(place)
