@@ -65,7 +65,7 @@ deletion none. Neither harms another file that can be read. **Clusters that an i
 as used may stay lost until the meter is unplugged,** even if that's all of the free space.
 
 On a desktop, a sector takes 10 to 200 ns to read or write. Each asking looks again at the recipes that
-are waiting, including those put off, at up to 0.3 µs for each KiB of them, and compares the name of
+are waiting, including those put off, at up to 0.4 µs for each KiB of them, and compares the name of
 each whole one with every other entry's. With 64 slots that takes a few ms at worst, but it can grow
 with the square of the slots. With the most slots:
 - Saving 30 MiB over another such recipe takes nine minutes if the meter asks after every write. So if
@@ -98,7 +98,7 @@ with the square of the slots. With the most slots:
 - So does `offer_recipes`, except that a recipe that's put off isn't delivered. It's still ready and
   waiting afterward, and putting it off doesn't fail the call or stop the other offers.
 - While no write deletes a waiting recipe's entry, or changes the name, size or checksum there, it waits
-  for just as long as the meter doesn't take or reject it. After that it's never offered again.
+  until the meter takes or rejects it, and isn't offered after that.
 - A recipe is ready just when it meets FORMAT.md's conditions. Its name is valid, and no other entry
   has it. Its chain, as the host would read it, ends just where the file does. Each of its data
   sectors has been written, and their bytes have the entry's size and checksum. The meter gets
