@@ -1,9 +1,7 @@
 # Notes
 
 ## Open questions
-- **Should an asking go on after the meter rejects a recipe?** It stops there, as it always has, since
-  the call can only fail with one failure. So a recipe that was put off, and comes later in the
-  directory, misses that one asking. It still counts as waiting, and the next asking offers it.
+None.
 
 ## Rules that must always hold
 1. Until I unplug the meter, a sector that I haven't written always reads the same, even if the
@@ -22,6 +20,9 @@
    replaces or deletes it.
 9. Saving or deleting one file with the simulated host never damages another, however an earlier save
    or deletion was cut short.
+10. When I ask for sheets, every reading that the meter had when I plugged it in is in exactly one row
+    of one sheet, in order, with the values that its single file would give. There are no other rows.
+11. Sheets cost me no free space, and no memory that grows with the readings.
 
 ## Other rules
 - A write that doesn't fit in the slots is refused. The drive never forgets one that it accepted.
@@ -39,6 +40,7 @@
   offered again, and the new ones are offered when they're whole. Until that write arrives, the old
   ones are offered only while their chain and data still agree.
 - A failure rejects a recipe for good. It counts as delivered, and is no longer waiting.
+- A rejection ends that asking, and the recipes that weren't reached wait for the next.
 - A recipe that moves to another entry is delivered again.
 - Saving a recipe again in the same entry, with the same name and bytes, doesn't deliver it again.
   Renaming it does. So does deleting it and then saving it, if the host flushes in between.
@@ -49,8 +51,13 @@
 - A recipe with an invalid name, or whose name another entry has, counts as waiting until that changes.
 - Deleting a file frees no slots, since its sectors still have to read back. Its clusters can be
   written again at no cost.
-- A write outside the free space, such as over a reading, takes a slot too. So a host that makes some
-  can be refused a later write, though the table still shows free space.
+- A write outside the free space, such as over a single file or a sheet, takes a slot too. So a host
+  that makes some can be refused a later write, though the table still shows free space.
 - A header, table or directory sector that's written just as the drive computes it takes no slot.
 - Writing over the header changes what the host reads there, and doesn't move the drive's parts.
 - A reading's number is its position in the meter's list, and its time is in UTC.
+- A sheet that's full has the same name and contents at every later connection, if the meter has only
+  added to its list. Its entry and its clusters may move.
+- With a million readings, on a desktop, no sector may take over 50 ms, and all of the sheets' data
+  sectors can be read in any order within two seconds. The time to connect doesn't grow with the
+  readings.
