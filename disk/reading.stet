@@ -1,4 +1,5 @@
-// The file that shows a measurement. It's computed whenever it's needed, and never stored.
+// The single file that shows a measurement, and its row in a sheet. Each is computed whenever it's
+// needed, and never stored.
 
 import time
 import xxh
@@ -16,6 +17,8 @@ const name_digits = 10
 // The size of a file whose numbers are all as wide as they can be.
 pub const max_file_size =
   heading.size + "4294967295,9999-12-31T23:59:59Z,655.35,-327.68,-327.68\n".size
+
+pub const row_size = "2000000000,4294967295,9999-12-31T23:59:59Z,655.35,-327.68,-327.68\n".size
 
 // Its bytes are padded with zeros.
 pub data File { padded: [u8; max_file_size], size: Size } where size <= max_file_size
@@ -47,6 +50,24 @@ pub fn entry_for(measurement: Measurement, index: ReadingCount, first_cluster: u
   file = file_of(measurement)
   checksum = xxh.xxh64(file.contents())
   Entry { name, is_read_only: true, first_cluster, size: u32(file.size), checksum }
+}
+
+// The row for the measurement at this index in the meter's list. Each field is padded on the left
+// to the most that it can need, so where a row is in its sheet doesn't depend on the rows before
+// it.
+pub fn row_of(measurement: Measurement, index: ReadingCount) -> [u8; row_size] {
+  claim never panics
+
+  Measurement { sample, taken_at, lightness, a, b } = measurement
+  number = u32(index + 1)
+  var out = [u8(' '); row_size]
+  var at = put_number(edit out, 10 - digit_count(number), number, ',')
+  at = put_number(edit out, at + 10 - digit_count(sample), sample, ',')
+  at = put_time(edit out, at, taken_at)
+  at = put_hundredths(edit out, at + 6 - hundredths_width(lightness), lightness, ',')
+  at = put_hundredths(edit out, at + 7 - hundredths_width(a), a, ',')
+  _ = put_hundredths(edit out, at + 7 - hundredths_width(b), b, '\n')
+  out
 }
 
 // Each of these writes a field at `at`, with the separator that follows it, and returns its end.
@@ -97,6 +118,10 @@ inline fn put_digits(edit out: [u8], at: Size, number: u32, width: Size, separat
 
   out[at + width] = separator
   at + width + 1
+}
+
+fn hundredths_width(hundredths: i32) -> Size {
+  Int(hundredths < 0) + digit_count(u32(Int(hundredths).abs()) / 100) + ".00".size
 }
 
 table digit_count(number: u32) -> Size {
