@@ -107,7 +107,13 @@ fn put_number(edit out: [u8], at: Size, number: u32, separator: u8) -> Size {
   put_digits(edit out, at, number, digit_count(number), separator)
 }
 
-inline fn put_digits(edit out: [u8], at: Size, number: u32, width: Size, separator: u8) -> Size {
+pub inline fn put_digits(
+  edit out: [u8],
+  at: Size,
+  number: u32,
+  width: Size,
+  separator: u8,
+) -> Size {
   proved require at + width < out.size
 
   var rest = number

@@ -1,0 +1,72 @@
+// The files that show the readings together, with a row for each. A full one is far larger than the
+// drive's memory, so it's only ever computed a row at a time.
+
+import xxh
+import ./entry { Entry, name_size }
+import ./layout { ReadingCount, Sector, max_readings, sector_size, sectors_per_cluster }
+import ./reading { Measurement, row_size }
+
+const rows_per_sheet = 10_000
+const heading = "reading,sample,taken_at,L*,a*,b*\n"
+const name_template = "sheet-000000.csv"
+const name_digits_at = 6
+const name_digits = 6
+
+// The first sheet's index is 0.
+pub type Sheet { index: Size, rows: [Measurement] }
+  where index < max_readings / rows_per_sheet, rows.size <= rows_per_sheet
+
+// How many sheets it takes to show this many readings.
+pub fn count(readings: ReadingCount) -> Size { readings.ceil_div(rows_per_sheet) }
+
+pub fn Sheet.new(readings: [Measurement], index: Size) -> Sheet {
+  proved require readings.size <= max_readings, index < count(readings.size)
+
+  Sheet { index, rows: readings[index * rows_per_sheet..].first_items(rows_per_sheet) }
+}
+
+// This goes through every row for the checksum, since keeping one for each sheet would take memory
+// that grows with the readings.
+pub fn Sheet.entry(self, first_cluster: u32) -> Entry {
+  var name = [u8(0); name_size]
+  name[..name_template.size].copy_from(name_template)
+  _ = reading.put_digits(edit name, name_digits_at, u32(@index + 1), name_digits, '.')
+
+  size = u32(size_with(@rows.size))
+  Entry { name, is_read_only: true, first_cluster, size, checksum: @checksum() }
+}
+
+fn Sheet.checksum(self) -> u64 {
+  var hash = xxh.Xxh64()
+  hash.add(heading)
+  for at in 0..@rows.size { hash.add(@row(at)) }
+  hash.digest()
+}
+
+// Fills in the sector that's `offset` sectors into the sheet, as far as the sheet goes.
+pub fn Sheet.write_sector(self, offset: u16, edit out: Sector) {
+  start = Int(offset) * sector_size
+  if offset == 0 { put_line(edit out, 0, heading) }
+
+  first = max(start - heading.size, 0) / row_size
+  end = min((start + sector_size - heading.size).ceil_div(row_size), @rows.size)
+  for at in first..end { put_line(edit out, size_with(at) - start, @row(at)) }
+}
+
+// A line may cross either end of the sector, so this writes just the part that's inside.
+fn put_line(edit out: Sector, at: Int, line: [u8]) {
+  proved require -line.size <= at <= sector_size
+
+  start = max(at, 0)
+  end = min(at + line.size, sector_size)
+  out[start..end].copy_from(line[start - at..end - at])
+}
+
+fn Sheet.row(self, at: Size) -> [u8; row_size] {
+  proved require at < @rows.size
+
+  reading.row_of(@rows[at], @index * rows_per_sheet + at)
+}
+
+// The size of the heading and this many rows, which is also where the next row begins.
+fn size_with(rows: ReadingCount) -> Size { heading.size + rows * row_size }
