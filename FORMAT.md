@@ -31,7 +31,8 @@ clusters form a chain, which is just long enough for its size.
 | Any other | The file's next cluster |
 
 A new connection shows only as many free clusters as the drive has memory for, and at least as many
-unused entries. The readings come after those, and all the other clusters are reserved.
+unused entries. The single files come after those, then the sheets, and all the other clusters are
+reserved.
 
 ## The directory
 There's one directory, with no folders. Each entry has 64 bytes, and unused ones can be anywhere.
@@ -48,10 +49,29 @@ There's one directory, with no folders. Each entry has 64 bytes, and unused ones
 No two files may have the same name. Capital and small letters count as different.
 
 ## The readings
+When it connects, the meter chooses whether the drive shows single files, sheets or both.
+
+### Single files
 Each measurement is a read-only file of one cluster. The first is `reading-0000000001.csv`.
 
     sample,taken_at,L*,a*,b*
     1042,2027-01-07T09:30:00Z,52.31,-12.40,8.05
+
+### Sheets
+A sheet is a read-only file with a heading, and then a row for each of up to 10,000 readings, in the
+order of the meter's list. `sheet-000001.csv` has readings 1 to 10,000, `sheet-000002.csv` has the next
+10,000, and the last has what remains. With no readings there's no sheet.
+
+    reading,sample,taken_at,L*,a*,b*
+             1,      1042,2027-01-07T09:30:00Z, 52.31, -12.40,   8.05
+             2,         7,2027-01-07T09:29:00Z,100.00,  -0.05,   0.00
+
+A row has the reading's number, with no leading zeros, and the five values as its single file gives
+them. The six fields are padded on the left with spaces to 10, 10, 20, 6, 7 and 7 characters. Commas
+separate them, and every line ends in one line feed.
+
+So the heading has 33 bytes, a row has 66, and a full sheet has 660,033 in 645 clusters. Its entry and
+its chain are like any other file's, and no other file shares its clusters.
 
 ## Recipes
 A recipe is a file that isn't empty, and whose name ends in `.rcp`, in small or capital letters. It's

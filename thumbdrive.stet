@@ -28,6 +28,7 @@ pub type Recipe = inbox.Recipe
 pub type Sector = layout.Sector
 pub type SectorCount = layout.SectorCount
 pub type SlotCount = layout.SlotCount
+pub type View = layout.View
 
 pub data NoSuchSector { number: Int }
 
@@ -56,35 +57,39 @@ pub unique type Drive {
 
 // Plugs the meter in. The drive appears to have `min_sectors`, or more if its readings need them.
 // It sets aside memory for `slots` written sectors, and never takes more.
+// It shows the readings as `:single_files`, in `:sheets`, or as `:both`.
 // The list is moved and not copied, unless the caller goes on using it.
 pub fn Drive.connect(
   take measurements: List<Measurement>,
   min_sectors: SectorCount = 0,
   slots: SlotCount = 64,
+  view: View = :single_files,
 ) -> Drive {
-  require measurements.size <= max_readings
+  require measurements.size <= view.max_readings
 
   claim result.measurements == old measurements and result.free_slots() == slots
   claim result.sector_count() >= min_sectors
   claim result.is_new() and result.has_kept_to_free_space()
   claim result.shows_room_for((slots - 2) * 15 / 32)
 
-  claim every index in 0..result.measurements.size { result.shows_reading(index) } by {
-    reading_is_shown(result, index)
+  claim every index in 0..result.measurements.size {
+    if view != :sheets { result.shows_reading(index) }
+  } by {
+    if view != :sheets { reading_is_shown(result, index) }
   }
 
   claim every place: Place { not result.was_delivered(place) }
 
   // Beside the list and the layout, which takes no heap, all that it holds is made from `slots`.
   claim identical(result, Drive {
-    layout: Layout(result.measurements.size, min_sectors, slots),
+    layout: Layout(result.measurements.size, min_sectors, slots, view),
     written: Overlay(slots),
     inbox: Inbox(slots),
     measurements: result.measurements,
   })
 
   Drive {
-    layout: Layout(measurements.size, min_sectors, slots),
+    layout: Layout(measurements.size, min_sectors, slots, view),
     written: Overlay(slots),
     inbox: Inbox(slots),
     measurements,

@@ -1,5 +1,5 @@
 // This drive has its table at sectors 1 to 3, and a reading in cluster 8.
-const sample_layout = Layout(1, 600, 17)
+const sample_layout = Layout(1, 600, 17, :single_files)
 const end = 0xffff_ffff
 
 fn file(size: Size) -> List<u8> { List.filled_by(size, at => u8(at % 251)) }

@@ -1,5 +1,7 @@
 // Where each part of the drive is. FORMAT.md describes the parts.
 
+import ./sheet
+
 pub const sector_size = 512
 pub const sectors_per_cluster = 2
 pub const links_per_sector = 128
@@ -18,8 +20,16 @@ pub type ReadingCount = Int where 0 <= it <= max_readings
 // Slots are numbered in 16 bits.
 pub type SlotCount = Int where 5 <= it <= 0xffff
 
-// The free clusters come first, then one cluster for each reading, and the rest are reserved. In
-// the same way, the directory begins with spare entries, and the readings' entries follow them.
+// Which files a drive shows its readings in. Both kinds at once take more of the 2 TiB.
+pub table View | has_single_files: Bool | has_sheets: Bool | max_readings: Size {
+  single_files | true                   | false            | max_readings
+  sheets       | false                  | true             | max_readings
+  both         | true                   | true             | 1_800_000_000
+}
+
+// The free clusters come first, then one for each single file, then the sheets', and the rest are
+// reserved. In the same way, the directory has spare entries, the single files' and the sheets'.
+// A gap between those last two would show more unused entries than the slots allow for.
 pub type Layout {
   pub readonly sector_count: SectorCount,
   pub readonly directory_start: SectorCount,
@@ -28,34 +38,48 @@ pub type Layout {
   pub readonly cluster_count: SectorCount,
   pub readonly free_clusters: SectorCount,
   pub readonly reading_count: ReadingCount,
+  pub readonly single_file_count: ReadingCount,
+  pub readonly sheet_count: ReadingCount,
+  pub readonly sheet_clusters: SectorCount,
 }
   // The parts are in order, and each has room for what's in it.
   claim table_start < @directory_start < @first_reading_entries <= @data_start
   claim @data_start + @cluster_count * sectors_per_cluster <= @sector_count
-  claim @free_clusters + @reading_count <= @cluster_count
+  claim @free_clusters + @single_file_count + @sheet_clusters <= @cluster_count
   claim @cluster_count < (@directory_start - table_start) * links_per_sector
   claim (@directory_start - table_start) * links_per_sector <= 1 << 31
   claim @free_clusters <= (@first_reading_entries - @directory_start) * entries_per_sector
-  claim @reading_count <= (@data_start - @first_reading_entries) * entries_per_sector
+  claim @single_file_count + @sheet_count
+    <= (@data_start - @first_reading_entries) * entries_per_sector
 
 // Lays out a drive of `min_sectors`, or a larger one if the readings need it.
 pub fn Layout.new(
   reading_count: ReadingCount,
   min_sectors: SectorCount,
   slots: SlotCount,
+  view: View,
 ) -> Layout {
+  require reading_count <= view.max_readings
+
   claim result.reading_count == reading_count and result.sector_count >= min_sectors
 
   claim result.free_clusters >= (slots - 2) * 15 / 32 and result.free_space().size <= slots
   claim never allocates
 
+  single_file_count = if view.has_single_files { reading_count } else { 0 }
+  row_count = if view.has_sheets { reading_count } else { 0 }
+  sheet_count = sheet.count(row_count)
+  sheet_clusters = sheet.cluster_count(row_count)
+
   free_clusters = clusters_that_fit(slots)
   spare_entry_sectors = free_clusters.ceil_div(entries_per_sector)
-  directory_sectors = spare_entry_sectors + reading_count.ceil_div(entries_per_sector)
+  directory_sectors =
+    spare_entry_sectors + (single_file_count + sheet_count).ceil_div(entries_per_sector)
+  clusters = free_clusters + single_file_count + sheet_clusters
 
   // The table has a link for every cluster that the whole drive could hold. So it takes one sector
   // in 256, which is one for every 255 others, and one more.
-  others = table_start + directory_sectors + (free_clusters + reading_count) * sectors_per_cluster
+  others = table_start + directory_sectors + clusters * sectors_per_cluster
   sector_count = max(min_sectors, others + others / 255 + 1)
   directory_start = table_start + sector_count / (links_per_sector * sectors_per_cluster) + 1
   data_start = directory_start + directory_sectors
@@ -68,22 +92,29 @@ pub fn Layout.new(
     cluster_count: (sector_count - data_start) / sectors_per_cluster,
     free_clusters,
     reading_count,
+    single_file_count,
+    sheet_count,
+    sheet_clusters,
   }
 }
 
+pub fn Layout.file_count(self) -> Size { @single_file_count + @sheet_count }
+
+pub fn Layout.first_sheet_cluster(self) -> Size { @free_clusters + @single_file_count + 1 }
+
 // Every sector that a host may have to write to use the free clusters and the unused entries: their
-// links, the spare entries, any entries after the last reading's, and the clusters themselves.
+// links, the spare entries, any entries after the last file's, and the clusters themselves.
 pub spec fn Layout.free_space(self) -> [Int] {
   claim every number: Int {
     result.has(number)
       == (1 <= number <= 1 + @free_clusters / 128
         or @directory_start <= number < @first_reading_entries
-        or @first_reading_entries + @reading_count / 8 <= number < @data_start + 2 * @free_clusters)
+        or @first_reading_entries + @file_count() / 8 <= number < @data_start + 2 * @free_clusters)
   }
 
   span(1, 1 + @free_clusters / 128 + 1)
     + span(@directory_start, @first_reading_entries)
-    + span(@first_reading_entries + @reading_count / 8, @data_start)
+    + span(@first_reading_entries + @file_count() / 8, @data_start)
     + span(@data_start, @data_start + 2 * @free_clusters)
 }
 
@@ -98,7 +129,7 @@ spec fn span(start: Int, end: Int) -> [Int] {
 
 // How many clusters a host can fill with this many slots. Each takes its own sectors and a share of
 // a table sector and of a directory sector. Two slots are set aside. Rounding those shares up never
-// takes both, which leaves one for the sector that has the last reading's entry.
+// takes both, which leaves one for the sector that has the last file's entry.
 fn clusters_that_fit(slots: SlotCount) -> Int {
   slots_per_table_sector =
     links_per_sector * sectors_per_cluster + 1 + links_per_sector / entries_per_sector

@@ -12,12 +12,20 @@ const name_template = "sheet-000000.csv"
 const name_digits_at = 6
 const name_digits = 6
 
+pub const clusters_when_full = clusters_with(rows_per_sheet)
+
 // The first sheet's index is 0.
 pub type Sheet { index: Size, rows: [Measurement] }
   where index < max_readings / rows_per_sheet, rows.size <= rows_per_sheet
 
 // How many sheets it takes to show this many readings.
 pub fn count(readings: ReadingCount) -> Size { readings.ceil_div(rows_per_sheet) }
+
+// How many clusters those sheets take.
+pub fn cluster_count(readings: ReadingCount) -> Size {
+  rest = readings % rows_per_sheet
+  readings / rows_per_sheet * clusters_when_full + if rest > 0 { clusters_with(rest) } else { 0 }
+}
 
 pub fn Sheet.new(readings: [Measurement], index: Size) -> Sheet {
   proved require readings.size <= max_readings, index < count(readings.size)
@@ -70,3 +78,7 @@ fn Sheet.row(self, at: Size) -> [u8; row_size] {
 
 // The size of the heading and this many rows, which is also where the next row begins.
 fn size_with(rows: ReadingCount) -> Size { heading.size + rows * row_size }
+
+fn clusters_with(rows: ReadingCount) -> Size {
+  size_with(rows).ceil_div(sectors_per_cluster * sector_size)
+}

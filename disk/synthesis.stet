@@ -6,6 +6,7 @@ import ./layout {
   table_start,
 }
 import ./reading { Measurement }
+import ./sheet { Sheet }
 
 pub const free_link: u32 = 0
 pub const last_link: u32 = 0xffff_ffff
@@ -47,15 +48,44 @@ pub fn sector(layout: Layout, readings: [Measurement], number: Int) -> Sector {
 }
 
 pub fn link(layout: Layout, cluster: u32) -> u32 {
+  if 0 <= cluster - layout.first_sheet_cluster() < layout.sheet_clusters {
+    link_in_sheet(layout, cluster)
+  } else {
+    link_outside_sheets(layout, cluster)
+  }
+}
+
+fn link_in_sheet(layout: Layout, cluster: u32) -> u32 {
+  proved require 0 <= cluster - layout.first_sheet_cluster() < layout.sheet_clusters
+
+  passed = cluster - layout.first_sheet_cluster() + 1
+  is_last = passed % sheet.clusters_when_full == 0 or passed == layout.sheet_clusters
+  if is_last { last_link } else { cluster + 1 }
+}
+
+fn link_outside_sheets(layout: Layout, cluster: u32) -> u32 {
   last_free = u32(layout.free_clusters)
-  last_reading = u32(layout.free_clusters + layout.reading_count)
-  if cluster == 0 or cluster > last_reading {
+  last_single = u32(layout.free_clusters + layout.single_file_count)
+  if cluster == 0 or cluster > last_single {
     reserved_link
   } else if cluster > last_free {
     last_link
   } else {
     free_link
   }
+}
+
+// The index counts the single files, and then the sheets.
+fn entry_for(layout: Layout, readings: [Measurement], index: Size) -> Entry {
+  proved require readings.size == layout.reading_count, index < layout.file_count()
+
+  if index < layout.single_file_count {
+    return reading.entry_for(readings[index], index, u32(layout.free_clusters + 1 + index))
+  }
+
+  sheet_index = index - layout.single_file_count
+  first_cluster = layout.first_sheet_cluster() + sheet_index * sheet.clusters_when_full
+  Sheet(readings, sheet_index).entry(u32(first_cluster))
 }
 
 // Each of these fills in the sector that's `offset` sectors into its part of the drive.
@@ -67,8 +97,16 @@ simd fn write_links(layout: Layout, offset: Size, edit out: Sector) {
     out.load_le32(4 * at) == link(layout, u32(offset * links_per_sector + at))
   }
 
-  first = u32(offset * links_per_sector)
-  for at in 0..links_per_sector { out.store_le32(4 * at, link(layout, first + u32(at))) }
+  // A sheet's link takes a division, so those have their own loop, and don't slow the others.
+  first = offset * links_per_sector
+  for at in 0..links_per_sector {
+    out.store_le32(4 * at, link_outside_sheets(layout, u32(first) + u32(at)))
+  }
+
+  sheets_at = layout.first_sheet_cluster() - first
+  for at in max(sheets_at, 0)..min(sheets_at + layout.sheet_clusters, links_per_sector) {
+    out.store_le32(4 * at, link_in_sheet(layout, u32(first + at)))
+  }
 }
 
 fn write_entries(layout: Layout, readings: [Measurement], offset: Size, edit out: Sector) {
@@ -79,20 +117,27 @@ fn write_entries(layout: Layout, readings: [Measurement], offset: Size, edit out
   claim if lists_only_readings(old out) { lists_only_readings(out) }
 
   first = offset * entries_per_sector
-  for index in first..min(first + entries_per_sector, readings.size) {
+  for index in first..min(first + entries_per_sector, layout.file_count()) {
     invariant every at in 0..index - first { lists_its_reading(layout, readings, offset, out, at) }
 
-    entry = reading.entry_for(readings[index], index, u32(layout.free_clusters + 1 + index))
-    entry.encode(edit out.chunk(index - first, entry_size))
+    entry_for(layout, readings, index).encode(edit out.chunk(index - first, entry_size))
   }
 }
 
 fn write_data(layout: Layout, readings: [Measurement], offset: Size, edit out: Sector) {
+  proved require readings.size == layout.reading_count
+
   claim has_its_reading(layout, readings, offset, out)
 
   index = offset / sectors_per_cluster - layout.free_clusters
-  if offset % sectors_per_cluster == 0 and readings.get(index) is some(measurement) {
-    out[..reading.max_file_size].copy_from(reading.file_of(measurement).padded)
+  within = offset % sectors_per_cluster
+  into_sheets = index - layout.single_file_count
+  if within == 0 and 0 <= index < layout.single_file_count {
+    out[..reading.max_file_size].copy_from(reading.file_of(readings[index]).padded)
+  } else if 0 <= into_sheets < layout.sheet_clusters {
+    sector_in_sheet = into_sheets % sheet.clusters_when_full * sectors_per_cluster + within
+    Sheet(readings, into_sheets / sheet.clusters_when_full)
+      .write_sector(u16(sector_in_sheet), edit out)
   }
 }
 
@@ -111,7 +156,7 @@ pub spec fn lists_its_reading(
   at: Int,
 ) -> Bool {
   index = 8 * offset + at
-  if not (0 <= at < 8 and 0 <= index < readings.size) { return true }
+  if not (0 <= at < 8 and 0 <= index < layout.single_file_count <= readings.size) { return true }
 
   Entry.decode(sector[64 * at..64 * at + 64]) is some(found)
     and reading.describes(found, readings[index])
@@ -126,7 +171,9 @@ pub spec fn has_its_reading(
   sector: Sector,
 ) -> Bool {
   index = offset / 2 - layout.free_clusters
-  if not (offset % 2 == 0 and 0 <= index < readings.size) { return true }
+  if not (offset % 2 == 0 and 0 <= index < layout.single_file_count <= readings.size) {
+    return true
+  }
 
   reading.begins_with_file(sector, readings[index])
 }

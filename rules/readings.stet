@@ -17,7 +17,7 @@ pub spec fn Drive.shows_reading(self, index: Int) -> Bool {
 }
 
 proof fn reading_is_shown(drive: Drive, index: Int) {
-  require drive.is_new(), 0 <= index < drive.layout.reading_count
+  require drive.is_new(), 0 <= index < drive.layout.single_file_count
 
   claim drive.shows_reading(index)
 }
