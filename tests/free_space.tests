@@ -4,7 +4,7 @@
 import random
 import xxh
 import ../host { Host, Write }
-import ../thumbdrive { Drive }
+import ../thumbdrive { Drive, View }
 import ./samples
 
 // It keeps a copy of the whole drive. The parts' positions are in bytes.
@@ -114,8 +114,12 @@ fn RoamingHost.sync(edit self, edit rng: random.Rng, edit drive: Drive) -> List<
 }
 
 // Writes to every free cluster, link and unused entry. Returns how many slots are left.
-fn use_all_free_space(reading_count: Size, slots: thumbdrive.SlotCount) -> Int {
-  var drive = Drive.connect(samples.measurements(reading_count), 0, slots)
+fn use_all_free_space(
+  reading_count: Size,
+  slots: thumbdrive.SlotCount,
+  view: View = :single_files,
+) -> Int {
+  var drive = Drive.connect(samples.measurements(reading_count), 0, slots, view)
   var host = RoamingHost.mount(drive)
   clusters = host.free_clusters()
   entries = host.unused_entries()
@@ -143,6 +147,15 @@ test "a host can use all of the free space at once" {
 test "the entries after the last reading take the default drive's last slot" {
   expect use_all_free_space(8, 64) == 1
   expect use_all_free_space(9, 64) == 0
+}
+
+test "sheets take none of the free space, and a host can still use all of it" {
+  view = each(View.all)
+  reading_count = each(0, 1, 7, 8, 9, 10_001)
+  (slots, free_clusters) = each((64, 29), (5, 1))
+  drive = Drive.connect(samples.measurements(reading_count), 0, slots, view)
+  expect RoamingHost.mount(drive).free_clusters().size == free_clusters
+  _ = use_all_free_space(reading_count, slots, view)
 }
 
 test "each save arrives once and is never refused, wherever the host puts it" (seed: Int) {

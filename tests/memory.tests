@@ -2,15 +2,16 @@
 // holds, so it can't see a list's spare room, or memory that's used for a moment and freed.
 
 import sim
-import ../thumbdrive { Drive, max_sectors }
+import ../thumbdrive { Drive, View, max_sectors }
 import ./samples
 
 test "connecting takes 528 bytes a slot, whatever the drive's size and its readings" {
   var measurements = samples.measurements(each(0, 1, 10_000))
   min_sectors = each(0, 1 << 21, max_sectors)
   slots = each(5, 64, 0xffff)
+  view = each(View.all)
   taken = sim.bytes_allocated(() => {
-    drive = Drive.connect(replace(edit measurements, []), min_sectors, slots)
+    drive = Drive.connect(replace(edit measurements, []), min_sectors, slots, view)
     measurements = drive.disconnect()
   })
 

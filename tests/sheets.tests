@@ -1,8 +1,8 @@
 // What a host finds when the meter shows its readings in sheets.
 
 import time
-import ../host { Host }
-import ../thumbdrive { Drive, Measurement, View }
+import ../host { Host, Problem }
+import ../thumbdrive { Drive, Measurement, Sector, View }
 import ./samples
 
 const heading = "reading,sample,taken_at,L*,a*,b*\n"
@@ -91,4 +91,66 @@ test "the last of nine sheets has the one reading that remains" {
   expect list(drive).count(name => name.starts_with("sheet")) == 9
   expect open(drive, "sheet-000009.csv")
     == heading + "     80001,    560000,2027-03-04T21:03:20Z, 21.85, -96.00, -32.00\n"
+}
+
+fn every_sector(drive: Drive) -> List<Sector> {
+  List.filled_by(drive.sector_count(), number => drive.read(number))
+}
+
+test "a new reading is in a sheet at the next connection, and a full sheet stays as it was" {
+  measurements = samples.measurements(10_001)
+  var drive = Drive.connect(measurements[..10_000], view: :both)
+  before = every_sector(drive)
+  full = open(drive, first_sheet)
+  drive.add_measurement(measurements[10_000])
+  expect every_sector(drive) == before
+
+  replugged = Drive.connect(drive.disconnect(), view: :both)
+  expect open(replugged, first_sheet) == full
+  expect open(replugged, "sheet-000002.csv")
+    == heading + "     10001,     70000,2027-01-14T10:56:40Z, 90.24, -28.00, -52.00\n"
+}
+
+test "the host can't save over a sheet, rename it or delete it" {
+  drive = Drive.connect(two_readings, view: :both)
+  var host = Host.mount(drive)
+  expect host.save(drive, first_sheet, "mine") fails Problem.read_only
+  expect host.rename(drive, first_sheet, "mine.csv") fails Problem.read_only
+  expect host.delete(drive, first_sheet) fails Problem.read_only
+}
+
+test "a raw write over a sheet changes just that sector, until the next connection" {
+  var drive = Drive.connect(two_readings, view: :both)
+  var expected = every_sector(drive)
+  singles = single_files.map(name => open(drive, name))
+  number = Int(drive.read(0).load_le32(20)) + 2 * (chain(drive, first_sheet)[0] - 1)
+  drive.write(number, [u8(0); 512])
+  expected[number] = [u8(0); 512]
+
+  expect every_sector(drive) == expected
+  expect open(drive, first_sheet) fails Problem.damaged
+  expect single_files.map(name => open(drive, name)) == singles
+  expect drive.measurements == two_readings
+  expect open(Drive.connect(drive.disconnect(), view: :both), first_sheet) == sheet_of_two
+}
+
+fn ask(edit drive: Drive) -> List<Text> {
+  var offers = List<Text>()
+  drive.deliver_recipes(recipe => offers.push("{recipe.name}: {recipe.contents().utf8_lossy()}"))
+  offers
+}
+
+test "a sheet that's given a recipe's name is never offered, and holds up no recipe" {
+  var drive = Drive.connect(two_readings, view: :both)
+  entry = entry_position(drive, first_sheet)
+  var entries = drive.read(entry / 512)
+  entries[entry % 512..][..44].fill(0)
+  entries[entry % 512..][..5].copy_from("x.rcp")
+  drive.write(entry / 512, entries)
+  expect ask(edit drive).is_empty() and drive.waiting_recipes() == 1
+
+  var host = Host.mount(drive)
+  host.save(drive, "a.rcp", "blue")
+  for write in host.flush() { drive.write(write.number, write.bytes) }
+  expect ask(edit drive) == ["a.rcp: blue"]
 }
