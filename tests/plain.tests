@@ -3,7 +3,7 @@
 
 import time
 import xxh
-import ../thumbdrive { Measurement }
+import ../thumbdrive { Measurement, View }
 
 // The parts' positions are in bytes.
 pub type PlainDrive {
@@ -18,7 +18,12 @@ pub type PlainDrive {
 }
 
 // The format leaves the sizes of the parts to the drive, so they come from the real one's header.
-pub fn PlainDrive.new(header: [u8; 512], measurements: [Measurement], slots: Int) -> PlainDrive {
+pub fn PlainDrive.new(
+  header: [u8; 512],
+  measurements: [Measurement],
+  slots: Int,
+  view: View,
+) -> PlainDrive {
   var drive = PlainDrive {
     image: List.filled(512 * Int(header.load_le32(8)), u8(0)),
     table: 512 * Int(header.load_le32(12)),
@@ -33,30 +38,59 @@ pub fn PlainDrive.new(header: [u8; 512], measurements: [Measurement], slots: Int
   for at in drive.table..drive.directory by 4 { drive.image.store_le32(at, 0xffff_fffe) }
   for cluster in 1..=free { drive.image.store_le32(drive.table + 4 * cluster, 0) }
 
-  for index, measurement in measurements {
-    cluster = free + 1 + index
-    file = csv(measurement)
-    drive.image.store_le32(drive.table + 4 * cluster, 0xffff_ffff)
-    drive.put(drive.data + 1024 * (cluster - 1), file)
-
+  var cluster = free + 1
+  for index, (name, file) in files(measurements, view) {
     entry = drive.directory + 64 * (free.round_up(8) + index)
-    drive.put(entry, "reading-{(index + 1).zero_pad(10)}.csv")
+    drive.put(entry, name)
     drive.image[entry + 44] = 2
     drive.image.store_le32(entry + 48, u32(cluster))
     drive.image.store_le32(entry + 52, u32(file.size))
     drive.image.store_le64(entry + 56, xxh.xxh64(file))
+
+    drive.put(drive.data + 1024 * (cluster - 1), file)
+    for at in 0..file.size by 1024 {
+      link = if at + 1024 < file.size { cluster + 1 } else { 0xffff_ffff }
+      drive.image.store_le32(drive.table + 4 * cluster, u32(link))
+      cluster += 1
+    }
   }
 
   drive
 }
 
-fn csv(measurement: Measurement) -> Text {
+// The name and the contents of each file that a new connection shows.
+fn files(measurements: [Measurement], view: View) -> List<(Text, Text)> {
+  var singles = List<(Text, Text)>(), sheets = List<(Text, Text)>()
+  for index, measurement in measurements {
+    values = values_of(measurement)
+    name = "reading-{(index + 1).zero_pad(10)}.csv"
+    singles.push((name, "sample,taken_at,L*,a*,b*\n{values.join(",")}\n"))
+
+    if index % 10_000 == 0 {
+      sheets.push(
+        ("sheet-{(sheets.size + 1).zero_pad(6)}.csv", "reading,sample,taken_at,L*,a*,b*\n")
+      )
+    }
+
+    fields = ["{index + 1}"] + values
+    padded = List.filled_by(6, at => fields[at].pad_start([10, 10, 20, 6, 7, 7][at]))
+    sheets[sheets.size - 1].1.add("{padded.join(",")}\n")
+  }
+
+  match view {
+    :single_files => singles
+    :sheets => sheets
+    :both => singles + sheets
+  }
+}
+
+fn values_of(measurement: Measurement) -> List<Text> {
   colors = [Int(measurement.lightness), Int(measurement.a), Int(measurement.b)].map(
     hundredths => (F64(hundredths) / 100.0).to_fixed(2)
   )
 
   taken_at = time.Timestamp.of(measurement.taken_at.moment())
-  "sample,taken_at,L*,a*,b*\n{measurement.sample},{taken_at},{colors.join(",")}\n"
+  ["{measurement.sample}", "{taken_at}"] + colors
 }
 
 fn PlainDrive.put(edit self, at: Int, bytes: [u8]) { @image[at..at + bytes.size].copy_from(bytes) }

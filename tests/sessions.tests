@@ -2,7 +2,7 @@
 
 import random
 import ../host { Host, Write }
-import ../thumbdrive { Drive, Measurement }
+import ../thumbdrive { Drive, Measurement, View }
 import ./plain { PlainDrive }
 import ./samples
 
@@ -20,11 +20,11 @@ type Session {
   delivered: List<File> = [],
 }
 
-fn Session.new(seed: Int, slots: thumbdrive.SlotCount) -> Session {
+fn Session.new(seed: Int, slots: thumbdrive.SlotCount, view: View) -> Session {
   var rng = random.new(seed)
   measurements = samples.measurements(rng.below(20))
-  drive = Drive.connect(measurements, rng.below(300), slots)
-  plain = PlainDrive(drive.read(0), measurements, slots)
+  drive = Drive.connect(measurements, rng.below(300), slots, view)
+  plain = PlainDrive(drive.read(0), measurements, slots, view)
   Session { rng, plain, host: Host.mount(drive), drive, measurements }
 }
 
@@ -143,16 +143,31 @@ fn Session.compare_everything(self) {
   expect @drive.measurements == @measurements
 }
 
-test "a new drive has the plain version's bytes" {
-  measurements = samples.measurements(each(0, 1, 8, 97, 98, 99, 300))
-  slots = each(5, 19, 20, 64, 275)
-  drive = Drive.connect(measurements, each(0, 1025), slots)
-  plain = PlainDrive(drive.read(0), measurements, slots)
+fn compare_new_drive(
+  readings: Size,
+  min_sectors: thumbdrive.SectorCount,
+  slots: thumbdrive.SlotCount,
+  view: View,
+) {
+  measurements = samples.measurements(readings)
+  drive = Drive.connect(measurements, min_sectors, slots, view)
+  plain = PlainDrive(drive.read(0), measurements, slots, view)
   for number in 0..drive.sector_count() { expect drive.read(number) == plain.read(number) }
 }
 
-fn honest_session(seed: Int, is_meter_busy: Bool) {
-  var session = Session(seed, 40), saved = List<File>()
+test "a new drive has the plain version's bytes" {
+  readings = each(0, 1, 8, 97, 98, 99, 300)
+  slots = each(5, 19, 20, 64, 275)
+  compare_new_drive(readings, each(0, 1025), slots, each(View.all))
+}
+
+test "so does one with several sheets" {
+  readings = each(9_999, 10_000, 10_001, 20_000, 80_016)
+  compare_new_drive(readings, 3000, 64, each(:sheets, :both))
+}
+
+fn honest_session(seed: Int, view: View, is_meter_busy: Bool) {
+  var session = Session(seed, 40, view), saved = List<File>()
   for _ in 0..30 {
     if session.change_a_file() is some(name) {
       saved.push((name, session.host.read(session.drive, name)))
@@ -183,15 +198,15 @@ fn honest_session(seed: Int, is_meter_busy: Bool) {
 }
 
 test "an honest host's recipes all arrive, and nothing else does" (seed: Int) {
-  honest_session(seed, is_meter_busy: false)
+  honest_session(seed, each(View.all), is_meter_busy: false)
 }
 
 test "they still do if the meter often puts them off" (seed: Int) {
-  honest_session(seed, is_meter_busy: true)
+  honest_session(seed, each(View.all), is_meter_busy: true)
 }
 
 test "a meter that asks seldom and rejects recipes gets the plain version's answers" (seed: Int) {
-  var session = Session(seed, 64)
+  var session = Session(seed, 64, each(View.all))
   for _ in 0..20 {
     for _ in 0..session.rng.between(1, 5) { _ = session.change_a_file() }
     for _ in 0..session.rng.below(40) { session.send_one() }
@@ -203,7 +218,7 @@ test "a meter that asks seldom and rejects recipes gets the plain version's answ
 }
 
 test "a host that scribbles and overfills the drive gets the plain version's answers" (seed: Int) {
-  var session = Session(seed, 20)
+  var session = Session(seed, 20, each(View.all))
   for _ in 0..200 {
     match session.rng.below(12) {
       0 | 1 => _ = session.change_a_file()
