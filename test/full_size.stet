@@ -1,7 +1,7 @@
 // Runs the drive at full size, checks its answers and its memory, and prints how long it took.
 
 import random
-import thumbdrive { Drive, Measurement }
+import thumbdrive { Drive, Measurement, View }
 import time
 import unix { Process }
 import xxh
@@ -68,6 +68,68 @@ fn read_everything(drive: Drive) {
   })
 
   check(chains == reading_count and files == reading_count, "the count of readings")
+}
+
+// A million readings make 100 full sheets, whose entries and clusters come after the other files'.
+fn time_sheets(drive: Drive, view: View) {
+  data = Int(drive.read(0).load_le32(20))
+
+  // Each is timed at its best of three, so that another program can't make it look slow.
+  var slowest = 0s
+  for number in data - 13..data {
+    var best = 1h
+    for _ in 0..3 {
+      start = Clock.monotonic()
+      check(drive.read(number).starts_with("sheet-"), "a sheet's entry")
+      best = min(best, Clock.monotonic() - start)
+    }
+
+    slowest = max(slowest, best)
+  }
+
+  Console.print("slowest sector with {view}: {slowest}")
+  check(slowest <= 50ms, "the slowest sector's time")
+
+  // The step is a prime, so this reaches each sector once, and never two running in one sheet.
+  first = data + 2 * (29 + if view == :both { reading_count } else { 0 })
+  count = 100 * 2 * 645
+  start = Clock.monotonic()
+  for step in 0..count {
+    check(drive.read(first + step * 79_999 % count).has('\n'), "a sheet's sector")
+  }
+
+  taken = Clock.monotonic() - start
+  Console.print("scattered data sectors with {view}: {count} in {taken}")
+  check(taken <= 2s, "the time for the sheets' data")
+}
+
+// Compares each row of each sheet with its reading's single file, on a drive that shows both.
+fn compare_rows(drive: Drive) {
+  header = drive.read(0)
+  data = Int(header.load_le32(20))
+  var rows = 0
+  for number in Int(header.load_le32(16))..data {
+    for entry in drive.read(number).chunks(64) {
+      if not entry.starts_with("sheet-") { continue }
+      check(entry.starts_with("sheet-{(rows / 10_000 + 1).zero_pad(6)}.csv"), "a sheet's name")
+
+      var file = List<u8>(), cluster = Int(entry.load_le32(48))
+      while cluster != 0xffff_ffff {
+        for half in 0..2 { file.extend(drive.read(data + 2 * (cluster - 1) + half)) }
+        cluster = drive.read(1 + cluster / 128).load_le32(4 * (cluster % 128))
+      }
+
+      file.truncate(entry.load_le32(52))
+      check(xxh.xxh64(file) == entry.load_le64(56), "a sheet's checksum")
+      for row in file[33..].chunks(66) {
+        single = drive.read(data + 2 * (29 + rows))
+        rows += 1
+        check(row.replace(" ", "") == concat(["{rows},", single[25..].cut(0).0]), "a row")
+      }
+    }
+  }
+
+  check(rows == reading_count, "the count of rows")
 }
 
 // Writes all over the drive, with no regard for its free space.
@@ -147,13 +209,19 @@ fn main() {
   var drive = Drive.connect(list, thumbdrive.max_sectors)
   read_everything(drive)
   flood(edit drive)
-  check(drive.disconnect().size == reading_count, "the count of measurements")
+  for view in [View.sheets, View.both] {
+    drive = Drive.connect(drive.disconnect(), thumbdrive.max_sectors, view: view)
+    time_sheets(drive, view)
+  }
 
   // The drive takes 33 KiB, and the rest of the margin is for the program's own code and stack.
   // A byte for each reading, or for each MiB of the drive, would go over it.
   growth = peak_memory() - before
   Console.print("memory grew by {growth / 1024} KiB")
   check(growth < 768 << 10, "the memory")
+
+  compare_rows(drive)
+  check(drive.disconnect().size == reading_count, "the count of measurements")
 
   save_largest(64, saves: 2)
   save_largest(2048, saves: 2)
