@@ -52,6 +52,11 @@ pub type Layout {
   claim @single_file_count + @sheet_count
     <= (@data_start - @first_reading_entries) * entries_per_sector
 
+  // Each kind of file shows all of the readings, or none.
+  claim @single_file_count == 0 or @single_file_count == @reading_count
+  claim (@sheet_count == 0 and @sheet_clusters == 0)
+    or sheet.just_fit(@reading_count, @sheet_count, @sheet_clusters)
+
 // Lays out a drive of `min_sectors`, or a larger one if the readings need it.
 pub fn Layout.new(
   reading_count: ReadingCount,

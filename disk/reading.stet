@@ -88,7 +88,7 @@ fn put_time(edit out: [u8], at: Size, taken_at: time.UnixSeconds) -> Size {
 }
 
 fn put_hundredths(edit out: [u8], at: Size, hundredths: i32, separator: u8) -> Size {
-  proved require at + 8 <= out.size, -99_999 <= hundredths <= 99_999
+  proved require at + hundredths_width(hundredths) < out.size
 
   var end = at
   if hundredths < 0 {

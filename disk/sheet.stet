@@ -23,6 +23,8 @@ pub fn count(readings: ReadingCount) -> Size { readings.ceil_div(rows_per_sheet)
 
 // How many clusters those sheets take.
 pub fn cluster_count(readings: ReadingCount) -> Size {
+  claim if readings == 0 { result == 0 } else { just_fit(readings, count(readings), result) }
+
   rest = readings % rows_per_sheet
   readings / rows_per_sheet * clusters_when_full + if rest > 0 { clusters_with(rest) } else { 0 }
 }
@@ -36,6 +38,8 @@ pub fn Sheet.new(readings: [Measurement], index: Size) -> Sheet {
 // This goes through every row for the checksum, since keeping one for each sheet would take memory
 // that grows with the readings.
 pub fn Sheet.entry(self, first_cluster: u32) -> Entry {
+  claim is_sheet_name(result.name) and result.first_cluster == first_cluster
+
   var name = [u8(0); name_size]
   name[..name_template.size].copy_from(name_template)
   _ = reading.put_digits(edit name, name_digits_at, u32(@index + 1), name_digits, '.')
@@ -81,4 +85,20 @@ fn size_with(rows: ReadingCount) -> Size { heading.size + rows * row_size }
 
 fn clusters_with(rows: ReadingCount) -> Size {
   size_with(rows).ceil_div(sectors_per_cluster * sector_size)
+}
+
+// The claims use these definitions, which follow FORMAT.md's words and numbers.
+
+// Whether the readings need just this many sheets, and those need just this many clusters.
+pub spec fn just_fit(readings: Int, sheets: Int, clusters: Int) -> Bool {
+  last_rows = readings - 10_000 * (sheets - 1)
+  last_clusters = clusters - 645 * (sheets - 1)
+  sheets >= 1
+    and 1 <= last_rows <= 10_000
+    and 1024 * (last_clusters - 1) < 33 + 66 * last_rows <= 1024 * last_clusters
+}
+
+// A sheet's name ends in a "v", which is enough to tell it from any recipe's.
+pub spec fn is_sheet_name(field: [u8]) -> Bool {
+  field.size == 44 and field[15] == 'v' and field[16] == 0 and every at in 0..15 { field[at] != 0 }
 }

@@ -24,7 +24,7 @@ pub fn sector(layout: Layout, readings: [Measurement], number: Int) -> Sector {
   claim if number == 0 { layout.is_described_by(result) }
   claim if layout.first_reading_entries <= number < layout.data_start {
     every at in 0..entries_per_sector {
-      lists_its_reading(layout, readings, number - layout.first_reading_entries, result, at)
+      lists_its_file(layout, readings, number - layout.first_reading_entries, result, at)
     }
   }
 
@@ -79,6 +79,9 @@ fn link_outside_sheets(layout: Layout, cluster: u32) -> u32 {
 fn entry_for(layout: Layout, readings: [Measurement], index: Size) -> Entry {
   proved require readings.size == layout.reading_count, index < layout.file_count()
 
+  claim describes_file(layout, readings, index, result)
+  claim reading.is_reading_name(result.name) or sheet.is_sheet_name(result.name)
+
   if index < layout.single_file_count {
     return reading.entry_for(readings[index], index, u32(layout.free_clusters + 1 + index))
   }
@@ -105,6 +108,12 @@ simd fn write_links(layout: Layout, offset: Size, edit out: Sector) {
 
   sheets_at = layout.first_sheet_cluster() - first
   for at in max(sheets_at, 0)..min(sheets_at + layout.sheet_clusters, links_per_sector) {
+    invariant every other in 0..links_per_sector {
+      cluster = u32(first + other)
+      out.load_le32(4 * other)
+        == if other < at { link(layout, cluster) } else { link_outside_sheets(layout, cluster) }
+    }
+
     out.store_le32(4 * at, link_in_sheet(layout, u32(first + at)))
   }
 }
@@ -112,13 +121,13 @@ simd fn write_links(layout: Layout, offset: Size, edit out: Sector) {
 fn write_entries(layout: Layout, readings: [Measurement], offset: Size, edit out: Sector) {
   proved require readings.size == layout.reading_count
 
-  claim every at in 0..entries_per_sector { lists_its_reading(layout, readings, offset, out, at) }
+  claim every at in 0..entries_per_sector { lists_its_file(layout, readings, offset, out, at) }
 
   claim if lists_only_readings(old out) { lists_only_readings(out) }
 
   first = offset * entries_per_sector
   for index in first..min(first + entries_per_sector, layout.file_count()) {
-    invariant every at in 0..index - first { lists_its_reading(layout, readings, offset, out, at) }
+    invariant every at in 0..index - first { lists_its_file(layout, readings, offset, out, at) }
 
     entry_for(layout, readings, index).encode(edit out.chunk(index - first, entry_size))
   }
@@ -143,12 +152,13 @@ fn write_data(layout: Layout, readings: [Measurement], offset: Size, edit out: S
 
 pub spec fn lists_only_readings(sector: Sector) -> Bool {
   every at in 0..8 {
-    sector[64 * at + 44] == 0 or reading.is_reading_name(sector[64 * at..64 * at + 44])
+    name = sector[64 * at..64 * at + 44]
+    sector[64 * at + 44] == 0 or reading.is_reading_name(name) or sheet.is_sheet_name(name)
   }
 }
 
-// If a reading belongs at this entry of the sector, the entry describes it and gives its cluster.
-pub spec fn lists_its_reading(
+// If a file belongs at this entry of the sector, the entry describes it and gives its cluster.
+pub spec fn lists_its_file(
   layout: Layout,
   readings: [Measurement],
   offset: Int,
@@ -156,11 +166,21 @@ pub spec fn lists_its_reading(
   at: Int,
 ) -> Bool {
   index = 8 * offset + at
-  if not (0 <= at < 8 and 0 <= index < layout.single_file_count <= readings.size) { return true }
+  if not (0 <= at < 8 and 0 <= index < layout.file_count()) { return true }
 
   Entry.decode(sector[64 * at..64 * at + 64]) is some(found)
-    and reading.describes(found, readings[index])
-    and found.first_cluster == layout.free_clusters + 1 + index
+    and describes_file(layout, readings, index, found)
+}
+
+spec fn describes_file(layout: Layout, readings: [Measurement], index: Int, entry: Entry) -> Bool {
+  sheet_index = index - layout.single_file_count
+  if sheet_index >= 0 {
+    return entry.first_cluster == layout.first_sheet_cluster() + 645 * sheet_index
+  }
+
+  0 <= index < readings.size
+    and reading.describes(entry, readings[index])
+    and entry.first_cluster == layout.free_clusters + 1 + index
 }
 
 // If this is the first sector of a reading's cluster, it begins with that reading's file.
