@@ -16,6 +16,7 @@ import ./disk/inbox { Inbox, Place, times_handed, was_put_off, was_taken_or_reje
 import ./disk/layout { Layout }
 import ./disk/overlay { Overlay }
 import ./disk/reading
+import ./disk/sheet
 import ./disk/synthesis
 
 pub const sector_size = layout.sector_size
@@ -72,11 +73,19 @@ pub fn Drive.connect(
   claim result.is_new() and result.has_kept_to_free_space()
   claim result.shows_room_for((slots - 2) * 15 / 32)
 
+  // The free space depends on the slots alone, so sheets cost none of it.
+  claim result.shows_free_clusters((slots - 2) * 128 / 273)
+
   claim every index in 0..result.measurements.size {
     if view != :sheets { result.shows_reading(index) }
   } by {
     if view != :sheets { reading_is_shown(result, index) }
   }
+
+  spec single_files = if view == :sheets { 0 } else { (old measurements).size }
+  spec sheets = if view == :single_files { 0 } else { ((old measurements).size + 9999) / 10_000 }
+  claim every index in 0..sheets { result.shows_sheet(index) } by { sheet_is_shown(result, index) }
+  claim result.lists_at_most(single_files + sheets)
 
   claim every place: Place { not result.was_delivered(place) }
 

@@ -67,7 +67,11 @@ pub fn Layout.new(
   require reading_count <= view.max_readings
 
   claim result.reading_count == reading_count and result.sector_count >= min_sectors
+  claim result.single_file_count == if view == :sheets { 0 } else { reading_count }
+  claim result.sheet_count
+    == if view == :single_files { 0 } else { (reading_count + 9999) / 10_000 }
 
+  claim result.free_clusters == (slots - 2) * 128 / 273
   claim result.free_clusters >= (slots - 2) * 15 / 32 and result.free_space().size <= slots
   claim never allocates
 

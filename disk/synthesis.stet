@@ -28,8 +28,13 @@ pub fn sector(layout: Layout, readings: [Measurement], number: Int) -> Sector {
     }
   }
 
-  claim if layout.directory_start <= number < layout.data_start { lists_only_readings(result) }
+  claim if layout.directory_start <= number < layout.data_start {
+    lists_only_readings(result)
+      and lists_nothing_else(layout, number - layout.first_reading_entries, result)
+  }
+
   claim has_its_reading(layout, readings, number - layout.data_start, result)
+  claim has_its_rows(layout, readings, number - layout.data_start, result)
 
   var out = [u8(0); sector_size]
   if number >= layout.data_start {
@@ -124,6 +129,7 @@ fn write_entries(layout: Layout, readings: [Measurement], offset: Size, edit out
   claim every at in 0..entries_per_sector { lists_its_file(layout, readings, offset, out, at) }
 
   claim if lists_only_readings(old out) { lists_only_readings(out) }
+  claim if lists_nothing_else(layout, offset, old out) { lists_nothing_else(layout, offset, out) }
 
   first = offset * entries_per_sector
   for index in first..min(first + entries_per_sector, layout.file_count()) {
@@ -137,6 +143,7 @@ fn write_data(layout: Layout, readings: [Measurement], offset: Size, edit out: S
   proved require readings.size == layout.reading_count
 
   claim has_its_reading(layout, readings, offset, out)
+  claim has_its_rows(layout, readings, offset, out)
 
   index = offset / sectors_per_cluster - layout.free_clusters
   within = offset % sectors_per_cluster
@@ -154,6 +161,13 @@ pub spec fn lists_only_readings(sector: Sector) -> Bool {
   every at in 0..8 {
     name = sector[64 * at..64 * at + 44]
     sector[64 * at + 44] == 0 or reading.is_reading_name(name) or sheet.is_sheet_name(name)
+  }
+}
+
+// Wherever no file belongs, the sector's entry is unused.
+pub spec fn lists_nothing_else(layout: Layout, offset: Int, sector: Sector) -> Bool {
+  every at in 0..8 {
+    0 <= 8 * offset + at < layout.file_count() or sector[64 * at + 44] == 0
   }
 }
 
@@ -175,7 +189,8 @@ pub spec fn lists_its_file(
 spec fn describes_file(layout: Layout, readings: [Measurement], index: Int, entry: Entry) -> Bool {
   sheet_index = index - layout.single_file_count
   if sheet_index >= 0 {
-    return entry.first_cluster == layout.first_sheet_cluster() + 645 * sheet_index
+    return sheet.describes(entry, sheet.contents(readings, sheet_index))
+      and entry.first_cluster == layout.first_sheet_cluster() + 645 * sheet_index
   }
 
   0 <= index < readings.size
@@ -196,4 +211,17 @@ pub spec fn has_its_reading(
   }
 
   reading.begins_with_file(sector, readings[index])
+}
+
+// If this sector is in one of a sheet's clusters, it has that part of the sheet.
+pub spec fn has_its_rows(
+  layout: Layout,
+  readings: [Measurement],
+  offset: Int,
+  sector: Sector,
+) -> Bool {
+  into_sheets = offset - 2 * (layout.first_sheet_cluster() - 1)
+  if not 0 <= into_sheets < 2 * layout.sheet_clusters { return true }
+
+  sheet.is_sector_of(sector, sheet.contents(readings, into_sheets / 1290), into_sheets % 1290)
 }

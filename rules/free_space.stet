@@ -17,6 +17,12 @@ pub spec fn Drive.shows_room_for(self, count: Int) -> Bool {
   every index in 0..count { @shows_link(index + 1, 0) and @shows_unused_entry(index) }
 }
 
+// Whether the host reads that just this many clusters are free.
+pub spec fn Drive.shows_free_clusters(self, count: Int) -> Bool {
+  count <= @layout.cluster_count
+    and every cluster in 1..=@layout.cluster_count { @shows_link(cluster, 0) == (cluster <= count) }
+}
+
 spec fn Drive.shows_link(self, cluster: Int, link: Int) -> Bool {
   1 <= cluster <= @layout.cluster_count
     and @read(1 + cluster / 128) returns links
