@@ -122,7 +122,6 @@ pub fn Inbox.offer<E>(
 
   sectors = directory(layout, written)
   for at, held in sectors {
-    invariant @has_marked_those_handed(start, layout, written, can_put_off)
     invariant every place: Place {
       times_handed(place)
         == Int(place.number < next_number(sectors, at) and start.is_due(layout, written, place))
