@@ -1,8 +1,9 @@
 # thumbdrive
 Makes a color meter look like a thumb drive, with no disk behind it. Each sector is computed from the
-meter's measurements when the host reads it, and each measurement shows as a small CSV file. When the
-host saves a recipe (`NAME.rcp`), the drive pieces it together from raw writes that arrive in any
-order. By default it takes 33 KiB beside the meter's list, even if it looks like 2 TiB.
+meter's measurements when the host reads it, and each measurement shows as a small CSV file, as a row
+in a sheet, or as both. When the host saves a recipe (`NAME.rcp`), the drive pieces it together from
+raw writes that arrive in any order. By default it takes 33 KiB beside the meter's list, even if it
+looks like 2 TiB.
 
 The format is invented (FORMAT.md), so the package includes a simulated host that knows it.
 
@@ -35,7 +36,7 @@ fn main() {
 
 | Call | What it does |
 |-|-|
-| `Drive.connect(measurements, min_sectors, slots)` | Begins a connection, and holds the meter's list until it ends. `slots` is how many written sectors it can keep, from 5 to 65,535. The default of 64 gives the host 29 KiB of free space. |
+| `Drive.connect(measurements, min_sectors, slots, view)` | Begins a connection, and holds the meter's list until it ends. `slots` is how many written sectors it can keep, from 5 to 65,535. The default of 64 gives the host 29 KiB of free space. `view` is `:single_files` (the default), `:sheets` or `:both`. |
 | `read(number)` | Returns a sector's 512 bytes. |
 | `write(number, bytes)` | Keeps a sector. If it fails with `Full`, report a write error to the host. |
 | `deliver_recipes(receive)` | Calls `receive` with each recipe that has become whole. A recipe has `name`, `size()`, `contents()` and `copy_to(buffer)`. |
@@ -44,6 +45,16 @@ fn main() {
 | `add_measurement(measurement)` | Adds to `measurements`. The host sees it at the next connection. |
 | `sector_count()`, `free_slots()` | The drive's apparent size, and how many more sectors it can keep. |
 | `disconnect()` | Gives back the list, and forgets all that the host wrote. |
+
+To see the readings together, ask for sheets. `sheet-000001.csv` has a row for each of the first 10,000,
+`sheet-000002.csv` has the next 10,000, and so on. This copies one to a file that a spreadsheet opens
+as CSV, with `import io`:
+
+```stet
+drive = Drive.connect(measurements, view: :sheets)
+host = Host.mount(drive)
+io.save("batch.csv", host.read(drive, "sheet-000001.csv"))
+```
 
 A meter that can't always take a recipe should put it off, and ask again when it's free, since no
 further write may come:
@@ -64,10 +75,17 @@ can delete it, or save over it if the free space has room. A save leaves one ent
 deletion none. Neither harms another file that can be read. **Clusters that an interruption left marked
 as used may stay lost until the meter is unplugged,** even if that's all of the free space.
 
-On a desktop, a sector takes 10 to 200 ns to read or write. Each asking looks again at the recipes that
-are waiting, including those put off, at up to 0.4 µs for each KiB of them, and compares the name of
-each whole one with every other entry's. With 64 slots that takes a few ms at worst, but it can grow
-with the square of the slots. With the most slots:
+On a desktop, most sectors take 10 to 200 ns to read or write, and one with single files' entries takes
+under 1 µs. With sheets, as measured with a million readings:
+- **The slowest sector takes about 10 ms,** and that doesn't grow with more readings. It's a directory
+  sector that lists eight full sheets, whose checksums are computed from 80,000 rows each time it's read
+  or written, until it takes a slot.
+- A sheet's data sector takes about 1.5 µs, so all 129,000 take 0.2 s, in any order.
+- The simulated host reads the whole directory to find a file, so the sheets add 0.13 s to each search.
+
+Each asking looks again at the recipes that are waiting, including those put off, at up to 0.4 µs for
+each KiB of them, and compares the name of each whole one with every other entry's. With 64 slots that
+takes a few ms at worst, but it can grow with the square of the slots. With the most slots:
 - Saving 30 MiB over another such recipe takes nine minutes if the meter asks after every write. So if
   recipes run to megabytes, ask when the host pauses.
 - Delivering 30,000 small recipes takes 9 s. So does every call while they're all put off. If they
@@ -76,14 +94,21 @@ with the square of the slots. With the most slots:
 
 ## What's proved
 **Readings**
-- A new connection shows every measurement, however many there are. Each has a read-only entry of its
-  own, whose chain leads to that measurement's file, and which has that file's size and checksum.
+- With single files, a new connection shows every measurement, however many there are. Each has a
+  read-only entry of its own, whose chain leads to that measurement's file, and which has that file's
+  size and checksum.
+- With sheets, it shows one for each 10,000 measurements, and one for any that remain. Each holds the
+  heading, then one row for each of its measurements, in order, and nothing else. It has a read-only
+  entry of its own with its size and checksum, and a chain that's just long enough. The text of a row
+  is only tested.
+- A new connection lists no files but those that the meter chose.
 
 **Sectors**
 - A write that's accepted reads back as written, and changes no other sector. One that's refused
   changes nothing. A write is only refused if it's off the drive, or needs a slot and none is left.
 - A new connection's table shows at least `(slots - 2) * 15 / 32` free clusters, which is 29 KiB by
-  default, and its directory shows as many unused entries.
+  default, and its directory shows as many unused entries. It shows the same free clusters with sheets
+  as without.
 - A host that only writes in the free space is never refused. That's any cluster that a new
   connection shows as free, its link, and any directory sector that shows an unused entry, even after
   the last reading. It may also flush any header, table or directory sector that it hasn't changed.
@@ -132,7 +157,11 @@ The claims are on the functions in thumbdrive.stet, and rules/ defines their wor
 several calls are in proved.stet.
 
 ## What's only tested
-- That a reading's name and text, and the rest of a new drive's bytes, are what FORMAT.md says.
+- That the files' names, a single file's text and the rest of a new drive's bytes are what FORMAT.md
+  says, and that no two files share a cluster.
+- That a row has its reading's number and its single file's values, padded to their columns. Every `L*`,
+  `a*` and `b*` is tried, and a million rows are compared with their single files.
+- That no sector takes over 50 ms, and the sheets' data takes under 2 s, with a million readings.
 - That `connect` asks for exactly 528 bytes a slot, which is the 33 KiB above, and that a new
   measurement takes only its place in the list. The whole process's memory is measured on 2 TiB with
   a million readings.
@@ -146,4 +175,5 @@ several calls are in proved.stet.
 
 ## What's checked as it runs
 These are a caller's mistakes, and panic: a write that isn't 512 bytes, a buffer that's too small for
-`copy_to`, a size or a count of slots that's out of range, and over two billion measurements.
+`copy_to`, a size or a count of slots that's out of range, and over two billion measurements, or 1.8
+billion with `:both`. A `View` gives its limit, as in `View.both.max_readings`.
