@@ -47,14 +47,17 @@ fn main() {
 | `disconnect()` | Gives back the list, and forgets all that the host wrote. |
 
 To see the readings together, ask for sheets. `sheet-000001.csv` has a row for each of the first 10,000,
-`sheet-000002.csv` has the next 10,000, and so on. This copies one to a file that a spreadsheet opens
-as CSV, with `import io`:
+`sheet-000002.csv` has the next 10,000, and so on. Each is plain CSV for a spreadsheet, and the host opens
+it like any other file:
 
 ```stet
-drive = Drive.connect(measurements, view: :sheets)
+drive = Drive.connect([sage], view: :sheets)
 host = Host.mount(drive)
-io.save("batch.csv", host.read(drive, "sheet-000001.csv"))
+Console.print(host.read(drive, "sheet-000001.csv").utf8_lossy())
 ```
+
+    reading,sample,taken_at,L*,a*,b*
+             1,      1042,2027-01-07T09:30:00Z, 52.31, -12.40,   8.05
 
 A meter that can't always take a recipe should put it off, and ask again when it's free, since no
 further write may come:
