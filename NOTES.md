@@ -1,7 +1,11 @@
 # Notes
 
 ## Open questions
-None.
+- Should the undo button reach a reading that the meter already had when I plugged it in? Today it
+  doesn't, and the meter is told that none was taken back. My computer can see that reading, so its
+  sectors have to go on reading the same (rule 1), and keeping a copy of each one that left the list
+  would take memory that grows with the readings (rules 6 and 11). A fixed number of them could be
+  reached for a fixed amount of memory, if the owner gives that number.
 
 ## Rules that must always hold
 1. Until I unplug the meter, a sector that I haven't written always reads the same, even if the
@@ -23,6 +27,8 @@ None.
 10. When I ask for sheets, every reading that the meter had when I plugged it in is in exactly one row
     of one sheet, in order, with the values that its single file would give. There are no other rows.
 11. Sheets cost me no free space, and no memory that grows with the readings.
+12. A reading that I took back is in no file and no row the next time that I plug the meter in.
+13. Taking one back removes just that one. Every other reading keeps its number and its values.
 
 ## Other rules
 - A write that doesn't fit in the slots is refused. The drive never forgets one that it accepted.
@@ -56,8 +62,13 @@ None.
 - A header, table or directory sector that's written just as the drive computes it takes no slot.
 - Writing over the header changes what the host reads there, and doesn't move the drive's parts.
 - A reading's number is its position in the meter's list, and its time is in UTC.
+- The meter can take back the readings that it has added since it was plugged in, last first, with
+  any view. It's told each one, and the next reading takes the lowest number that was given up.
+- When none of those is left, it's told that none was taken back. That isn't a mistake, and nothing
+  changes.
+- Taking one back changes no sector, slot or recipe, and is as quick with a million readings as with one.
 - A sheet that's full has the same name and contents at every later connection, if the meter has only
-  added to its list. Its entry and its clusters may move.
+  added readings and taken them back. Its entry and its clusters may move.
 - With a million readings, on a desktop, no sector may take over 50 ms, and all of the sheets' data
   sectors can be read in any order within two seconds. The time to connect doesn't grow with the
   readings.
