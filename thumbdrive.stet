@@ -124,6 +124,25 @@ pub fn Drive.add_measurement(edit self, measurement: Measurement) {
   @measurements.push(measurement)
 }
 
+// Removes the last reading that was added during this connection, and returns it. If there's none
+// left, it returns none and changes nothing. The readings that the meter connected with have to
+// stay, since the host's sectors are computed from them.
+pub fn Drive.take_back_measurement(edit self) -> Measurement? {
+  claim (result is none) == ((old @measurements).size == @layout.reading_count)
+  claim if result is some(taken) {
+    @measurements + [taken] == old @measurements
+  } else {
+    identical(self, old self)
+  }
+
+  claim @sector_count() == (old self).sector_count()
+  claim every number in 0..@sector_count() { @read(number) == (old self).read(number) }
+  claim identical(self, Drive { ..old self, measurements: @measurements })
+  claim never allocates
+
+  if @measurements.size > @layout.reading_count { @measurements.pop() } else { none }
+}
+
 pub fn Drive.sector_count(self) -> SectorCount { @layout.sector_count }
 
 // How many more sectors the drive can keep.
