@@ -103,6 +103,41 @@ fn time_sheets(drive: Drive, view: View) {
   check(taken <= 2s, "the time for the sheets' data")
 }
 
+// Adds a reading and takes it back, over and over, and returns the best time of three runs.
+fn time_taking_back(edit drive: Drive) -> Duration {
+  var best = 1h
+  for _ in 0..3 {
+    start = Clock.monotonic()
+    for sample in 0..1_000_000 {
+      bad = Measurement { ..drive.measurements[0], sample: u32(sample) }
+      drive.add_measurement(bad)
+      check(drive.take_back_measurement() == bad, "the reading that was taken back")
+    }
+
+    best = min(best, Clock.monotonic() - start)
+  }
+
+  Console.print("1000000 take-backs with {drive.measurements.size} in the list: {best}")
+  best
+}
+
+fn take_back_a_million(view: View) {
+  list = measurements()
+  var drive = Drive.connect([], thumbdrive.max_sectors, view: view)
+  drive.add_measurement(list[0])
+  with_one = time_taking_back(edit drive)
+
+  // Even one pass over the list for each would take thousands of times as long.
+  for measurement in list[1..] { drive.add_measurement(measurement) }
+  check(time_taking_back(edit drive) <= with_one * 10, "the time to take one back")
+
+  for measurement in reverse list {
+    check(drive.take_back_measurement() == measurement, "the order of the take-backs")
+  }
+
+  check(drive.take_back_measurement() is none, "a take-back from an empty list")
+}
+
 // Compares each row of each sheet with its reading's single file, on a drive that shows both.
 fn compare_rows(drive: Drive) {
   header = drive.read(0)
@@ -222,6 +257,8 @@ fn main() {
 
   compare_rows(drive)
   check(drive.disconnect().size == reading_count, "the count of measurements")
+
+  for view in View.all { take_back_a_million(view) }
 
   save_largest(64, saves: 2)
   save_largest(2048, saves: 2)

@@ -15,7 +15,8 @@ type Session {
   drive: Drive,
   plain: PlainDrive,
   host: Host,
-  measurements: List<Measurement>,
+  connected_with: List<Measurement>,
+  added: List<Measurement> = [],
   in_flight: List<Write> = [],
   delivered: List<File> = [],
 }
@@ -25,7 +26,7 @@ fn Session.new(seed: Int, slots: thumbdrive.SlotCount, view: View) -> Session {
   measurements = samples.measurements(rng.below(20))
   drive = Drive.connect(measurements, rng.below(300), slots, view)
   plain = PlainDrive(drive.read(0), measurements, slots, view)
-  Session { rng, plain, host: Host.mount(drive), drive, measurements }
+  Session { rng, plain, host: Host.mount(drive), drive, connected_with: measurements }
 }
 
 fn Session.write(edit self, write: Write) {
@@ -135,12 +136,14 @@ fn Session.scribble(edit self) {
 fn Session.measure(edit self) {
   measurement = samples.measurements(40)[@rng.below(40)]
   @drive.add_measurement(measurement)
-  @measurements.push(measurement)
+  @added.push(measurement)
 }
+
+fn Session.take_back(edit self) { expect @drive.take_back_measurement() == @added.pop() }
 
 fn Session.compare_everything(self) {
   for number in 0..@drive.sector_count() { expect @drive.read(number) == @plain.read(number) }
-  expect @drive.measurements == @measurements
+  expect @drive.measurements == @connected_with + @added
 }
 
 fn compare_new_drive(
@@ -174,6 +177,7 @@ fn honest_session(seed: Int, view: View, is_meter_busy: Bool) {
     }
 
     if session.rng.chance(0.2) { session.measure() }
+    if session.rng.chance(0.1) { session.take_back() }
     for _ in 0..session.rng.below(10) {
       session.send_one()
       if not session.rng.chance(0.7) { continue }
@@ -227,8 +231,26 @@ test "a host that scribbles and overfills the drive gets the plain version's ans
       else => session.send_one()
     }
 
+    if session.rng.chance(0.05) { session.take_back() }
     if session.rng.chance(0.5) { session.poll() }
   }
 
   session.compare_everything()
+}
+
+test "after any readings and take-backs, the next connection shows those that are left" (
+  seed: Int,
+) {
+  view = each(View.all)
+  var session = Session(seed, 20, view)
+  for _ in 0..60 {
+    if session.rng.chance(0.5) { session.measure() } else { session.take_back() }
+  }
+
+  session.compare_everything()
+
+  left = session.connected_with + session.added
+  drive = Drive.connect((take session.drive).disconnect(), view: view)
+  plain = PlainDrive(drive.read(0), left, 64, view)
+  for number in 0..drive.sector_count() { expect drive.read(number) == plain.read(number) }
 }
