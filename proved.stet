@@ -6,7 +6,9 @@
 import ./disk/entry { is_same_file }
 import ./disk/inbox { Place, place_of, times_handed, was_put_off, was_taken_or_rejected }
 import ./host { Write }
-import ./thumbdrive { Answer, Drive, Recipe, entries_are_as_shown, history_is_ignored }
+import ./thumbdrive {
+  Answer, Drive, Measurement, Recipe, View, entries_are_as_shown, history_is_ignored,
+}
 
 pub data Rejected {}
 
@@ -162,4 +164,32 @@ fn swap_two_writes(edit one: Drive, edit other: Drive, first: Write, second: Wri
   one.write(second.number, second.bytes)
   other.write(second.number, second.bytes)
   other.write(first.number, first.bytes)
+}
+
+// A meter connects, adds some readings, presses undo any number of times, and is unplugged. It
+// loses one of those readings for each press, from the end, and none that it connected with.
+fn measure_and_take_back(
+  connected_with: [Measurement],
+  view: View,
+  added: [Measurement],
+  presses: Size,
+) -> List<Measurement> {
+  proved require connected_with.size <= view.max_readings
+
+  claim result == connected_with + added[..max(added.size - presses, 0)]
+
+  var drive = Drive.connect(connected_with, view: view)
+  for done, measurement in added {
+    invariant drive.measurements == connected_with + added[..done]
+
+    drive.add_measurement(measurement)
+  }
+
+  for done in 0..presses {
+    invariant drive.measurements == connected_with + added[..max(added.size - done, 0)]
+
+    _ = drive.take_back_measurement()
+  }
+
+  drive.disconnect()
 }
