@@ -179,11 +179,7 @@ fn measure_and_take_back(
   claim result == connected_with + added[..max(added.size - presses, 0)]
 
   var drive = Drive.connect(connected_with, view: view)
-  for done, measurement in added {
-    invariant drive.measurements == connected_with + added[..done]
-
-    drive.add_measurement(measurement)
-  }
+  for measurement in added { drive.add_measurement(measurement) }
 
   for done in 0..presses {
     invariant drive.measurements == connected_with + added[..max(added.size - done, 0)]
