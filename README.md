@@ -43,6 +43,7 @@ fn main() {
 | `offer_recipes(receive)` | The same, for a meter that may be busy. `receive` answers `:taken`, or `:later` to leave the recipe waiting and be offered it again at the next call. With either call, a `receive` that fails rejects its recipe for good. |
 | `waiting_recipes()` | Counts the recipes that have an entry but haven't been taken or rejected, as for a "don't unplug" light. |
 | `add_measurement(measurement)` | Adds to `measurements`. The host sees it at the next connection. |
+| `take_back_measurement()` | Removes the last reading that was added during this connection, and returns it. If none of those is left, it returns `none` and changes nothing. The next reading takes its number. |
 | `sector_count()`, `free_slots()` | The drive's apparent size, and how many more sectors it can keep. |
 | `disconnect()` | Gives back the list, and forgets all that the host wrote. |
 
@@ -58,6 +59,18 @@ Console.print(host.read(drive, "sheet-000001.csv").utf8_lossy())
 
     reading,sample,taken_at,L*,a*,b*
              1,      1042,2027-01-07T09:30:00Z, 52.31, -12.40,   8.05
+
+An undo button takes back one reading for each press. **It stops at the readings that the meter had when
+it was plugged in,** since the host can see those, and their sectors mustn't change. To drop one of them,
+remove it from the list that `disconnect` gives back.
+
+```stet
+if drive.take_back_measurement() is some(bad) {
+  Console.print("took back sample {bad.sample}")
+} else {
+  Console.print("nothing was taken back")
+}
+```
 
 A meter that can't always take a recipe should put it off, and ask again when it's free, since no
 further write may come:
@@ -105,6 +118,9 @@ takes a few ms at worst, but it can grow with the square of the slots. With the 
   entry of its own with its size and checksum, and a chain that's just long enough. The text of a row
   is only tested.
 - A new connection lists no files but those that the meter chose.
+- `take_back_measurement` removes just the last reading and returns it, unless only those that the meter
+  connected with are left. Then it returns `none`, and changes nothing. So if the meter adds some readings
+  and takes some back, `disconnect` gives it all of the others, in order, for the next connection to show.
 
 **Sectors**
 - A write that's accepted reads back as written, and changes no other sector. One that's refused
@@ -115,8 +131,9 @@ takes a few ms at worst, but it can grow with the square of the slots. With the 
 - A host that only writes in the free space is never refused. That's any cluster that a new
   connection shows as free, its link, and any directory sector that shows an unused entry, even after
   the last reading. It may also flush any header, table or directory sector that it hasn't changed.
-- Adding a measurement, or delivering or putting off recipes, changes no sector. So until the meter is
-  unplugged, an unwritten sector always reads the same.
+- Adding a measurement, taking one back, or delivering or putting off recipes, changes no sector. So until
+  the meter is unplugged, an unwritten sector always reads the same.
+- Taking a reading back changes no slot and no recipe.
 - No write or delivery changes a measurement, and `disconnect` gives back the list as it stands.
 
 **Recipes**
@@ -142,7 +159,7 @@ takes a few ms at worst, but it can grow with the square of the slots. With the 
 **Memory and panics**
 - A new drive holds the meter's list, a layout that takes no heap, and storage that's made from
   `slots` alone. So nothing else in it grows with the readings or the apparent size.
-- Reading, writing, delivering, putting off, `copy_to` and `disconnect` never allocate.
+- Reading, writing, delivering, putting off, taking back, `copy_to` and `disconnect` never allocate.
 - Nothing that a host sends can make the drive panic.
 
 ### Where the proofs stop
@@ -165,6 +182,8 @@ several calls are in proved.stet.
 - That a row has its reading's number and its single file's values, padded to their columns. Every `L*`,
   `a*` and `b*` is tried, and a million rows are compared with their single files.
 - That no sector takes over 50 ms, and the sheets' data takes under 2 s, with a million readings.
+- That taking a reading back doesn't slow down with a million readings. Adding one and taking it back
+  takes about 2 ns, with one reading or a million, and the test fails at ten times the time with one.
 - That `connect` asks for exactly 528 bytes a slot, which is the 33 KiB above, and that a new
   measurement takes only its place in the list. The whole process's memory is measured on 2 TiB with
   a million readings.
