@@ -110,14 +110,11 @@ takes a few ms at worst, but it can grow with the square of the slots. With the 
 
 ## What's proved
 **Readings**
-- With single files, a new connection shows every measurement, however many there are. Each has a
-  read-only entry of its own, whose chain leads to that measurement's file, and which has that file's
-  size and checksum.
+- With single files, a new connection shows a file for every measurement.
 - With sheets, it shows one for each 10,000 measurements, and one for any that remain. Each holds the
-  heading, then one row for each of its measurements, in order, and nothing else. It has a read-only
-  entry of its own with its size and checksum, and a chain that's just long enough. The text of a row
-  is only tested.
-- A new connection lists no files but those that the meter chose.
+  heading, then one row for each of its measurements, in order, and nothing else.
+- Each of those files has a read-only entry of its own, with its size and checksum, and a chain that's
+  just long enough. A new connection lists no other files.
 - `take_back_measurement` removes just the last reading and returns it, unless only those that the meter
   connected with are left. Then it returns `none`, and changes nothing. So if the meter adds some readings
   and takes some back, `disconnect` gives it all of the others, in order, for the next connection to show.
@@ -125,47 +122,51 @@ takes a few ms at worst, but it can grow with the square of the slots. With the 
 **Sectors**
 - A write that's accepted reads back as written, and changes no other sector. One that's refused
   changes nothing. A write is only refused if it's off the drive, or needs a slot and none is left.
-- A new connection's table shows at least `(slots - 2) * 15 / 32` free clusters, which is 29 KiB by
-  default, and its directory shows as many unused entries. It shows the same free clusters with sheets
-  as without.
-- A host that only writes in the free space is never refused. That's any cluster that a new
-  connection shows as free, its link, and any directory sector that shows an unused entry, even after
-  the last reading. It may also flush any header, table or directory sector that it hasn't changed.
+- A new connection shows at least `(slots - 2) * 15 / 32` free clusters, which is 29 KiB by default, and
+  at least that many unused entries. It shows the same free clusters with sheets as without.
+- While every write has been in the free space, none is refused. The free space is each cluster that a
+  new connection shows as free, its link in the table, and each directory sector that it shows with an
+  unused entry. The host may also flush any header, table or directory sector that it hasn't changed.
 - Adding a measurement, taking one back, or delivering or putting off recipes, changes no sector. So until
   the meter is unplugged, an unwritten sector always reads the same.
 - Taking a reading back changes no slot and no recipe.
 - No write or delivery changes a measurement, and `disconnect` gives back the list as it stands.
 
 **Recipes**
-- `deliver_recipes` calls `receive` once for each recipe that's ready and hasn't been delivered, and
-  for no other. If `receive` fails, so does the call. That recipe counts as delivered, and those that
-  weren't reached are left for the next call.
-- So does `offer_recipes`, except that a recipe that's put off isn't delivered. It's still ready and
-  waiting afterward, and putting it off doesn't fail the call or stop the other offers.
-- While no write deletes a waiting recipe's entry, or changes the name, size or checksum there, it waits
-  until the meter takes or rejects it, and isn't offered after that.
-- A recipe is ready just when it meets FORMAT.md's conditions. Its name is valid, and no other entry
+
+A recipe is *delivered* once the meter has taken or rejected it. One that has an entry and isn't
+delivered is *waiting*.
+- A recipe is *ready* just when it meets FORMAT.md's conditions. Its name is valid, and no other entry
   has it. Its chain, as the host would read it, ends just where the file does. Each of its data
-  sectors has been written, and their bytes have the entry's size and checksum. The meter gets
-  exactly those bytes, and `copy_to` leaves the rest of its buffer alone.
-- Whether it's ready depends only on how the sectors read now, and on which data sectors have been
-  written. So the order of writes to different sectors doesn't matter, if all are accepted.
-- A recipe stays delivered until a write deletes its entry, or changes the name, size or checksum
-  there. So if a host fills in an unused entry and then does neither, that entry's recipe arrives once
-  at most, whatever else is written. If it's ready when the meter asks, and that call succeeds, it has
-  arrived.
-- `waiting_recipes` is 0 just when every recipe that has an entry has been delivered.
+  sectors has been written, and their bytes have the entry's size and checksum.
+- `contents` and `copy_to` give exactly those bytes, and `copy_to` leaves the rest of its buffer alone.
+- Writes to different sectors leave the same recipes ready in any order, if all are accepted.
+- `deliver_recipes` and `offer_recipes` offer each recipe that's ready and waiting, once in each call,
+  and no other. A rejection fails the call, and the recipes that weren't reached are left for the next.
+- A recipe that's put off is still ready and waiting afterward. Putting it off doesn't fail the call or
+  stop the other offers.
+- A recipe waits until the meter takes or rejects it, and is never offered after that. Both hold until
+  a write deletes its entry, or changes the name, size or checksum there.
+- So a recipe that's saved in an unused entry, and left there, is delivered once at most, whatever else
+  is written. If it's ready and `deliver_recipes` succeeds, it has been delivered.
+- `waiting_recipes` is 0 just when no recipe is waiting.
 
 **Memory and panics**
-- A new drive holds the meter's list, a layout that takes no heap, and storage that's made from
-  `slots` alone. So nothing else in it grows with the readings or the apparent size.
+- Apart from the meter's list, the memory that a new drive holds depends on `slots` alone, and not on the
+  readings or the apparent size.
 - Reading, writing, delivering, putting off, taking back, `copy_to` and `disconnect` never allocate.
-- Nothing that a host sends can make the drive panic.
+- No sector number, and nothing in a sector's 512 bytes, can make the drive panic. A write of any other
+  length does panic, so the meter's driver has to check that.
 
 ### Where the proofs stop
+- The proofs say which recipes are offered, and what the drive does with each answer. That every offer
+  reaches your `receive`, and that its answer or failure is the one that the drive acts on, is only tested.
+- The proofs say which measurement each file and row is made from. That its text gives the right values
+  is only tested, and so are the files' names.
 - That a checksum rules out a mix of two saves isn't proved. It rests on 64 bits of XXH64.
-- The proofs about delivery are for the `receive` functions in proved.stet, one of which may take, put
-  off or reject each recipe as it likes. They say nothing of what yours allocates, or whether it panics.
+- The rules about delivery are proved with the sample `receive` functions in proved.stet, one of which
+  may take, put off or reject each recipe as it likes. They say nothing of what yours allocates, or
+  whether it panics.
 - A program that says `must not panic` can't yet be released with this package, since Stet doesn't use
   the package's claims for that line. Write `must only panic explicitly`, and put `claim never panics`
   on your function that calls the drive.
@@ -193,7 +194,7 @@ several calls are in proved.stet.
   sessions, with scribbling hosts and with meters that put off or reject recipes, are compared with a
   plain version that keeps the whole disk.
 - The simulated host. That it spares other files, and can save over or delete a damaged one, is tried
-  after random runs of hosts that lose any of their writes.
+  after random runs of hosts that lose any of their writes, with a new host mounted after each loss.
 
 ## What's checked as it runs
 These are a caller's mistakes, and panic: a write that isn't 512 bytes, a buffer that's too small for
