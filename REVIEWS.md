@@ -53,3 +53,49 @@ I saw each of these. They use the default 64 slots.
   time. The tests catch all three slips when they affect every recipe. The committed code has none.
 - **"Nothing that a host sends can make the drive panic" said too much.** A write of 511 bytes panics,
   so a driver can't pass on a short transfer unchecked.
+
+## 2027-01-08, a second review, at 0cf51d3
+**I found no bug.** I looked where the first review didn't, and saw five more gaps.
+
+### What I tried
+All of it went through callers outside the package.
+- 600,000 flushes of saves, renames and deletions, judged by what a busy meter ends up holding. Files
+  were often alike, writes were shuffled and repeated, and a tenth of the flushes were cut short. No
+  mix of two saves was offered. Where nothing was lost, the meter had the latest of each recipe, and
+  deleting the files gave back all of their space. After a loss, a recipe that a host could read was
+  only held back, and counted as waiting, if a sector of zeros hadn't arrived. That check left out
+  names that had two entries.
+- 1,000,000,001 readings, with each view. The last single file and the last sheet had the right name,
+  chain, checksum and row, on drives of up to 1.05 TiB. A list of two billion didn't fit in memory.
+- One caller, built against today's code and the code before each of the last three tickets. It got
+  the same sectors and recipes from 50 drives, and reading took about as long.
+- Development, ordinary and release builds of a program that added the package. They answered alike.
+- Eight misuses that could change a reading or a recipe under the drive, such as editing
+  `measurements`, copying the drive, and keeping a `Recipe` past a write. None compiles.
+- Sixteen odd names, swapping two recipes' names, and emptying a recipe and then saving it again.
+- The simulated host on 2 TiB. A save takes up to 4 s with ten million readings, and finding that
+  there's no space takes 2 s.
+
+### For the owner to decide
+I saw each of these, with the default 64 slots. Their numbers follow the first review's.
+
+8. **The "don't unplug" light stays off all through an ordinary save.** Save `a.rcp`, send its writes in
+   the order that `flush` gives, and ask after each. `waiting_recipes` is 0 every time, since the entry
+   comes last. So it is for a save over a recipe that was taken. Unplugging before that last write loses
+   the save with no warning. README.md says that it counts entries, but suggests it for that light.
+9. **Saving any file can send the meter a recipe that I tried to delete.** The meter puts off `a.rcp` as
+   "wrong". The host deletes it, and only the table's sector arrives. It now reads as damaged, and
+   isn't offered. A new host saves `notes.txt`, and after the first write the meter gets "wrong".
+   FORMAT.md allows this, since the old entry, chain and data agree again for a moment.
+10. **Recipes that were put off can arrive newest first.** Save `notes.txt` and `v1.rcp`, delete
+    `notes.txt`, and save `v2.rcp`, while the meter puts each off. Once it's free, it gets `v2.rcp` and
+    then `v1.rcp`, so a meter that holds one recipe at a time is left with the older. Neither README.md
+    nor NOTES.md says what the order is.
+11. **Two hosts that take turns erase each other's files, though no write is lost.** One host saves
+    `a.rcp`. A second saves `b.rcp`, and the meter puts both off. The first saves `c.rcp`. Now `b.rcp`
+    isn't listed, offered or waiting, and nothing failed. Real disks do the same, but README.md doesn't
+    say that a host mustn't be used again once another has written. This is a relative of gap 2.
+12. **A recipe can be larger than the free space.** On a drive of 1 GiB, mark the reserved clusters 30
+    and 31 as free, and save a recipe of 31 KiB. It's offered, and a meter that calls `copy_to` with a
+    buffer of 29 KiB panics. README.md calls a small buffer the caller's mistake, but doesn't say that
+    one as large as the free space can be too small.
