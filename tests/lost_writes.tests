@@ -1,7 +1,9 @@
 // A host's writes are lost or late, and the same host carries on.
 
-import ../host { Host, Write }
+import random
+import ../host { Host, Problem, Write }
 import ../thumbdrive { Drive }
+import ./samples
 
 type Bench { drive: Drive, host: Host }
 
@@ -69,4 +71,75 @@ test "a host can save again while its writes are on their way" {
   }
 
   expect recipes == ["red", "blue"]
+}
+
+const names: List<Text> = ["a.rcp", "b.rcp", "c.rcp", "d.tmp", "e.tmp"]
+
+// Files are often alike, so a sector often goes back to what it held before. Some are all zeros,
+// which read the same whether or not they arrive.
+fn draw_contents(edit rng: random.Rng) -> List<u8> {
+  size = rng.below(4) * 700
+  if rng.chance(0.2) { List.filled(size, u8(0)) } else { samples.contents(size, u8(rng.below(2))) }
+}
+
+// Saves, renames or deletes a file, and returns the names that it changed.
+fn Bench.change_a_file(edit self, edit rng: random.Rng) -> List<Text> {
+  name = names[rng.below(names.size)]
+  other = names[rng.below(names.size)]
+  listed = @host.list(@drive)
+  if listed.has(name) and not listed.has(other) and rng.chance(0.5) {
+    @host.rename(@drive, name, other)
+    return [name, other]
+  }
+
+  if listed.has(name) and rng.chance(0.3) {
+    @host.delete(@drive, name)
+  } else {
+    @host.save(@drive, name, draw_contents(edit rng))
+  }
+
+  [name]
+}
+
+fn contents_of(host: Host, drive: Drive, name: Str) -> List<u8>? {
+  host.read(drive, name) catch Problem.not_found { return none }
+}
+
+fn Bench.expect_hosts_to_agree(self, name: Str) {
+  expect contents_of(Host.mount(@drive), @drive, name) == contents_of(@host, @drive, name)
+}
+
+test "a whole flush leaves every file as its host has it, whatever was lost or late" (seed: Int) {
+  // The files straddle two table sectors and two directory sectors.
+  var rng = random.new(seed), bench = Bench(slots: 300)
+  bench.save_and_send("filler", samples.contents(124 * 1024))
+  for n in 0..5 { bench.save_and_send("{n}.txt", "") }
+
+  var on_their_way = List<Write>(), changed = Set<Text>()
+  for _ in 0..40 {
+    for _ in 0..rng.between(1, 2) { changed.extend(bench.change_a_file(edit rng)) }
+    var writes = bench.host.flush()
+    rng.shuffle(edit writes)
+    is_whole = rng.chance(0.25)
+    share = if is_whole { 1.0 } else { F64(rng.below(3)) / 2.0 }
+    on_their_way.append(writes.filter(_ => rng.chance(share)))
+
+    if not is_whole and rng.chance(0.6) { continue }
+    for _ in 0..if is_whole { on_their_way.size } else { rng.between(0, on_their_way.size) } {
+      bench.send([on_their_way.remove(0)])
+    }
+
+    if is_whole {
+      changed.clear()
+      expect Host.mount(bench.drive).list(bench.drive) == bench.host.list(bench.drive)
+      _ = bench.ask()
+      expect bench.drive.waiting_recipes() == 0
+    }
+
+    for name in names {
+      if not changed.has(name) { bench.expect_hosts_to_agree(name) }
+    }
+  }
+
+  expect bench.read_afresh("filler") == samples.contents(124 * 1024)
 }
