@@ -23,7 +23,7 @@
 8. A recipe that the meter puts off stays waiting until the meter takes or rejects it, or my computer
    replaces or deletes it.
 9. Saving or deleting one file with the simulated host never damages another, however an earlier save
-   or deletion was cut short.
+   or deletion was cut short, and even if that host's own earlier writes were lost.
 10. When I ask for sheets, every reading that the meter had when I plugged it in is in exactly one row
     of one sheet, in order, with the values that its single file would give. There are no other rows.
 11. Sheets cost me no free space, and no memory that grows with the readings.
@@ -53,6 +53,8 @@
 - A recipe that's replaced or deleted before the meter asks for recipes is never delivered.
 - The simulated host refuses to save over or delete a name if any of its entries is read-only. It
   reads and renames just the first entry with a name.
+- A flush of the simulated host repeats earlier writes only if a file has been saved, renamed or
+  deleted since the last. Those come first, and leave out the data of clusters that are now free.
 - Deleting a recipe on the drive tells the meter nothing.
 - A recipe with an invalid name, or whose name another entry has, counts as waiting until that changes.
 - Deleting a file frees no slots, since its sectors still have to read back. Its clusters can be

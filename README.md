@@ -86,7 +86,13 @@ drive.offer_recipes(recipe => {
 A `Host` has `list`, `read`, `save`, `rename`, `delete` and `flush`. demo/main.stet is a longer
 example, which `stet build demo/main.stet -o tmp/demo` builds.
 
-If a flush is cut short, a new host can mount and carry on. Reading a damaged file fails, but the host
+If a flush is lost or cut short, the same host can carry on, and it needn't wait for writes that are on
+their way. Once it saves, renames or deletes a file, and all of that flush arrives, a new host lists and
+reads every file just as it does. Until then, only the files that it has changed since its last whole
+flush can be damaged. To do that, a flush repeats the earlier writes that the host hasn't seen arrive.
+Those always include its files' sectors of zeros, since no read can show that they were written.
+
+After such a loss, a new host can also mount and carry on. Reading a damaged file fails, but the host
 can delete it, or save over it if the free space has room. A save leaves one entry with the name, and a
 deletion none. Neither harms another file that can be read. **Clusters that an interruption left marked
 as used may stay lost until the meter is unplugged,** even if that's all of the free space.
@@ -195,6 +201,7 @@ several calls are in proved.stet.
   plain version that keeps the whole disk.
 - The simulated host. That it spares other files, and can save over or delete a damaged one, is tried
   after random runs of hosts that lose any of their writes, with a new host mounted after each loss.
+  So is one host that carries on, while any of its writes are lost or late.
 
 ## What's checked as it runs
 These are a caller's mistakes, and panic: a write that isn't 512 bytes, a buffer that's too small for

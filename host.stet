@@ -37,6 +37,10 @@ pub type Host {
   cluster_count: Int,
   cache: Map<Int, Sector> = Map(),
   unflushed: Set<Int> = Set(),
+
+  // For each sector that may not have arrived, the checksums of what the drive may hold now or
+  // later: what it was last seen to hold, and then each version that has been flushed since.
+  unconfirmed: Map<Int, List<u64>> = Map(),
 }
 
 // A host is good for one connection, and each of its methods needs that same drive.
@@ -107,11 +111,40 @@ pub fn Host.delete(edit self, drive: Drive, name: Str) fails Problem | NoSuchSec
   for file in existing { @remove_entry(drive, file) }
 }
 
-// Returns the sectors that have changed since the last flush, each once. Give them to the drive in
-// any order, and before those of the next flush.
+// Returns the sectors that have changed since the last flush, each once. If there are any, it also
+// repeats the earlier ones that may not have arrived. Give them to the drive in any order, and
+// before those of the next flush.
 pub fn Host.flush(edit self) -> List<Write> {
-  numbers = replace(edit @unflushed, Set()).keys()
-  numbers.map(number => Write { number, bytes: @cache[number] })
+  if @unflushed.is_empty() { return [] }
+
+  repeated = @unconfirmed.keys().filter(number => not @unflushed.has(number) and @is_needed(number))
+  changed = replace(edit @unflushed, Set()).keys()
+  for number in changed { @unconfirmed[number].push(xxh.xxh64(@cache[number])) }
+  (repeated + changed).map(number => Write { number, bytes: @cache[number] })
+}
+
+// A free cluster's data isn't repeated. The drive may have refused it, and would go on doing so.
+fn Host.is_needed(self, number: Int) -> Bool {
+  if number < @data / 512 { return true }
+
+  // A save sets the link of each cluster that it writes, so that's in the cache.
+  position = @table + 4 * ((512 * number - @data) / 1024 + 1)
+  @cache[position / 512].load_le32(position % 512) != 0
+}
+
+// Reads back the sectors that may not have arrived. It isn't enough for one to match the cache,
+// since another version may still be on its way, with the write that undoes it lost.
+fn Host.confirm_arrivals(edit self, drive: Drive) {
+  for number, edit versions in @unconfirmed {
+    if versions.find(xxh.xxh64(drive.read(number))) is some(held) { versions.remove_range(0, held) }
+  }
+
+  // A recipe needs even its zeros to be written, and no read can show that they were.
+  zeros = xxh.xxh64([u8(0); 512])
+  @unconfirmed.retain((number, versions) => {
+    versions.any(version => version != versions[0])
+      or (number >= @data / 512 and versions[0] == zeros)
+  })
 }
 
 fn padded_name(name: Str) -> List<u8> {
@@ -259,8 +292,11 @@ fn Host.sector(self, drive: Drive, number: Int) -> Sector {
 
 // Changes some bytes that are all in one sector.
 fn Host.change(edit self, drive: Drive, position: Int, bytes: [u8]) {
+  if @unflushed.is_empty() { @confirm_arrivals(drive) }
+
   number = position / 512
   var sector = @sector(drive, number)
+  if not @unconfirmed.has(number) { @unconfirmed[number] = [xxh.xxh64(sector)] }
   sector[position % 512..][..bytes.size].copy_from(bytes)
   @cache[number] = sector
   @unflushed.add(number)

@@ -73,6 +73,36 @@ test "a host can save again while its writes are on their way" {
   expect recipes == ["red", "blue"]
 }
 
+test "a lost write is repeated, even if the drive matches it until an earlier one arrives" {
+  var bench = Bench()
+  bench.save_and_send("a.rcp", "old")
+  late = bench.save("a.rcp", "new")
+  _ = bench.save("a.rcp", "old")
+  whole = bench.save("b.rcp", "blue")
+  bench.send(late + whole)
+  expect bench.read_afresh("a.rcp") == "old"
+}
+
+test "a write that was seen to arrive isn't repeated, and nor is any without a change" {
+  var bench = Bench()
+  _ = bench.save("a.rcp", samples.contents(5000))
+  expect bench.host.flush().is_empty()
+  bench.save_and_send("b.rcp", "blue")
+  expect bench.save("c.rcp", "red").size == 3
+}
+
+test "deleting a file that the drive had no room for ends the refused writes" {
+  var drive = Drive.connect([], 1000)
+  for number in 900..960 { drive.write(number, [u8(1); 512]) }
+  var bench = Bench { host: Host.mount(drive), drive }
+  bench.save_and_send("a.rcp", "")
+  expect bench.save_and_send("a.rcp", samples.contents(5000)) fails thumbdrive.Full {}
+
+  bench.host.delete(bench.drive, "a.rcp")
+  bench.save_and_send("b.rcp", "blue")
+  expect bench.ask() == ["blue"]
+}
+
 const names: List<Text> = ["a.rcp", "b.rcp", "c.rcp", "d.tmp", "e.tmp"]
 
 // Files are often alike, so a sector often goes back to what it held before. Some are all zeros,

@@ -170,7 +170,8 @@ test "while two entries have one name, neither is delivered" {
   bench.host.delete(bench.drive, "a.rcp")
   deletion = bench.host.flush()
   bench.host.rename(bench.drive, "a.tmp", "a.rcp")
-  expect bench.sync().is_empty() and bench.drive.waiting_recipes() == 2
+  renaming = bench.host.flush().filter(write => not deletion.has(write))
+  expect bench.send(renaming).is_empty() and bench.drive.waiting_recipes() == 2
   expect bench.send(deletion) == only("a.rcp", "new")
 }
 
