@@ -111,3 +111,48 @@ test "putting a recipe off takes no memory, and changes no sector" {
   expect bench.drive.free_slots() == free_slots and bench.waiting() == 1
   for number, sector in sectors { expect bench.drive.read(number) == sector }
 }
+
+test "a newer recipe in an earlier entry is offered last" {
+  var bench = Bench()
+  is_busy = each(true, false)
+  bench.save("notes.txt", "hello")
+  bench.save("v1.rcp", "one")
+  if is_busy { expect bench.ask(put_off: ["v1.rcp"]) == ["v1.rcp: one"] }
+  bench.host.delete(bench.drive, "notes.txt")
+  bench.sync()
+  bench.save("v2.rcp", "two")
+
+  if is_busy {
+    expect bench.ask(put_off: ["v1.rcp", "v2.rcp"]) == ["v1.rcp: one", "v2.rcp: two"]
+    expect bench.ask() == ["v1.rcp: one", "v2.rcp: two"]
+  } else {
+    var names = List<Text>()
+    bench.drive.deliver_recipes(recipe => names.push(recipe.name))
+    expect names == ["v1.rcp", "v2.rcp"]
+  }
+}
+
+test "a new name or new contents send a recipe to the back, and nothing else does" {
+  var bench = Bench()
+  for name in ["a.rcp", "b.rcp", "c.rcp"] { bench.save(name, "red") }
+  bench.save("a.rcp", "blue")
+  offers = bench.ask(put_off: ["a.rcp", "b.rcp", "c.rcp"])
+  expect offers == ["b.rcp: red", "c.rcp: red", "a.rcp: blue"]
+
+  bench.host.rename(bench.drive, "b.rcp", "d.rcp")
+  bench.sync()
+  bench.save("c.rcp", "red")
+  expect bench.ask(reject: ["c.rcp"]) fails Rejected {}
+  expect bench.offers == ["c.rcp: red"] and bench.waiting() == 2
+  expect bench.ask() == ["a.rcp: blue", "d.rcp: red"]
+}
+
+test "recipes that date from one write go in the directory's order" {
+  var bench = Bench()
+  bench.save("y.tmp", "red")
+  bench.save("x.tmp", "blue")
+  bench.host.rename(bench.drive, "x.tmp", "x.rcp")
+  bench.host.rename(bench.drive, "y.tmp", "y.rcp")
+  bench.sync()
+  expect bench.ask() == ["y.rcp: red", "x.rcp: blue"]
+}
