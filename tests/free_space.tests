@@ -189,3 +189,32 @@ test "only a save delivers a recipe, however the host marks it or moves its data
     expect Host.mount(drive).read(drive, name) == contents
   }
 }
+
+test "a busy meter is offered recipes in the order of their saves, wherever they are" (seed: Int) {
+  var rng = random.new(seed), drive = Drive.connect(samples.measurements(rng.below(20)))
+  var host = RoamingHost.mount(drive), saved = List<Text>()
+  for version in 0..60 {
+    name = "{rng.below(12)}.rcp"
+    saved.retain(other => other != name)
+    if rng.chance(0.2) {
+      host.delete(name)
+    } else {
+      host.save(edit rng, name, samples.contents(rng.between(1, 2048), u8(version)))
+      saved.push(name)
+    }
+
+    host.tidy(edit rng, "{rng.below(12)}.rcp")
+    var writes = host.flush(), offered = List<Text>()
+    rng.shuffle(edit writes)
+    for write in writes { drive.write(write.number, write.bytes) }
+
+    taken = "{rng.below(36)}.rcp"
+    drive.offer_recipes(recipe => {
+      offered.push(recipe.name)
+      if recipe.name == taken { :taken } else { :later }
+    })
+
+    expect offered == saved
+    saved.retain(other => other != taken)
+  }
+}

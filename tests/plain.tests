@@ -15,6 +15,10 @@ pub type PlainDrive {
   slots: Int,
   kept: Set<Int> = Set(),
   delivered: Set<Int> = Set(),
+
+  // An entry's date is the count of writes when it was last changed.
+  write_count: Int = 0,
+  dates: Map<Int, Int> = Map(),
 }
 
 // The format leaves the sizes of the parts to the drive, so they come from the real one's header.
@@ -103,9 +107,11 @@ pub fn PlainDrive.write(edit self, number: Int, bytes: [u8]) -> Bool {
   if start < @data and @read(number) == bytes { return true }
   if not @kept.has(number) and @kept.size == @slots { return false }
 
+  @write_count += 1
   for at in 0..512 by 64 {
     if essentials(@image[start + at..][..64]) != essentials(bytes[at..][..64]) {
       _ = @delivered.swap_remove(start + at)
+      @dates[start + at] = @write_count
     }
   }
 
@@ -119,7 +125,7 @@ fn essentials(entry: [u8]) -> List<u8> {
   if entry[44] is 1 | 2 { concat([entry[..44], entry[52..]]) } else { [] }
 }
 
-// Returns the name and the contents of each recipe that's ready, or of the first few. Those that
+// Returns the name and the contents of each recipe that's ready, or of the oldest few. Those that
 // the meter puts off aren't delivered.
 pub fn PlainDrive.deliver(
   edit self,
@@ -127,7 +133,7 @@ pub fn PlainDrive.deliver(
   put_off: [Text] = [],
 ) -> List<(Text, List<u8>)> {
   var recipes = List<(Text, List<u8>)>()
-  for at in @waiting() {
+  for at in @waiting().sorted_by(entry => (@dates[entry], entry)) {
     if recipes.size == most { break }
     field = @image[at..][..44]
     name = field.trim_end_chars(ascii_set("\u{0}")).utf8() else continue

@@ -65,9 +65,9 @@ fn Session.poll_and_reject(edit self) {
   @delivered.append(recipes)
 }
 
-// Asks for recipes, puts off about half of them, and may reject one of the others.
-fn Session.poll_while_busy(edit self) {
-  put_off = names.filter(_ => @rng.chance(0.5))
+// Asks for recipes, puts off about this share of them, and may reject one of the others.
+fn Session.poll_while_busy(edit self, share: F64 = 0.5) {
+  put_off = names.filter(_ => @rng.chance(share))
   var offers = List<File>(), most = Int.max_value()
   @drive.offer_recipes(recipe => {
     offers.push((recipe.name, recipe.contents()))
@@ -219,6 +219,16 @@ test "a meter that asks seldom and rejects recipes gets the plain version's answ
 
   session.poll()
   session.compare_everything()
+}
+
+test "recipes that pile up in two directory sectors are offered oldest first" (seed: Int) {
+  var session = Session(seed, 64, each(View.all))
+  for n in 0..session.rng.between(3, 7) { session.host.save(session.drive, "{n}.txt", "") }
+  for _ in 0..60 {
+    _ = session.change_a_file()
+    for _ in 0..session.rng.below(20) { session.send_one() }
+    session.poll_while_busy(share: 0.9)
+  }
 }
 
 test "a host that scribbles and overfills the drive gets the plain version's answers" (seed: Int) {
