@@ -84,4 +84,5 @@ delivered when all of these hold:
 
 If the meter puts it off, it's offered again whenever those still hold. Once it's taken or rejected,
 it isn't delivered again while its entry stays in use with the same name, size and checksum. So a
-host may mark it as read-only, change its three spare bytes or move its data.
+host may mark it as read-only, change its three spare bytes or move its data. None of those changes
+a waiting recipe's turn either. README.md gives the order.

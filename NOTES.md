@@ -29,6 +29,7 @@
 11. Sheets cost me no free space, and no memory that grows with the readings.
 12. A reading that I took back is in no file and no row the next time that I plug the meter in.
 13. Taking one back removes just that one. Every other reading keeps its number and its values.
+14. Each asking offers recipes oldest first.
 
 ## Other rules
 - A write that doesn't fit in the slots is refused. The drive never forgets one that it accepted.

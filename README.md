@@ -2,7 +2,7 @@
 Makes a color meter look like a thumb drive, with no disk behind it. Each sector is computed from the
 meter's measurements when the host reads it, and each measurement shows as a small CSV file, as a row
 in a sheet, or as both. When the host saves a recipe (`NAME.rcp`), the drive pieces it together from
-raw writes that arrive in any order. By default it takes 33 KiB beside the meter's list, even if it
+raw writes that arrive in any order. By default it takes 37.25 KiB beside the meter's list, even if it
 looks like 2 TiB.
 
 The format is invented (FORMAT.md), so the package includes a simulated host that knows it.
@@ -39,7 +39,7 @@ fn main() {
 | `Drive.connect(measurements, min_sectors, slots, view)` | Begins a connection, and holds the meter's list until it ends. `slots` is how many written sectors it can keep, from 5 to 65,535. The default of 64 gives the host 29 KiB of free space. `view` is `:single_files` (the default), `:sheets` or `:both`. |
 | `read(number)` | Returns a sector's 512 bytes. |
 | `write(number, bytes)` | Keeps a sector. If it fails with `Full`, report a write error to the host. |
-| `deliver_recipes(receive)` | Calls `receive` with each recipe that has become whole. A recipe has `name`, `size()`, `contents()` and `copy_to(buffer)`. |
+| `deliver_recipes(receive)` | Calls `receive` with each recipe that has become whole, oldest first. A recipe has `name`, `size()`, `contents()` and `copy_to(buffer)`. |
 | `offer_recipes(receive)` | The same, for a meter that may be busy. `receive` answers `:taken`, or `:later` to leave the recipe waiting and be offered it again at the next call. With either call, a `receive` that fails rejects its recipe for good. |
 | `waiting_recipes()` | Counts the recipes that have an entry but haven't been taken or rejected, as for a "don't unplug" light. |
 | `add_measurement(measurement)` | Adds to `measurements`. The host sees it at the next connection. |
@@ -83,6 +83,15 @@ drive.offer_recipes(recipe => {
 })
 ```
 
+Each asking offers recipes oldest first:
+- A recipe dates from the last write that put its entry in use, or changed the name, size or checksum
+  there. Nothing else changes its turn.
+- Recipes that date from one write go in the directory's order.
+- One that isn't whole, or is put off, holds up no other. So a newer one can be taken before it.
+
+**The drive only knows when entries arrive,** and not when their files were saved. If a host flushes
+several saves together, or its writes are reordered or lost, a later save can count as the older.
+
 A `Host` has `list`, `read`, `save`, `rename`, `delete` and `flush`. demo/main.stet is a longer
 example, which `stet build demo/main.stet -o tmp/demo` builds.
 
@@ -98,7 +107,7 @@ deletion none. Neither harms another file that can be read. **Clusters that an i
 as used may stay lost until the meter is unplugged,** even if that's all of the free space.
 
 On a desktop, most sectors take 10 to 200 ns to read or write, and one with single files' entries takes
-under 1 µs. With sheets, as measured with a million readings:
+under 1 µs, as does a write that changes several entries. With sheets, as measured with a million readings:
 - **The slowest sector takes about 10 ms,** and that doesn't grow with more readings. It's a directory
   sector that lists eight full sheets, whose checksums are computed from 80,000 rows each time it's read
   or written, until it takes a slot.
@@ -149,6 +158,9 @@ delivered is *waiting*.
 - Writes to different sectors leave the same recipes ready in any order, if all are accepted.
 - `deliver_recipes` and `offer_recipes` offer each recipe that's ready and waiting, once in each call,
   and no other. A rejection fails the call, and the recipes that weren't reached are left for the next.
+- Each call offers them oldest first. A write that puts a recipe's entry in use, or changes its name, size
+  or checksum, makes it newer than all that were waiting. Several from one write go in the directory's
+  order. No other write, and no answer from the meter, changes a waiting recipe's turn.
 - A recipe that's put off is still ready and waiting afterward. Putting it off doesn't fail the call or
   stop the other offers.
 - A recipe waits until the meter takes or rejects it, and is never offered after that. Both hold until
@@ -191,10 +203,10 @@ several calls are in proved.stet.
 - That no sector takes over 50 ms, and the sheets' data takes under 2 s, with a million readings.
 - That taking a reading back doesn't slow down with a million readings. Adding one and taking it back
   takes about 2 ns, with one reading or a million, and the test fails at ten times the time with one.
-- That `connect` asks for exactly 528 bytes a slot, which is the 33 KiB above, and that a new
+- That `connect` asks for exactly 596 bytes a slot, which is the 37.25 KiB above, and that a new
   measurement takes only its place in the list. The whole process's memory is measured on 2 TiB with
   a million readings.
-- The exact count that `waiting_recipes` gives, and the order in which several recipes arrive.
+- The exact count that `waiting_recipes` gives.
 - That a host's saves do leave recipes ready, and that the meter ends up with the latest of each.
   Small saves are tried in every order, and random ones go to any free cluster and entry. Long random
   sessions, with scribbling hosts and with meters that put off or reject recipes, are compared with a

@@ -14,7 +14,7 @@ import ./disk/chain
 import ./disk/entry { Entry, has_recipe_suffix, is_same_file, unpadded }
 import ./disk/inbox { Inbox, Place, times_handed, was_put_off, was_taken_or_rejected }
 import ./disk/layout { Layout }
-import ./disk/overlay { Overlay }
+import ./disk/overlay { Held, Overlay }
 import ./disk/reading
 import ./disk/sheet
 import ./disk/synthesis
@@ -52,9 +52,9 @@ pub unique type Drive {
   written: Overlay,
   inbox: Inbox,
 }
-  claim @layout.reading_count <= @measurements.size and @inbox.capacity() == @written.capacity()
+  claim @layout.reading_count <= @measurements.size
   claim @layout.free_space().size <= @written.capacity()
-  claim @inbox.is_clear_from(@written.used)
+  claim @inbox.is_for(@layout, @written)
 
 // Plugs the meter in. The drive appears to have `min_sectors`, or more if its readings need them.
 // It sets aside memory for `slots` written sectors, and never takes more.
@@ -193,6 +193,31 @@ pub fn Drive.write(edit self, number: Int, bytes: [u8]) fails NoSuchSector | Ful
     }
   }
 
+  // A recipe that this write saves is newer than the rest, which keep their turns. Several that it
+  // saves go in the directory's order.
+  claim every place: Place {
+    if @is_waiting(place) {
+      if @has_same_file(old self, place) {
+        (old self).is_waiting(place) and @turn(place) == (old self).turn(place)
+      } else {
+        every other: Place {
+          if (old self).is_waiting(other) { (old self).turn(other) < @turn(place) }
+        }
+      }
+    }
+  } by {
+    entries_are_as_shown(old self, place)
+  }
+
+  claim every place: Place {
+    if @is_waiting(place) and not @has_same_file(old self, place) {
+      every index in 0..place.index {
+        earlier = Place { ..place, index }
+        if @is_waiting(earlier) { @turn(earlier) < @turn(place) }
+      }
+    }
+  }
+
   // The drive knows which data sectors have been written, even with the bytes that they had.
   claim every data in @layout.data_start..@sector_count() {
     @has_slot_for(data) == ((old self).has_slot_for(data) or (succeeds and data == number))
@@ -203,17 +228,23 @@ pub fn Drive.write(edit self, number: Int, bytes: [u8]) fails NoSuchSector | Ful
 
   if not 0 <= number < @layout.sector_count { fail NoSuchSector { number } }
 
-  if number < @layout.data_start {
-    if @written.slot_of(number) is some(slot) {
-      @inbox.forget_changed(slot, @written.in_slot(slot), bytes)
-    } else if @computed(number) == bytes {
-      // A host may flush all of the table or the directory, so what it hasn't changed takes no
-      // slot. A data sector always takes one, which is the evidence that it has arrived.
-      return
-    }
+  // A host may flush all of the table or the directory, so what it hasn't changed takes no slot. A
+  // data sector always takes one, which is the evidence that it has arrived.
+  if number < @layout.data_start and @written.get(number) is none and @computed(number) == bytes {
+    return
   }
 
+  if not @layout.directory_start <= number < @layout.data_start {
+    if not @written.put(u32(number), bytes) { fail Full {} }
+    return
+  }
+
+  // A computed sector has no recipes, so it may as well be empty.
+  var before = [u8(0); sector_size]
+  if @written.get(number) is some(kept) { before = kept }
   if not @written.put(u32(number), bytes) { fail Full {} }
+  slot = @written.slot_of(number) else never
+  @inbox.note_write(Held { number: u32(number), slot }, before, bytes)
 }
 
 fn Drive.computed(self, number: Int) -> Sector {
@@ -223,7 +254,8 @@ fn Drive.computed(self, number: Int) -> Sector {
 }
 
 // Calls `receive` with each recipe whose entry, chain and data sectors agree, and that hasn't been
-// delivered before. Call it after each write, or a recipe may be replaced before it's seen.
+// delivered before, oldest first. Call it after each write, or a recipe may be replaced before it's
+// seen.
 //
 // If `receive` answers `:later`, its recipe stays waiting, and the next call offers it again.
 // If `receive` fails, its recipe still counts as delivered, so that a bad one can't block the rest.
@@ -254,6 +286,10 @@ pub fn Drive.offer_recipes<E>(edit self, receive: fn(Recipe) -> Answer fails E) 
     if was_put_off(place) { @is_due(place) and @is_waiting(place) }
   }
 
+  // Just the older recipes come before each offer, and no answer changes the order.
+  claim before inbox.hand_over(offered) { (old self).has_handed_those_older(offered) }
+  claim every place: Place { @turn(place) == (old self).turn(place) }
+
   claim fails == (inbox.hand_over failed _)
 
   @inbox.offer(@layout, @written, can_put_off: true, receive)
@@ -278,6 +314,10 @@ pub fn Drive.deliver_recipes<E>(edit self, receive: fn(Recipe) fails E) fails E 
   claim if succeeds {
     every place: Place { times_handed(place) == Int((old self).is_due(place)) }
   }
+
+  // Just the older recipes come before each offer, and no answer changes the order.
+  claim before inbox.hand_over(offered) { (old self).has_handed_those_older(offered) }
+  claim every place: Place { @turn(place) == (old self).turn(place) }
 
   claim fails == (inbox.hand_over failed _)
 

@@ -1,14 +1,14 @@
-// Finds the recipes among the host's files, and remembers which ones the meter has taken or
-// rejected.
+// Finds the recipes among the host's files, and queues them until the meter takes or rejects them.
 //
-// It keeps no picture of a save in progress. It only looks at the sectors as they are now, so the
-// order in which they arrived can't matter.
+// It keeps no picture of a save in progress. Whether a recipe is whole depends on the sectors as
+// they are now, and not on the order in which they arrived.
 
 import xxh
 import ./chain
 import ./entry { Entry, entry_size, is_same_file, is_valid_name, valid_name }
 import ./layout { Layout, Sector, SlotCount, entries_per_sector, sector_size }
 import ./overlay { Held, Overlay }
+import ./queue { Item, Queue }
 
 // A file that the host has finished saving. It's read straight from the drive's memory.
 pub type Recipe {
@@ -55,38 +55,47 @@ pub type EntryIndex = Int where 0 <= it < entries_per_sector
 // Where an entry is: the number of its sector, and which of that sector's entries it is.
 pub data Place { number: u32, index: EntryIndex }
 
-// For each slot of the overlay that has a directory sector, which of its entries were delivered.
-pub type Inbox { delivered: List<[Bool; entries_per_sector]> }
+// The queue has the recipes that haven't been delivered, oldest first. Its items stand for entries
+// in the overlay's slots, and `numbers` says which directory sector each of those slots has.
+pub type Inbox { waiting: Queue, numbers: List<u32> } where numbers.size <= 0xffff
+  claim @waiting.capacity() == 8 * @numbers.size
+
+fn item_for(slot: u16, index: EntryIndex) -> Item { u32(Int(slot) * entries_per_sector + index) }
 
 pub fn Inbox.new(slots: SlotCount) -> Inbox {
-  claim result.capacity() == slots and result.is_clear_from(0)
+  claim result.capacity() == slots and every item: Int { not result.waiting.has(item) }
 
-  Inbox { delivered: List.filled(slots, [false; entries_per_sector]) }
+  Inbox { waiting: Queue(slots * entries_per_sector), numbers: List.filled(slots, u32(0)) }
 }
 
-pub fn Inbox.capacity(self) -> Size { @delivered.size }
+pub fn Inbox.capacity(self) -> Size { @numbers.size }
 
-// Forgets the delivery of each file that this write deletes, renames or gives new contents.
-pub fn Inbox.forget_changed(edit self, slot: u16, before: Sector, after: [u8]) {
+// Follows a write to the directory. Each file that it deletes, renames or gives new contents loses
+// its turn, and each recipe that's new goes to the back.
+pub fn Inbox.note_write(edit self, held: Held, before: Sector, after: [u8]) {
   require after.size == sector_size
-  proved require slot < @capacity()
+  proved require held.slot < @capacity()
 
+  spec start = old @waiting
   claim @capacity() == (old self).capacity()
-  claim every other in 0..@capacity() {
-    other == slot or @delivered[other] == (old @delivered)[other]
+  claim every slot in 0..@capacity() {
+    @numbers[slot] == if slot == held.slot { held.number } else { (old @numbers)[slot] }
   }
 
-  claim every index in 0..8 {
-    @delivered[slot][index]
-      == ((old @delivered)[slot][index]
-        and is_same_file(before[64 * index..64 * index + 64], after[64 * index..64 * index + 64]))
-  }
+  claim has_followed(@waiting, start, held.slot, before, after, 8)
 
+  @numbers[held.slot] = held.number
   for index in 0..entries_per_sector {
-    if not @delivered[slot][index] { continue }
+    invariant has_followed(@waiting, start, held.slot, before, after, index)
+
+    if before.chunk(index, entry_size) == after.chunk(index, entry_size) { continue }
     was = Entry.decode(before.chunk(index, entry_size))
     now = Entry.decode(after.chunk(index, entry_size))
-    if was?.identity() != now?.identity() { @delivered[slot][index] = false }
+    if was?.identity() == now?.identity() { continue }
+
+    item = item_for(held.slot, index)
+    @waiting.remove(item)
+    if now is some(entry) and entry.is_recipe() { @waiting.push_back(item) }
   }
 }
 
@@ -99,11 +108,10 @@ pub fn Inbox.offer<E>(
   can_put_off: Bool,
   receive: fn(Recipe) -> Answer fails E,
 ) fails E {
-  proved require @capacity() == written.capacity()
+  proved require @is_for(layout, written)
 
   spec start = old self
-  claim @capacity() == start.capacity()
-  claim if start.is_clear_from(written.used) { @is_clear_from(written.used) }
+  claim @is_for(layout, written) and @has_the_turns_of(start)
   claim @has_marked_those_handed(start, layout, written, can_put_off)
   claim if succeeds {
     every place: Place {
@@ -117,39 +125,51 @@ pub fn Inbox.offer<E>(
   }
 
   claim before hand_over(offered) {
-    not start.was_delivered(written, offered) and hand_over(offered) never called
+    not start.was_delivered(layout, written, offered) and hand_over(offered) never called
   }
 
-  sectors = directory(layout, written)
-  for at, held in sectors {
-    invariant every place: Place {
-      times_handed(place)
-        == Int(place.number < next_number(sectors, at) and start.is_due(layout, written, place))
-    }
-
-    for index in 0..entries_per_sector {
-      invariant if start.is_clear_from(written.used) { @is_clear_from(written.used) }
-      invariant @has_marked_those_handed(start, layout, written, can_put_off)
-      invariant every place: Place {
-        times_handed(place)
-          == Int(comes_before(place, held.number, index) and start.is_due(layout, written, place))
-      }
-
-      entry = @waiting_entry(written, held.slot, index) else continue
-      if not chain.agrees(layout, written, entry) { continue }
-      name = valid_name(entry.name) else continue
-
-      // While a host replaces one file with another, both entries may be there. Nothing says which
-      // is the newer, and delivering both could leave the meter with the older.
-      place = Place { number: held.number, index }
-      if is_named_elsewhere(layout, written, place, entry.name) { continue }
-
-      // It's marked first, so that it stays marked if the meter rejects it.
-      @delivered[held.slot][index] = true
-      answer = hand_over(place, Recipe { name, entry, layout, written, place }, receive)
-      if can_put_off and answer is :later { @delivered[held.slot][index] = false }
-    }
+  claim before hand_over(offered) {
+    start.has_handed_all_before(layout, written, start.turn(written, offered))
   }
+
+  var next = @waiting.front
+  while next is some(item) {
+    invariant @is_for(layout, written) and @has_the_turns_of(start) and @waiting.has_if_some(next)
+    invariant @has_marked_those_handed(start, layout, written, can_put_off)
+    invariant start.has_handed_all_before(layout, written, @waiting.turn_or_end(next))
+    decreases @waiting.next_turn() - @waiting.turn_or_end(next)
+
+    next = @waiting.behind(item)
+    (place, entry) = @look_up(layout, written, item)
+    if not chain.agrees(layout, written, entry) { continue }
+    name = valid_name(entry.name) else continue
+
+    // While a host replaces one file with another, both entries may be there. They can arrive in
+    // either order, so delivering both could leave the meter with the older.
+    if is_named_elsewhere(layout, written, place, entry.name) { continue }
+
+    recipe = Recipe { name, entry, layout, written, place }
+    answer = hand_over(place, recipe, receive) catch rejection {
+      @waiting.remove(item)
+      fail rejection
+    }
+
+    if not (can_put_off and answer is :later) { @waiting.remove(item) }
+  }
+}
+
+fn Inbox.look_up(self, layout: Layout, written: Overlay, item: Item) -> (Place, Entry) {
+  proved require @is_for(layout, written), @waiting.has(item)
+
+  claim entry_in(layout, written, result.0) == result.1 and @is_waiting(layout, written, result.0)
+  claim every place: Place {
+    (place == result.0)
+      == (written.slot_of(place.number) is some(held) and item_for(held, place.index) == item)
+  }
+
+  slot = u16(item / entries_per_sector)
+  place = Place { number: @numbers[slot], index: item % entries_per_sector }
+  (place, entry_at(written, slot, place.index) else never)
 }
 
 // A claim can't name the calls of a closure, so `receive` is only called through this.
@@ -161,7 +181,7 @@ pub fn hand_over<E>(place: Place, recipe: Recipe, receive: fn(Recipe) -> Answer 
 }
 
 pub fn Inbox.count_waiting(self, layout: Layout, written: Overlay) -> Size {
-  proved require @capacity() == written.capacity()
+  proved require @is_for(layout, written)
 
   claim (result == 0) == every place: Place { not @is_waiting(layout, written, place) }
 
@@ -178,21 +198,12 @@ pub fn Inbox.count_waiting(self, layout: Layout, written: Overlay) -> Size {
       }
 
       prove @is_waiting(layout, written, Place { number: held.number, index })
-        == (@waiting_entry(written, held.slot, index) is not none)
-      if @waiting_entry(written, held.slot, index) is not none { count += 1 }
+        == @waiting.has(item_for(held.slot, index))
+      if @waiting.has(item_for(held.slot, index)) { count += 1 }
     }
   }
 
   count
-}
-
-// Returns an entry if it's a recipe's and hasn't been delivered.
-fn Inbox.waiting_entry(self, written: Overlay, slot: u16, index: EntryIndex) -> Entry? {
-  proved require slot < @capacity(), @capacity() == written.capacity()
-
-  if @delivered[slot][index] { return none }
-  entry = try entry_at(written, slot, index)
-  if entry.is_recipe() { entry } else { none }
 }
 
 fn is_named_elsewhere(layout: Layout, written: Overlay, place: Place, name: [u8]) -> Bool {
@@ -246,27 +257,81 @@ pub spec fn was_taken_or_rejected(place: Place) -> Bool {
   hand_over(place) returned :taken or hand_over(place) failed _
 }
 
-pub spec fn Inbox.was_delivered(self, written: Overlay, place: Place) -> Bool {
-  written.slot_of(place.number) is some(slot)
-    and slot < @capacity()
-    and @delivered[slot][place.index]
-}
-
-// Whether nothing is marked as delivered in this slot or a later one.
-pub spec fn Inbox.is_clear_from(self, first: Size) -> Bool {
-  every slot in first..@capacity() {
-    every index in 0..8 { not @delivered[slot][index] }
+// Whether each item in the queue stands for a recipe's entry in these sectors.
+pub spec fn Inbox.is_for(self, layout: Layout, written: Overlay) -> Bool {
+  @capacity() == written.capacity() and every item in 0..8 * @capacity() {
+    place = Place { number: @numbers[item / 8], index: item % 8 }
+    not @waiting.has(item)
+      or (written.slot_of(place.number) == u16(item / 8) and has_recipe(layout, written, place))
   }
 }
 
+// Whether the queue has followed a write as far as this many of its sector's entries.
+pub spec fn has_followed(
+  queue: Queue,
+  start: Queue,
+  slot: Int,
+  before: Sector,
+  after: [u8],
+  passed: Int,
+) -> Bool {
+  if after.size != 512 or passed > 8 { return false }
+
+  first = 8 * slot
+  queue.capacity() == start.capacity()
+    and queue.next_turn() >= start.next_turn()
+    and every item: Int {
+      at = 64 * (item - first)
+      if first <= item < first + passed
+          and not is_same_file(before[at..at + 64], after[at..at + 64]) {
+        queue.has(item) == is_recipe_entry(after[at..at + 64])
+          and (not queue.has(item)
+            or (queue.turn(item) >= start.next_turn() and every earlier in first..item {
+              not queue.has(earlier) or queue.turn(earlier) < queue.turn(item)
+            }))
+      } else {
+        queue.has(item) == start.has(item) and queue.turn(item) == start.turn(item)
+      }
+    }
+}
+
+spec fn is_recipe_entry(bytes: [u8]) -> Bool {
+  bytes.size == 64 and Entry.decode(bytes) is some(found) and found.is_recipe()
+}
+
+pub spec fn has_recipe(layout: Layout, written: Overlay, place: Place) -> Bool {
+  entry_in(layout, written, place) is some(found) and found.is_recipe()
+}
+
 pub spec fn Inbox.is_waiting(self, layout: Layout, written: Overlay, place: Place) -> Bool {
-  entry_in(layout, written, place) is some(found)
-    and found.is_recipe()
-    and not @was_delivered(written, place)
+  has_recipe(layout, written, place)
+    and written.slot_of(place.number) is some(slot)
+    and @waiting.has(item_for(slot, place.index))
+}
+
+pub spec fn Inbox.was_delivered(self, layout: Layout, written: Overlay, place: Place) -> Bool {
+  has_recipe(layout, written, place) and not @is_waiting(layout, written, place)
+}
+
+// Of two waiting recipes, the older has the lower turn.
+pub spec fn Inbox.turn(self, written: Overlay, place: Place) -> Int {
+  slot = written.slot_of(place.number) else return 0
+  @waiting.turn(item_for(slot, place.index))
+}
+
+pub spec fn Inbox.has_the_turns_of(self, start: Inbox) -> Bool {
+  @waiting.next_turn() == start.waiting.next_turn()
+    and every item: Int { @waiting.turn(item) == start.waiting.turn(item) }
+}
+
+spec fn Inbox.has_handed_all_before(self, layout: Layout, written: Overlay, turn: Int) -> Bool {
+  every place: Place {
+    times_handed(place) == Int(@is_due(layout, written, place) and @turn(written, place) < turn)
+  }
 }
 
 pub spec fn Inbox.is_due(self, layout: Layout, written: Overlay, place: Place) -> Bool {
-  is_ready(layout, written, place) and not @was_delivered(written, place)
+  is_ready(layout, written, place) and not @was_delivered(layout, written, place)
 }
 
 // Each call of `hand_over` was for another recipe that was due, and has marked it as delivered
@@ -281,8 +346,8 @@ spec fn Inbox.has_marked_those_handed(
   every place: Place {
     times_handed(place) <= Int(start.is_due(layout, written, place))
       and was_taken_or_rejected(place) == (times_handed(place) == 1 and not was_put_off(place))
-      and @was_delivered(written, place)
-        == (start.was_delivered(written, place)
+      and @was_delivered(layout, written, place)
+        == (start.was_delivered(layout, written, place)
           or (times_handed(place) == 1 and not (can_put_off and was_put_off(place))))
   }
 }

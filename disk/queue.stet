@@ -1,9 +1,14 @@
 // A queue of small numbers, any of which can leave it in constant time. All of its memory is
 // allocated at the start.
 
-pub type Item = u32 where it < 1 << 19
+const max_capacity = 1 << 19
 
-data Neighbors { ahead: Item?, behind: Item? }
+pub type Item = u32 where it < max_capacity
+
+// An optional would take twice the memory, so a missing neighbor is a number that isn't an item.
+data Neighbors { ahead: u32 = nobody, behind: u32 = nobody }
+
+const nobody: u32 = max_capacity
 
 // For the claims alone, each item draws a higher turn than any before as it joins.
 spec data Turns { drawn: List<Int>, next: Int }
@@ -14,18 +19,16 @@ pub type Queue {
   pub readonly front: Item?,
   back: Item?,
   turns: ProofOnly<Turns>,
-} where neighbors.size == is_queued.size, is_queued.size <= 1 << 19
+} where neighbors.size == is_queued.size, is_queued.size <= max_capacity
   claim @turns.drawn.size == @capacity() and @next_turn() >= 0
   claim @has_if_some(@front) and @has_if_some(@back)
   claim every item in 0..@capacity() {
     if @has(item) {
       0 <= @turn(item) < @next_turn()
         and @turn_or_end(@front) <= @turn(item) <= @turn_or_start(@back)
-        and @has_if_some(@neighbors[item].ahead)
-        and @has_if_some(@neighbors[item].behind)
-        and @turn_or_start(@neighbors[item].ahead)
-          < @turn(item)
-          < @turn_or_end(@neighbors[item].behind)
+        and @has_if_some(@ahead(item))
+        and @has_if_some(@behind(item))
+        and @turn_or_start(@ahead(item)) < @turn(item) < @turn_or_end(@behind(item))
     }
   }
 
@@ -33,20 +36,19 @@ pub type Queue {
   claim every item in 0..@capacity() {
     every other in 0..@capacity() {
       if @has(item) and @has(other) and other != item {
-        @turn(other) <= @turn_or_start(@neighbors[item].ahead)
-          or @turn(other) >= @turn_or_end(@neighbors[item].behind)
+        @turn(other) <= @turn_or_start(@ahead(item)) or @turn(other) >= @turn_or_end(@behind(item))
       }
     }
   }
 
 pub fn Queue.new(capacity: Size) -> Queue {
-  proved require capacity <= 1 << 19
+  proved require capacity <= max_capacity
 
   claim result.capacity() == capacity and every item: Int { not result.has(item) }
 
   Queue {
     is_queued: List.filled(capacity, false),
-    neighbors: List.filled(capacity, Neighbors { ahead: none, behind: none }),
+    neighbors: List.filled(capacity, Neighbors {}),
     front: none,
     back: none,
     turns: proof_only(Turns { drawn: range_list(0, capacity), next: 0 }),
@@ -57,10 +59,16 @@ pub fn Queue.capacity(self) -> Size { @is_queued.size }
 
 pub fn Queue.has(self, item: Int) -> Bool { 0 <= item < @capacity() and @is_queued[item] }
 
-pub fn Queue.behind(self, item: Item) -> Item? {
+fn Queue.ahead(self, item: Int) -> Item? {
   proved require @has(item)
 
-  @neighbors[item].behind
+  Item.of(@neighbors[item].ahead)
+}
+
+pub fn Queue.behind(self, item: Int) -> Item? {
+  proved require @has(item)
+
+  Item.of(@neighbors[item].behind)
 }
 
 pub fn Queue.push_back(edit self, item: Item) {
@@ -71,7 +79,7 @@ pub fn Queue.push_back(edit self, item: Item) {
   claim @differs_only_at(item, old self)
 
   if @back is some(last) { @neighbors[last].behind = item } else { @front = item }
-  @neighbors[item] = Neighbors { ahead: @back, behind: none }
+  @neighbors[item] = Neighbors { ahead: @back else nobody }
   @back = item
   @is_queued[item] = true
   @turns = proof_only(
@@ -84,13 +92,15 @@ pub fn Queue.push_back(edit self, item: Item) {
 
 // Does nothing if the item isn't in the queue.
 pub fn Queue.remove(edit self, item: Item) {
-  claim not @has(item) and @next_turn() == (old self).next_turn()
+  claim not @has(item) and @turn(item) == (old self).turn(item)
+  claim @next_turn() == (old self).next_turn()
   claim @differs_only_at(item, old self)
 
   if not @has(item) { return }
-  Neighbors { ahead, behind } = @neighbors[item]
-  if ahead is some(other) { @neighbors[other].behind = behind } else { @front = behind }
-  if behind is some(other) { @neighbors[other].ahead = ahead } else { @back = ahead }
+  ahead = @ahead(item)
+  behind = @behind(item)
+  if ahead is some(other) { @neighbors[other].behind = behind else nobody } else { @front = behind }
+  if behind is some(other) { @neighbors[other].ahead = ahead else nobody } else { @back = ahead }
   @is_queued[item] = false
 }
 

@@ -9,7 +9,7 @@ internal spec fn Drive.is_ready(self, place: Place) -> Bool {
 
 // Whether the meter has taken or rejected this entry's recipe since it was last saved.
 internal spec fn Drive.was_delivered(self, place: Place) -> Bool {
-  @inbox.was_delivered(@written, place)
+  @inbox.was_delivered(@layout, @written, place)
 }
 
 // Whether `waiting_recipes` counts this entry.
@@ -19,6 +19,19 @@ internal spec fn Drive.is_waiting(self, place: Place) -> Bool {
 
 internal spec fn Drive.is_due(self, place: Place) -> Bool {
   @is_ready(place) and not @was_delivered(place)
+}
+
+// Of two waiting recipes, the older has the lower turn.
+internal spec fn Drive.turn(self, place: Place) -> Int { @inbox.turn(@written, place) }
+
+internal spec fn Drive.has_handed_those_older(self, offered: Place) -> Bool {
+  every place: Place {
+    times_handed(place) == Int(@is_due(place) and @turn(place) < @turn(offered))
+  }
+}
+
+internal spec fn Drive.has_same_file(self, before: Drive, place: Place) -> Bool {
+  is_same_file(before.entry_bytes(place), @entry_bytes(place))
 }
 
 internal spec fn Drive.is_in_directory(self, place: Place) -> Bool {

@@ -223,17 +223,17 @@ fn recover_and_put_off() {
   host.delete(drive, "cut.rcp")
   for write in host.flush() { drive.write(write.number, write.bytes) }
 
-  var offers = 0
+  var offers = List<Text>()
   timed("askings that put off {size} bytes", 10, () => {
     for _ in 0..10 {
-      drive.offer_recipes(_ => {
-        offers += 1
+      drive.offer_recipes(offered => {
+        offers.push(offered.name)
         :later
       })
     }
   })
 
-  check(offers == 10 and drive.waiting_recipes() == 1, "the count of offers")
+  check(offers.size == 10 and drive.waiting_recipes() == 1, "the count of offers")
   drive.deliver_recipes(arrived => check(arrived.contents() == recipe, "the recipe that waited"))
   check(drive.waiting_recipes() == 0, "the count of waiting recipes")
 }
@@ -249,7 +249,7 @@ fn main() {
     time_sheets(drive, view)
   }
 
-  // The drive takes 33 KiB, and the rest of the margin is for the program's own code and stack.
+  // The drive takes 37 KiB, and the rest of the margin is for the program's own code and stack.
   // A byte for each reading, or for each MiB of the drive, would go over it.
   growth = peak_memory() - before
   Console.print("memory grew by {growth / 1024} KiB")

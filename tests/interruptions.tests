@@ -64,7 +64,7 @@ test "saving over an interrupted file spares the file that took its cluster" {
   bench.save("b.rcp", "blue")
   bench.save("a.rcp", "again")
   expect bench.read("b.rcp") == "blue" and bench.read("a.rcp") == "again"
-  expect bench.ask() == ["a.rcp: again", "b.rcp: blue"] and bench.drive.waiting_recipes() == 0
+  expect bench.ask() == ["b.rcp: blue", "a.rcp: again"] and bench.drive.waiting_recipes() == 0
 }
 
 test "deleting an interrupted file spares the file that took its cluster" {

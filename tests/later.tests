@@ -90,10 +90,9 @@ test "a recipe that was put off can be rejected for good" {
 
 test "a rejection ends the asking, and a recipe that was put off waits for the next" {
   var bench = Bench()
-  bench.save("a.rcp", "")
-  bench.save("b.rcp", "b")
-  expect bench.ask(put_off: ["b.rcp"]) == ["b.rcp: b"]
   bench.save("a.rcp", "a")
+  bench.save("b.rcp", "b")
+  expect bench.ask(put_off: ["a.rcp", "b.rcp"]) == ["a.rcp: a", "b.rcp: b"]
   expect bench.ask(reject: ["a.rcp"]) fails Rejected {}
   expect bench.offers == ["a.rcp: a"] and bench.waiting() == 1
   expect bench.ask() == ["b.rcp: b"]

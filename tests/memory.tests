@@ -5,7 +5,7 @@ import sim
 import ../thumbdrive { Drive, View, max_sectors }
 import ./samples
 
-test "connecting takes 528 bytes a slot, whatever the drive's size and its readings" {
+test "connecting takes 596 bytes a slot, whatever the drive's size and its readings" {
   var measurements = samples.measurements(each(0, 1, 10_000))
   min_sectors = each(0, 1 << 21, max_sectors)
   slots = each(5, 64, 0xffff)
@@ -15,11 +15,11 @@ test "connecting takes 528 bytes a slot, whatever the drive's size and its readi
     measurements = drive.disconnect()
   })
 
-  expect taken == 528 * slots
+  expect taken == 596 * slots
 }
 
-test "by default, connecting takes 33 KiB" {
-  expect sim.bytes_allocated(() => _ = Drive.connect([], max_sectors)) == 33 * 1024
+test "by default, connecting takes 37.25 KiB, of the 40 that it may" {
+  expect sim.bytes_allocated(() => _ = Drive.connect([], max_sectors)) == 37 * 1024 + 256
 }
 
 test "a new measurement takes no memory beyond its place in the list" {
