@@ -238,6 +238,39 @@ fn recover_and_put_off() {
   check(drive.waiting_recipes() == 0, "the count of waiting recipes")
 }
 
+// Fills the directory with recipes that share one byte of data, from its last sector to its first.
+fn offer_a_full_directory(slots: thumbdrive.SlotCount) {
+  var drive = Drive.connect([], thumbdrive.max_sectors, slots), saved = List<Text>()
+  data = Int(drive.read(0).load_le32(20))
+  for number in reverse Int(drive.read(0).load_le32(16))..data {
+    var sector = List<u8>()
+    for _ in 0..8 {
+      name = "{saved.size}.rcp"
+      sector.extend(concat([name, List.filled(44 - name.size, u8(0))]))
+      for _ in 0..3 { sector.put_le32(1) }
+      sector.put_le64(xxh.xxh64([u8(0)]))
+      saved.push(name)
+    }
+
+    drive.write(number, sector)
+  }
+
+  var offered = List<Text>()
+  timed("askings with {saved.size} recipes that aren't whole", 100, () => {
+    for _ in 0..100 { drive.deliver_recipes(recipe => offered.push(recipe.name)) }
+  })
+
+  var links = drive.read(1)
+  links.store_le32(4, 0xffff_ffff)
+  drive.write(1, links)
+  drive.write(data, [u8(0); 512])
+  timed("recipes delivered in one asking", saved.size, () => {
+    drive.deliver_recipes(recipe => offered.push(recipe.name))
+  })
+
+  check(offered == saved, "the order of the recipes")
+}
+
 fn main() {
   list = measurements()
   before = peak_memory()
@@ -264,4 +297,5 @@ fn main() {
   save_largest(2048, saves: 2)
   save_largest(0xffff, saves: 1)
   recover_and_put_off()
+  offer_a_full_directory(10_000)
 }
