@@ -182,6 +182,27 @@ test "a recipe can be copied into a larger buffer" {
   expect buffer == contents(600) + List.filled(100, u8(9))
 }
 
+test "a recipe that's larger than the free space waits, until one that fits replaces it" {
+  var drive = Drive.connect([], 1 << 21), table = drive.read(1)
+  for cluster in [30, 31] { table.store_le32(4 * cluster, 0) }
+  drive.write(1, table)
+
+  var bench = Bench { host: Host.mount(drive), drive }
+  for size in [31_744, 29_697] {
+    writes = bench.save("a.rcp", contents(size))
+    expect bench.send(writes).size == 0 and bench.drive.waiting_recipes() == 1
+    for write in writes { expect bench.drive.read(write.number) == write.bytes }
+  }
+
+  var buffer = List.filled(29_696, u8(0))
+  for write in bench.save("a.rcp", contents(29_696)) {
+    bench.drive.write(write.number, write.bytes)
+  }
+
+  bench.drive.deliver_recipes(recipe => recipe.copy_to(edit buffer))
+  expect buffer == contents(29_696) and bench.drive.waiting_recipes() == 0
+}
+
 data Rejected { name: Text }
 
 fn reject(recipe: thumbdrive.Recipe) { fail Rejected { name: recipe.name } }
