@@ -48,6 +48,30 @@ pub fn take_or_put_off(edit drive: Drive, edit buffer: [u8]) {
   })
 }
 
+// A meter's buffer is as large as the free space that its new drive shows. It copies each recipe
+// without looking at its size, whatever the host writes.
+pub fn copy_every_recipe(
+  edit drive: Drive,
+  free_clusters: Size,
+  writes: [Write],
+  edit buffer: [u8],
+) {
+  proved require drive.is_new(), drive.shows_free_clusters(free_clusters)
+  proved require buffer.size == 1024 * free_clusters
+
+  claim never panics
+
+  for write in writes {
+    drive.write(write.number, write.bytes) catch _ {}
+    drive.offer_recipes(recipe => {
+      recipe.copy_to(edit buffer)
+      :later
+    })
+
+    drive.deliver_recipes(recipe => recipe.copy_to(edit buffer))
+  }
+}
+
 // Stands for any meter, since it may take, put off or reject each recipe as it likes.
 pub port Meter {
   accepts(place: Place) -> Bool
