@@ -78,6 +78,7 @@ A recipe is a file that isn't empty, and whose name ends in `.rcp`, in small or 
 delivered when all of these hold:
 
 - Its name is valid, and no other entry has it.
+- It's no larger than the free space that a new connection shows. Its clusters may be anywhere.
 - Its chain has just enough clusters for its size, they all exist, and the last is marked as last.
 - The host has written every sector that holds part of it, during this connection.
 - Those bytes have the checksum that its entry gives.

@@ -14,8 +14,8 @@
    nothing changes.
 3. The meter never gets a recipe that's incomplete, or a mix of two saves. Its entry, its chain and
    every one of its data sectors agree.
-4. A recipe that I saved reaches the meter, in whatever order my computer wrote its sectors. The
-   meter takes each save once at most.
+4. A recipe that I saved reaches the meter, in whatever order my computer wrote its sectors, unless
+   it's larger than a new connection's free space. The meter takes each save once at most.
 5. Nothing that my computer writes changes a measurement.
 6. The drive takes the same small amount of memory, however large it looks and whatever I do to it.
 7. If my computer keeps to the free space that a new connection shows, no write is refused, whichever
@@ -30,6 +30,8 @@
 12. A reading that I took back is in no file and no row the next time that I plug the meter in.
 13. Taking one back removes just that one. Every other reading keeps its number and its values.
 14. Each asking offers recipes oldest first.
+15. A buffer as large as a new connection's free space holds any recipe that's offered, whatever my
+    computer writes.
 
 ## Other rules
 - A write that doesn't fit in the slots is refused. The drive never forgets one that it accepted.

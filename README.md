@@ -92,6 +92,11 @@ Each asking offers recipes oldest first:
 **The drive only knows when entries arrive,** and not when their files were saved. If a host flushes
 several saves together, or its writes are reordered or lost, a later save can count as the older.
 
+A buffer as large as a new connection's free space holds any recipe that's offered. That's
+`(slots - 2) * 128 / 273` KiB, rounded down, or 29 KiB by default. A host that uses reserved clusters can
+save a larger one, but it's never offered. It counts as waiting until it's replaced or deleted, and its
+sectors read back as written.
+
 A `Host` has `list`, `read`, `save`, `rename`, `delete` and `flush`. demo/main.stet is a longer
 example, which `stet build demo/main.stet -o tmp/demo` builds.
 
@@ -152,9 +157,11 @@ takes a few ms at worst, but it can grow with the square of the slots. With the 
 A recipe is *delivered* once the meter has taken or rejected it. One that has an entry and isn't
 delivered is *waiting*.
 - A recipe is *ready* just when it meets FORMAT.md's conditions. Its name is valid, and no other entry
-  has it. Its chain, as the host would read it, ends just where the file does. Each of its data
-  sectors has been written, and their bytes have the entry's size and checksum.
+  has it. It's no larger than a new connection's free space. Its chain, as the host would read it, ends
+  just where the file does. Each of its data sectors has been written, and their bytes have the entry's
+  size and checksum.
 - `contents` and `copy_to` give exactly those bytes, and `copy_to` leaves the rest of its buffer alone.
+- A buffer as large as that free space holds every recipe that's offered, whatever the host writes.
 - Writes to different sectors leave the same recipes ready in any order, if all are accepted.
 - `deliver_recipes` and `offer_recipes` offer each recipe that's ready and waiting, once in each call,
   and no other. A rejection fails the call, and the recipes that weren't reached are left for the next.

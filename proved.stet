@@ -7,7 +7,8 @@ import ./disk/entry { is_same_file }
 import ./disk/inbox { Place, place_of, times_handed, was_put_off, was_taken_or_rejected }
 import ./host { Write }
 import ./thumbdrive {
-  Answer, Drive, Measurement, Recipe, View, entries_are_as_shown, history_is_ignored,
+  Answer, Drive, Measurement, Recipe, View, entries_are_as_shown, free_space_limits_recipes,
+  history_is_ignored,
 }
 
 pub data Rejected {}
@@ -29,10 +30,12 @@ pub fn deliver_or_reject(edit drive: Drive, edit buffer: [u8]) fails Rejected {
   claim never panics
   claim terminates
 
-  drive.deliver_recipes(recipe => {
-    if recipe.size() > buffer.size { fail Rejected {} }
-    recipe.copy_to(edit buffer)
-  })
+  drive.deliver_recipes(recipe => copy_or_reject(recipe, edit buffer))
+}
+
+fn copy_or_reject(recipe: Recipe, edit buffer: [u8]) fails Rejected {
+  if recipe.size() > buffer.size { fail Rejected {} }
+  recipe.copy_to(edit buffer)
 }
 
 // The same, for a meter that puts a recipe off until it has a large enough buffer.
@@ -48,8 +51,8 @@ pub fn take_or_put_off(edit drive: Drive, edit buffer: [u8]) {
   })
 }
 
-// A meter's buffer is as large as the free space that its new drive shows. It copies each recipe
-// without looking at its size, whatever the host writes.
+// A meter's buffer is as large as the free space that its new drive shows. No recipe is too large
+// for it, whatever the host writes.
 pub fn copy_every_recipe(
   edit drive: Drive,
   free_clusters: Size,
@@ -59,16 +62,20 @@ pub fn copy_every_recipe(
   proved require drive.is_new(), drive.shows_free_clusters(free_clusters)
   proved require buffer.size == 1024 * free_clusters
 
+  claim succeeds
   claim never panics
 
+  proof free_space_limits_recipes(drive, free_clusters)
   for write in writes {
+    invariant buffer.size == drive.max_recipe_size()
+
     drive.write(write.number, write.bytes) catch _ {}
     drive.offer_recipes(recipe => {
-      recipe.copy_to(edit buffer)
+      copy_or_reject(recipe, edit buffer)
       :later
     })
 
-    drive.deliver_recipes(recipe => recipe.copy_to(edit buffer))
+    drive.deliver_recipes(recipe => copy_or_reject(recipe, edit buffer))
   }
 }
 

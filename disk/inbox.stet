@@ -27,7 +27,8 @@ pub fn Recipe.size(self) -> Size { @entry.size }
 // This isn't a method, since the package's users have no need of it.
 pub fn place_of(recipe: Recipe) -> Place { recipe.place }
 
-// Copies the recipe to the start of a buffer, without allocating.
+// Copies the recipe to the start of a buffer, without allocating. A buffer as large as a new
+// connection's free space holds any recipe.
 pub fn Recipe.copy_to(self, edit buffer: [u8]) {
   require buffer.size >= @size()
 
@@ -141,6 +142,9 @@ pub fn Inbox.offer<E>(
 
     next = @waiting.behind(item)
     (place, entry) = @look_up(layout, written, item)
+
+    // A host can use reserved clusters, but a meter's buffer only has to hold the free space.
+    if entry.size > layout.free_bytes() { continue }
     if not chain.agrees(layout, written, entry) { continue }
     name = valid_name(entry.name) else continue
 
@@ -356,6 +360,7 @@ spec fn Inbox.has_marked_those_handed(
 pub spec fn is_ready(layout: Layout, written: Overlay, place: Place) -> Bool {
   entry_in(layout, written, place) is some(found)
     and found.is_recipe()
+    and found.size <= 1024 * layout.free_clusters
     and is_valid_name(found.name)
     and has_name_alone(layout, written, place, found.name)
     and chain.is_whole(layout, written, found)

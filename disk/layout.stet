@@ -107,6 +107,8 @@ pub fn Layout.new(
   }
 }
 
+pub fn Layout.free_bytes(self) -> Size { @free_clusters * sectors_per_cluster * sector_size }
+
 pub fn Layout.file_count(self) -> Size { @single_file_count + @sheet_count }
 
 pub fn Layout.first_sheet_cluster(self) -> Size { @free_clusters + @single_file_count + 1 }

@@ -23,6 +23,8 @@ pub spec fn Drive.shows_free_clusters(self, count: Int) -> Bool {
     and every cluster in 1..=@layout.cluster_count { @shows_link(cluster, 0) == (cluster <= count) }
 }
 
+internal spec fn Drive.max_recipe_size(self) -> Int { 1024 * @layout.free_clusters }
+
 spec fn Drive.shows_link(self, cluster: Int, link: Int) -> Bool {
   1 <= cluster <= @layout.cluster_count
     and @read(1 + cluster / 128) returns links
@@ -57,4 +59,14 @@ pub proof fn any_unused_entry_may_be_used(drive: Drive, number: u32, index: Int)
   claim if is_in_directory and drive.read(number)[64 * index + 44] is not 1 | 2 {
     drive.is_free_space(number)
   }
+}
+
+// The limit on a recipe's size is just the free space that a new connection shows.
+internal proof fn free_space_limits_recipes(drive: Drive, count: Size) {
+  require drive.is_new(), drive.shows_free_clusters(count)
+
+  claim drive.max_recipe_size() == 1024 * count
+
+  prove not drive.shows_link(count + 1, 0)
+  prove not drive.shows_link(drive.layout.free_clusters + 1, 0)
 }

@@ -13,6 +13,7 @@ pub type PlainDrive {
   data: Int,
   cluster_count: Int,
   slots: Int,
+  free_clusters: Int,
   kept: Set<Int> = Set(),
   delivered: Set<Int> = Set(),
 
@@ -28,6 +29,7 @@ pub fn PlainDrive.new(
   slots: Int,
   view: View,
 ) -> PlainDrive {
+  free = (slots - 2) * 128 / 273
   var drive = PlainDrive {
     image: List.filled(512 * Int(header.load_le32(8)), u8(0)),
     table: 512 * Int(header.load_le32(12)),
@@ -35,10 +37,10 @@ pub fn PlainDrive.new(
     data: 512 * Int(header.load_le32(20)),
     cluster_count: header.load_le32(24),
     slots,
+    free_clusters: free,
   }
 
   drive.put(0, concat(["PRETEND1", header[8..28]]))
-  free = (slots - 2) * 128 / 273
   for at in drive.table..drive.directory by 4 { drive.image.store_le32(at, 0xffff_fffe) }
   for cluster in 1..=free { drive.image.store_le32(drive.table + 4 * cluster, 0) }
 
@@ -140,6 +142,7 @@ pub fn PlainDrive.deliver(
     if name.bytes.any(byte => byte < 32 or byte is 127 | '/' | '\\') { continue }
     if @entries().count(other => @image[other..][..44] == field) > 1 { continue }
     contents = @contents(at) else continue
+    if contents.size > 1024 * @free_clusters { continue }
     recipes.push((name, contents))
     if not put_off.has(name) { @delivered.add(at) }
   }

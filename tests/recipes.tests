@@ -203,6 +203,20 @@ test "a recipe that's larger than the free space waits, until one that fits repl
   expect buffer == contents(29_696) and bench.drive.waiting_recipes() == 0
 }
 
+test "only its size holds back a recipe that's in reserved clusters" {
+  (slots, free) = each((5, 1), (7, 2), (64, 29))
+  var drive = Drive.connect([], 1000, slots), table = drive.read(1)
+  for cluster in 1..128 {
+    table.store_le32(4 * cluster, if cluster > free { 0 } else { 0xffff_fffe })
+  }
+
+  drive.write(1, table)
+
+  var bench = Bench { host: Host.mount(drive), drive }
+  expect bench.save_and_send("a.rcp", contents(1024 * free + 1)).size == 0
+  expect bench.save_and_send("a.rcp", contents(1024 * free)) == only("a.rcp", contents(1024 * free))
+}
+
 data Rejected { name: Text }
 
 fn reject(recipe: thumbdrive.Recipe) { fail Rejected { name: recipe.name } }
