@@ -23,7 +23,8 @@
 8. A recipe that the meter puts off stays waiting until the meter takes or rejects it, or my computer
    replaces or deletes it.
 9. Saving or deleting one file with the simulated host never damages another, however an earlier save
-   or deletion was cut short, and even if that host's own earlier writes were lost.
+   or deletion was cut short, and even if that host's own earlier writes were lost. That's with one host
+   at a time: a host mustn't be used again once anything else has written to the drive.
 10. When I ask for sheets, every reading that the meter had when I plugged it in is in exactly one row
     of one sheet, in order, with the values that its single file would give. There are no other rows.
 11. Sheets cost me no free space, and no memory that grows with the readings.

@@ -100,6 +100,10 @@ sectors read back as written.
 A `Host` has `list`, `read`, `save`, `rename`, `delete` and `flush`. demo/main.stet is a longer
 example, which `stet build demo/main.stet -o tmp/demo` builds.
 
+**A host mustn't be used again once anything else has written to the drive.** It would write from a stale
+cache, and could erase other files with no warning. Mount a new one instead. With one host at a time,
+saving or deleting one file never damages another.
+
 If a flush is lost or cut short, the same host can carry on, and it needn't wait for writes that are on
 their way. Once it saves, renames or deletes a file, and all of that flush arrives, a new host lists and
 reads every file just as it does. Until then, only the files that it has changed since its last whole

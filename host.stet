@@ -43,7 +43,8 @@ pub type Host {
   unconfirmed: Map<Int, List<u64>> = Map(),
 }
 
-// A host is good for one connection, and each of its methods needs that same drive.
+// A host is good for one connection, and each of its methods needs that same drive. It mustn't be
+// used again once anything else has written to the drive, since its cache would undo those writes.
 pub fn Host.mount(drive: Drive) -> Host fails Problem | NoSuchSector {
   header = drive.read(0)
   if not header.starts_with("PRETEND1") { fail Problem.damaged }
