@@ -41,7 +41,7 @@ fn main() {
 | `write(number, bytes)` | Keeps a sector. If it fails with `Full`, report a write error to the host. |
 | `deliver_recipes(receive)` | Calls `receive` with each recipe that has become whole, oldest first. A recipe has `name`, `size()`, `contents()` and `copy_to(buffer)`. |
 | `offer_recipes(receive)` | The same, for a meter that may be busy. `receive` answers `:taken`, or `:later` to leave the recipe waiting and be offered it again at the next call. With either call, a `receive` that fails rejects its recipe for good. |
-| `waiting_recipes()` | Counts the recipes that have an entry but haven't been taken or rejected, as for a "don't unplug" light. |
+| `waiting_recipes()` | Counts the recipes that have an entry but haven't been taken or rejected. It misses a save whose entry hasn't arrived. |
 | `add_measurement(measurement)` | Adds to `measurements`. The host sees it at the next connection. |
 | `take_back_measurement()` | Removes the last reading that was added during this connection, and returns it. If none of those is left, it returns `none` and changes nothing. The next reading takes its number. |
 | `sector_count()`, `free_slots()` | The drive's apparent size, and how many more sectors it can keep. |
@@ -96,6 +96,10 @@ A buffer as large as a new connection's free space holds any recipe that's offer
 `(slots - 2) * 128 / 273` KiB, rounded down, or 29 KiB by default. A host that uses reserved clusters can
 save a larger one, but it's never offered. It counts as waiting until it's replaced or deleted, and its
 sectors read back as written.
+
+**Don't drive a "don't unplug" light from `waiting_recipes` alone.** It misses a save whose entry hasn't
+arrived, and a host usually writes that last. Keep the light on while any recipe is waiting, and for two
+seconds after any write.
 
 A `Host` has `list`, `read`, `save`, `rename`, `delete` and `flush`. demo/main.stet is a longer
 example, which `stet build demo/main.stet -o tmp/demo` builds.

@@ -328,6 +328,7 @@ pub fn Drive.deliver_recipes<E>(edit self, receive: fn(Recipe) fails E) fails E 
 }
 
 // How many recipes have an entry, but haven't been delivered. They'd be lost by disconnecting now.
+// So would a save whose entry hasn't arrived, which this doesn't count.
 pub fn Drive.waiting_recipes(self) -> Size {
   claim (result == 0) == every place: Place { not @is_waiting(place) }
   claim never allocates

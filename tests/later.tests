@@ -53,6 +53,20 @@ test "a recipe that's put off waits, and is offered each time until it's taken" 
   expect bench.ask().is_empty()
 }
 
+test "a save only counts as waiting once its entry has arrived" {
+  var bench = Bench(), counts = List<Int>()
+  bench.host.save(bench.drive, "a.rcp", "blue")
+  [table, directory, data] =
+    bench.host.flush().sorted_by(write => write.number) else panic("a small save has three writes")
+  for write in [table, data, directory] {
+    bench.send([write])
+    counts.push(bench.waiting())
+  }
+
+  expect counts == [0, 0, 1]
+  expect bench.ask() == ["a.rcp: blue"] and bench.waiting() == 0
+}
+
 test "one asking can put off one recipe, take another and reject a third" {
   var bench = Bench()
   for name in ["a", "b", "c"] { bench.save("{name}.rcp", name) }
