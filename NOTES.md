@@ -1,11 +1,7 @@
 # Notes
 
 ## Open questions
-- Should the undo button reach a reading that the meter already had when I plugged it in? Today it
-  doesn't, and the meter is told that none was taken back. My computer can see that reading, so its
-  sectors have to go on reading the same (rule 1), and keeping a copy of each one that left the list
-  would take memory that grows with the readings (rules 6 and 11). A fixed number of them could be
-  reached for a fixed amount of memory, if the owner gives that number.
+None.
 
 ## Rules that must always hold
 1. Until I unplug the meter, a sector that I haven't written always reads the same, even if the
