@@ -201,8 +201,6 @@ pub fn Inbox.count_waiting(self, layout: Layout, written: Overlay) -> Size {
         not comes_before(place, held.number, index) or not @is_waiting(layout, written, place)
       }
 
-      prove @is_waiting(layout, written, Place { number: held.number, index })
-        == @waiting.has(item_for(held.slot, index))
       if @waiting.has(item_for(held.slot, index)) { count += 1 }
     }
   }

@@ -68,5 +68,4 @@ internal proof fn free_space_limits_recipes(drive: Drive, count: Size) {
   claim drive.max_recipe_size() == 1024 * count
 
   prove not drive.shows_link(count + 1, 0)
-  prove not drive.shows_link(drive.layout.free_clusters + 1, 0)
 }
