@@ -228,7 +228,7 @@ several calls are in proved.stet.
   plain version that keeps the whole disk.
 - The simulated host. That it spares other files, and can save over or delete a damaged one, is tried
   after random runs of hosts that lose any of their writes, with a new host mounted after each loss.
-  So is one host that carries on, while any of its writes are lost or late.
+  That a whole flush mends all that one host lost is tried with random writes that are lost or late.
 
 ## What's checked as it runs
 These are a caller's mistakes, and panic: a write that isn't 512 bytes, a buffer that's too small for

@@ -162,6 +162,7 @@ pub fn Inbox.offer<E>(
   }
 }
 
+// This isn't part of `offer`, since claims can't rule out the guards of a generic function.
 fn Inbox.look_up(self, layout: Layout, written: Overlay, item: Item) -> (Place, Entry) {
   proved require @is_for(layout, written), @waiting.has(item)
 
