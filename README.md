@@ -127,6 +127,9 @@ under 1 µs, as does a write that changes several entries. With sheets, as measu
 - A sheet's data sector takes about 1.5 µs, so all 129,000 take 0.2 s, in any order.
 - The simulated host reads the whole directory to find a file, so the sheets add 0.13 s to each search.
 
+For the same reason, reading every single file with the simulated host takes time that grows with the
+square of their number. It took 24 ms for 400, 2 s for 4,000 and 13 s for 10,000.
+
 Each asking looks again at the recipes that are waiting, including those put off, at up to 0.4 µs for
 each KiB of them, and compares the name of each whole one with every other entry's. With 64 slots that
 takes a few ms at worst, but it can grow with the square of the slots. With the most slots:
