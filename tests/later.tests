@@ -1,103 +1,60 @@
 // A meter that's sometimes too busy for a recipe.
 
 import sim
-import ../host { Host, Write }
-import ../thumbdrive { Answer, Drive, Recipe }
-
-data Rejected {}
-
-// It notes each offer as "name: contents".
-type Bench { drive: Drive, host: Host, offers: List<Text> = [] }
-
-fn Bench.new() -> Bench {
-  drive = Drive.connect([])
-  Bench { host: Host.mount(drive), drive }
-}
-
-fn Bench.send(edit self, writes: [Write]) {
-  for write in writes { @drive.write(write.number, write.bytes) }
-}
-
-fn Bench.sync(edit self) {
-  writes = @host.flush()
-  @send(writes)
-}
-
-fn Bench.save(edit self, name: Str, file: Str) {
-  @host.save(@drive, name, file)
-  @sync()
-}
-
-// Returns what was offered. The meter takes each recipe that isn't named here.
-fn Bench.ask(edit self, put_off: [Str] = [], reject: [Str] = []) -> List<Text> {
-  @offers.clear()
-  @drive.offer_recipes(recipe => {
-    @offers.push("{recipe.name}: {recipe.contents().utf8_lossy()}")
-    if reject.has(recipe.name) { fail Rejected {} }
-    if put_off.has(recipe.name) { :later } else { :taken }
-  })
-
-  @offers
-}
-
-fn Bench.waiting(self) -> Int { @drive.waiting_recipes() }
+import ../thumbdrive { Answer, Recipe }
+import ./bench { Bench, Rejected, SmallSave }
 
 test "a recipe that's put off waits, and is offered each time until it's taken" {
   var bench = Bench()
   bench.save("a.rcp", "first")
   for _ in 0..3 {
-    expect bench.ask(put_off: ["a.rcp"]) == ["a.rcp: first"] and bench.waiting() == 1
+    expect bench.ask(put_off: ["a.rcp"]) == [("a.rcp", "first")] and bench.waiting() == 1
   }
 
-  expect bench.ask() == ["a.rcp: first"] and bench.waiting() == 0
+  expect bench.ask() == [("a.rcp", "first")] and bench.waiting() == 0
   expect bench.ask().is_empty()
 }
 
 test "a save only counts as waiting once its entry has arrived" {
   var bench = Bench(), counts = List<Int>()
-  bench.host.save(bench.drive, "a.rcp", "blue")
-  [table, directory, data] =
-    bench.host.flush().sorted_by(write => write.number) else panic("a small save has three writes")
+  SmallSave { table, directory, data } = SmallSave(bench.writes_to_save("a.rcp", "blue"))
   for write in [table, data, directory] {
     bench.send([write])
     counts.push(bench.waiting())
   }
 
   expect counts == [0, 0, 1]
-  expect bench.ask() == ["a.rcp: blue"] and bench.waiting() == 0
+  expect bench.ask() == [("a.rcp", "blue")] and bench.waiting() == 0
 }
 
 test "one asking can put off one recipe, take another and reject a third" {
   var bench = Bench()
   for name in ["a", "b", "c"] { bench.save("{name}.rcp", name) }
-  expect bench.ask(put_off: ["a.rcp"], reject: ["c.rcp"]) fails Rejected {}
-  expect bench.offers == ["a.rcp: a", "b.rcp: b", "c.rcp: c"] and bench.waiting() == 1
-  expect bench.ask() == ["a.rcp: a"]
+  expect bench.ask(put_off: ["a.rcp"], reject: ["c.rcp"]) fails Rejected { name: "c.rcp" }
+  expect bench.offers == [("a.rcp", "a"), ("b.rcp", "b"), ("c.rcp", "c")] and bench.waiting() == 1
+  expect bench.ask() == [("a.rcp", "a")]
 }
 
 test "a recipe that's put off isn't offered once it's replaced or deleted" {
   var bench = Bench()
   bench.save("a.rcp", "first")
-  expect bench.ask(put_off: ["a.rcp"]) == ["a.rcp: first"]
+  expect bench.ask(put_off: ["a.rcp"]) == [("a.rcp", "first")]
 
-  bench.host.save(bench.drive, "a.rcp", "second")
-  [table, directory, data] =
-    bench.host.flush().sorted_by(write => write.number) else panic("a small save has three writes")
+  SmallSave { table, directory, data } = SmallSave(bench.writes_to_save("a.rcp", "second"))
   bench.send([data])
   expect bench.ask().is_empty() and bench.waiting() == 1
   bench.send([table, directory])
-  expect bench.ask(put_off: ["a.rcp"]) == ["a.rcp: second"]
+  expect bench.ask(put_off: ["a.rcp"]) == [("a.rcp", "second")]
 
-  bench.host.delete(bench.drive, "a.rcp")
-  bench.sync()
+  bench.delete("a.rcp")
   expect bench.ask().is_empty() and bench.waiting() == 0
 }
 
 test "a recipe that was put off can be rejected for good" {
   var bench = Bench()
   bench.save("a.rcp", "a")
-  expect bench.ask(put_off: ["a.rcp"]) == ["a.rcp: a"]
-  expect bench.ask(reject: ["a.rcp"]) fails Rejected {}
+  expect bench.ask(put_off: ["a.rcp"]) == [("a.rcp", "a")]
+  expect bench.ask(reject: ["a.rcp"]) fails Rejected { name: "a.rcp" }
   bench.save("a.rcp", "a")
   expect bench.ask().is_empty() and bench.waiting() == 0
 }
@@ -106,10 +63,10 @@ test "a rejection ends the asking, and a recipe that was put off waits for the n
   var bench = Bench()
   bench.save("a.rcp", "a")
   bench.save("b.rcp", "b")
-  expect bench.ask(put_off: ["a.rcp", "b.rcp"]) == ["a.rcp: a", "b.rcp: b"]
-  expect bench.ask(reject: ["a.rcp"]) fails Rejected {}
-  expect bench.offers == ["a.rcp: a"] and bench.waiting() == 1
-  expect bench.ask() == ["b.rcp: b"]
+  expect bench.ask(put_off: ["a.rcp", "b.rcp"]) == [("a.rcp", "a"), ("b.rcp", "b")]
+  expect bench.ask(reject: ["a.rcp"]) fails Rejected { name: "a.rcp" }
+  expect bench.offers == [("a.rcp", "a")] and bench.waiting() == 1
+  expect bench.ask() == [("b.rcp", "b")]
 }
 
 fn always_later(_recipe: Recipe) -> Answer { :later }
@@ -130,18 +87,15 @@ test "a newer recipe in an earlier entry is offered last" {
   is_busy = each(true, false)
   bench.save("notes.txt", "hello")
   bench.save("v1.rcp", "one")
-  if is_busy { expect bench.ask(put_off: ["v1.rcp"]) == ["v1.rcp: one"] }
-  bench.host.delete(bench.drive, "notes.txt")
-  bench.sync()
+  if is_busy { expect bench.ask(put_off: ["v1.rcp"]) == [("v1.rcp", "one")] }
+  bench.delete("notes.txt")
   bench.save("v2.rcp", "two")
 
   if is_busy {
-    expect bench.ask(put_off: ["v1.rcp", "v2.rcp"]) == ["v1.rcp: one", "v2.rcp: two"]
-    expect bench.ask() == ["v1.rcp: one", "v2.rcp: two"]
+    expect bench.ask(put_off: ["v1.rcp", "v2.rcp"]) == [("v1.rcp", "one"), ("v2.rcp", "two")]
+    expect bench.ask() == [("v1.rcp", "one"), ("v2.rcp", "two")]
   } else {
-    var names = List<Text>()
-    bench.drive.deliver_recipes(recipe => names.push(recipe.name))
-    expect names == ["v1.rcp", "v2.rcp"]
+    expect bench.deliver() == [("v1.rcp", "one"), ("v2.rcp", "two")]
   }
 }
 
@@ -150,14 +104,13 @@ test "a new name or new contents send a recipe to the back, and nothing else doe
   for name in ["a.rcp", "b.rcp", "c.rcp"] { bench.save(name, "red") }
   bench.save("a.rcp", "blue")
   offers = bench.ask(put_off: ["a.rcp", "b.rcp", "c.rcp"])
-  expect offers == ["b.rcp: red", "c.rcp: red", "a.rcp: blue"]
+  expect offers == [("b.rcp", "red"), ("c.rcp", "red"), ("a.rcp", "blue")]
 
-  bench.host.rename(bench.drive, "b.rcp", "d.rcp")
-  bench.sync()
+  bench.rename("b.rcp", "d.rcp")
   bench.save("c.rcp", "red")
-  expect bench.ask(reject: ["c.rcp"]) fails Rejected {}
-  expect bench.offers == ["c.rcp: red"] and bench.waiting() == 2
-  expect bench.ask() == ["a.rcp: blue", "d.rcp: red"]
+  expect bench.ask(reject: ["c.rcp"]) fails Rejected { name: "c.rcp" }
+  expect bench.offers == [("c.rcp", "red")] and bench.waiting() == 2
+  expect bench.ask() == [("a.rcp", "blue"), ("d.rcp", "red")]
 }
 
 test "recipes that date from one write go in the directory's order" {
@@ -167,5 +120,5 @@ test "recipes that date from one write go in the directory's order" {
   bench.host.rename(bench.drive, "x.tmp", "x.rcp")
   bench.host.rename(bench.drive, "y.tmp", "y.rcp")
   bench.sync()
-  expect bench.ask() == ["y.rcp: red", "x.rcp: blue"]
+  expect bench.ask() == [("y.rcp", "red"), ("x.rcp", "blue")]
 }

@@ -1,46 +1,12 @@
+// When a save reaches the meter, and when it doesn't.
+
 import crc
-import ../host { Host, Write }
+import ../host { Write }
 import ../thumbdrive { Drive }
+import ./bench { Bench, Rejected }
 import ./samples { contents }
 
-data Delivery { name: Text, contents: List<u8> }
-
-// A meter that's plugged into a host, and asks for recipes after each write.
-type Bench { drive: Drive, host: Host }
-
-fn Bench.new() -> Bench {
-  drive = Drive.connect(samples.measurements(3), 10_000)
-  Bench { host: Host.mount(drive), drive }
-}
-
-fn Bench.save(edit self, name: Str, file: [u8]) -> List<Write> {
-  @host.save(@drive, name, file)
-  @host.flush()
-}
-
-fn Bench.send(edit self, writes: [Write]) -> List<Delivery> {
-  var deliveries = List<Delivery>()
-  for write in writes {
-    @drive.write(write.number, write.bytes)
-    @drive.deliver_recipes(recipe => {
-      deliveries.push(Delivery { name: recipe.name, contents: recipe.contents() })
-    })
-  }
-
-  deliveries
-}
-
-fn Bench.save_and_send(edit self, name: Str, file: [u8]) -> List<Delivery> {
-  writes = @save(name, file)
-  @send(writes)
-}
-
-fn Bench.sync(edit self) -> List<Delivery> {
-  writes = @host.flush()
-  @send(writes)
-}
-
-fn only(name: Str, file: [u8]) -> List<Delivery> { [Delivery { name, contents: file }] }
+fn with_readings() -> Bench { Bench(Drive.connect(samples.measurements(3), 10_000)) }
 
 // Each number below the factorial of their count picks a different order.
 fn in_order(writes: [Write], order: Int) -> List<Write> {
@@ -55,129 +21,132 @@ fn in_order(writes: [Write], order: Int) -> List<Write> {
 
 test "in every order, a recipe is delivered by its last write" {
   for order in 0..720 {
-    var bench = Bench()
-    writes = in_order(bench.save("sage.rcp", contents(1600)), order)
+    var bench = with_readings()
+    writes = in_order(bench.writes_to_save("sage.rcp", contents(1600)), order)
     expect writes.size == 6
-    expect bench.send(writes[..5]).is_empty()
-    expect bench.send(writes[5..]) == only("sage.rcp", contents(1600))
-    expect bench.send(writes).is_empty()
+    expect bench.send_and_deliver(writes[..5]).is_empty()
+    expect bench.send_and_deliver(writes[5..]) == [("sage.rcp", contents(1600))]
+    expect bench.send_and_deliver(writes).is_empty()
   }
 }
 
 test "in every order, a recipe that's overwritten in place is never a mix of the two" {
   for order in 0..120 {
-    var bench = Bench()
-    expect bench.save_and_send("sage.rcp", contents(1500, 1)) == only("sage.rcp", contents(1500, 1))
-    writes = in_order(bench.save("sage.rcp", contents(1500, 2)), order)
+    var bench = with_readings()
+    expect bench.save_and_deliver("sage.rcp", contents(1500, 1))
+      == [("sage.rcp", contents(1500, 1))]
+    writes = in_order(bench.writes_to_save("sage.rcp", contents(1500, 2)), order)
     expect writes.size == 5
-    expect bench.send(writes) == only("sage.rcp", contents(1500, 2))
+    expect bench.send_and_deliver(writes) == [("sage.rcp", contents(1500, 2))]
   }
 }
 
 test "a recipe can grow, shrink and go back to what it was" {
-  var bench = Bench()
+  var bench = with_readings()
   for size in [1, 1024, 1025, 29 * 1024, 512, 1] {
-    expect bench.save_and_send("a.rcp", contents(size)) == only("a.rcp", contents(size))
+    expect bench.save_and_deliver("a.rcp", contents(size)) == [("a.rcp", contents(size))]
   }
 }
 
 test "saving one recipe doesn't deliver its neighbors again" {
-  var bench = Bench()
+  var bench = with_readings()
   for n in 0..20 {
-    expect bench.save_and_send("{n}.rcp", "{n}") == only("{n}.rcp", "{n}")
+    expect bench.save_and_deliver("{n}.rcp", "{n}") == [("{n}.rcp", "{n}".bytes)]
   }
 }
 
 test "one write can complete several recipes" {
-  var bench = Bench()
+  var bench = with_readings()
   bench.host.save(bench.drive, "a.rcp", "a")
-  writes = bench.save("b.rcp", "b").sorted_by(write => -write.number)
-  expect bench.send(writes[..writes.size - 1]).is_empty()
-  expect bench.drive.waiting_recipes() == 2
-  expect bench.send(writes) == only("a.rcp", "a") + only("b.rcp", "b")
-  expect bench.drive.waiting_recipes() == 0
+  writes = bench.writes_to_save("b.rcp", "b").sorted_by(write => -write.number)
+  expect bench.send_and_deliver(writes[..writes.size - 1]).is_empty()
+  expect bench.waiting() == 2
+  expect bench.send_and_deliver(writes) == [("a.rcp", "a"), ("b.rcp", "b")]
+  expect bench.waiting() == 0
 }
 
 test "an empty file, or one with another suffix, isn't a recipe" {
-  var bench = Bench()
+  var bench = with_readings()
   (name, text) = each(("a.rcp", ""), ("a.txt", "x"), ("a.rcp.bak", "x"), ("rcp", "x"))
-  expect bench.save_and_send(name, text).is_empty()
-  expect bench.drive.waiting_recipes() == 0
+  expect bench.save_and_deliver(name, text).is_empty()
+  expect bench.waiting() == 0
 }
 
 test "a recipe's suffix may be in capitals, and its name may fill the field" {
-  var bench = Bench()
+  var bench = with_readings()
   name = each("SAGE.RCP", "é".repeat(20) + ".rcp")
-  expect bench.save_and_send(name, "x") == only(name, "x")
+  expect bench.save_and_deliver(name, "x") == [(name, "x")]
 }
 
 test "a recipe with an invalid name waits" {
-  var bench = Bench()
-  var writes = bench.save("a.rcp", "x").sorted_by(write => write.number)
+  var bench = with_readings()
+  var writes = bench.writes_to_save("a.rcp", "x").sorted_by(write => write.number)
   writes[1].bytes[0] = '/'
-  expect bench.send(writes).is_empty() and bench.drive.waiting_recipes() == 1
+  expect bench.send_and_deliver(writes).is_empty() and bench.waiting() == 1
 }
 
 test "a temporary file is delivered when it's renamed" {
-  var bench = Bench()
-  expect bench.save_and_send("a.tmp", "x").is_empty()
+  var bench = with_readings()
+  expect bench.save_and_deliver("a.tmp", "x").is_empty()
   bench.host.rename(bench.drive, "a.tmp", "a.rcp")
-  expect bench.sync() == only("a.rcp", "x")
+  writes = bench.host.flush()
+  expect bench.send_and_deliver(writes) == [("a.rcp", "x")]
 }
 
 test "a recipe is delivered again if it's deleted and then saved again" {
-  var bench = Bench()
-  expect bench.save_and_send("a.rcp", "x") == only("a.rcp", "x")
+  var bench = with_readings()
+  expect bench.save_and_deliver("a.rcp", "x") == [("a.rcp", "x")]
   bench.host.delete(bench.drive, "a.rcp")
-  expect bench.sync().is_empty()
-  expect bench.save_and_send("a.rcp", "x") == only("a.rcp", "x")
+  writes = bench.host.flush()
+  expect bench.send_and_deliver(writes).is_empty()
+  expect bench.save_and_deliver("a.rcp", "x") == [("a.rcp", "x")]
 }
 
 test "deleting a recipe and saving it again in one flush doesn't deliver it again" {
-  var bench = Bench()
-  expect bench.save_and_send("a.rcp", "x") == only("a.rcp", "x")
+  var bench = with_readings()
+  expect bench.save_and_deliver("a.rcp", "x") == [("a.rcp", "x")]
   bench.host.delete(bench.drive, "a.rcp")
-  expect bench.save_and_send("a.rcp", "x").is_empty()
+  expect bench.save_and_deliver("a.rcp", "x").is_empty()
 }
 
 test "a recipe that moves to another entry is delivered again" {
-  var bench = Bench()
-  var writes = bench.save("a.rcp", "x").sorted_by(write => write.number)
-  expect bench.send(writes) == only("a.rcp", "x")
+  var bench = with_readings()
+  var writes = bench.writes_to_save("a.rcp", "x").sorted_by(write => write.number)
+  expect bench.send_and_deliver(writes) == [("a.rcp", "x")]
 
   writes[1].bytes.copy_items(0, 64, 64)
   writes[1].bytes[44] = 0
-  expect bench.send(writes) == only("a.rcp", "x")
+  expect bench.send_and_deliver(writes) == [("a.rcp", "x")]
 }
 
 test "marking a recipe as read-only, or setting a spare byte, doesn't deliver it again" {
-  var bench = Bench()
-  var writes = bench.save("a.rcp", "x").sorted_by(write => write.number)
-  expect bench.send(writes) == only("a.rcp", "x")
+  var bench = with_readings()
+  var writes = bench.writes_to_save("a.rcp", "x").sorted_by(write => write.number)
+  expect bench.send_and_deliver(writes) == [("a.rcp", "x")]
 
   writes[1].bytes[each(44..48)] = 2
-  expect bench.send(writes).is_empty() and bench.drive.waiting_recipes() == 0
+  expect bench.send_and_deliver(writes).is_empty() and bench.waiting() == 0
 }
 
 test "while two entries have one name, neither is delivered" {
-  var bench = Bench()
-  for n in 0..8 { _ = bench.save_and_send("{n}.txt", "") }
-  _ = bench.save_and_send("a.tmp", "new")
+  var bench = with_readings()
+  for n in 0..8 { _ = bench.save_and_deliver("{n}.txt", "") }
+  _ = bench.save_and_deliver("a.tmp", "new")
   bench.host.delete(bench.drive, "0.txt")
 
   // The meter is too busy to ask for the old recipe before the host replaces it.
-  for write in bench.save("a.rcp", "old") { bench.drive.write(write.number, write.bytes) }
+  bench.save("a.rcp", "old")
   bench.host.delete(bench.drive, "a.rcp")
   deletion = bench.host.flush()
   bench.host.rename(bench.drive, "a.tmp", "a.rcp")
   renaming = bench.host.flush().filter(write => not deletion.has(write))
-  expect bench.send(renaming).is_empty() and bench.drive.waiting_recipes() == 2
-  expect bench.send(deletion) == only("a.rcp", "new")
+  expect bench.send_and_deliver(renaming).is_empty() and bench.waiting() == 2
+  expect bench.send_and_deliver(deletion) == [("a.rcp", "new")]
 }
 
 test "a recipe can be copied into a larger buffer" {
-  var bench = Bench(), buffer = [u8(9); 700]
-  for write in bench.save("a.rcp", contents(600)) { bench.drive.write(write.number, write.bytes) }
+  var bench = with_readings(), buffer = [u8(9); 700]
+  bench.save("a.rcp", contents(600))
   bench.drive.deliver_recipes(recipe => recipe.copy_to(edit buffer))
   expect buffer == contents(600) + List.filled(100, u8(9))
 }
@@ -187,20 +156,18 @@ test "a recipe that's larger than the free space waits, until one that fits repl
   for cluster in [30, 31] { table.store_le32(4 * cluster, 0) }
   drive.write(1, table)
 
-  var bench = Bench { host: Host.mount(drive), drive }
+  var bench = Bench(drive)
   for size in [31_744, 29_697] {
-    writes = bench.save("a.rcp", contents(size))
-    expect bench.send(writes).size == 0 and bench.drive.waiting_recipes() == 1
+    writes = bench.writes_to_save("a.rcp", contents(size))
+    expect bench.send_and_deliver(writes).size == 0 and bench.waiting() == 1
     for write in writes { expect bench.drive.read(write.number) == write.bytes }
   }
 
   var buffer = List.filled(29_696, u8(0))
-  for write in bench.save("a.rcp", contents(29_696)) {
-    bench.drive.write(write.number, write.bytes)
-  }
+  bench.save("a.rcp", contents(29_696))
 
   bench.drive.deliver_recipes(recipe => recipe.copy_to(edit buffer))
-  expect buffer == contents(29_696) and bench.drive.waiting_recipes() == 0
+  expect buffer == contents(29_696) and bench.waiting() == 0
 }
 
 test "only its size holds back a recipe that's in reserved clusters" {
@@ -212,19 +179,18 @@ test "only its size holds back a recipe that's in reserved clusters" {
 
   drive.write(1, table)
 
-  var bench = Bench { host: Host.mount(drive), drive }
-  expect bench.save_and_send("a.rcp", contents(1024 * free + 1)).size == 0
-  expect bench.save_and_send("a.rcp", contents(1024 * free)) == only("a.rcp", contents(1024 * free))
+  var bench = Bench(drive)
+  expect bench.save_and_deliver("a.rcp", contents(1024 * free + 1)).size == 0
+  expect bench.save_and_deliver("a.rcp", contents(1024 * free))
+    == [("a.rcp", contents(1024 * free))]
 }
-
-data Rejected { name: Text }
 
 fn reject(recipe: thumbdrive.Recipe) { fail Rejected { name: recipe.name } }
 
 test "a recipe that the meter rejects doesn't block the others" {
-  var bench = Bench()
+  var bench = with_readings()
   bench.host.save(bench.drive, "a.rcp", "a")
-  for write in bench.save("b.rcp", "b") { bench.drive.write(write.number, write.bytes) }
+  bench.save("b.rcp", "b")
   for name in ["a.rcp", "b.rcp"] {
     expect bench.drive.deliver_recipes(reject) fails Rejected(rejected) and rejected.name == name
   }
@@ -233,11 +199,11 @@ test "a recipe that the meter rejects doesn't block the others" {
 }
 
 test "a recipe that was rejected isn't waiting, and saving it unchanged doesn't offer it again" {
-  var bench = Bench()
-  for write in bench.save("a.rcp", "a") { bench.drive.write(write.number, write.bytes) }
+  var bench = with_readings()
+  bench.save("a.rcp", "a")
   expect bench.drive.deliver_recipes(reject) fails Rejected(_)
-  expect bench.drive.waiting_recipes() == 0
-  expect bench.save_and_send("a.rcp", "a").is_empty()
+  expect bench.waiting() == 0
+  expect bench.save_and_deliver("a.rcp", "a").is_empty()
 }
 
 // Instruments' files often end each block with its own CRC-32. All such files of one size have the
@@ -249,9 +215,9 @@ fn with_own_checksums(version: u8) -> List<u8> {
 
 test "recipes that have their own checksums are still told apart" {
   for order in 0..120 {
-    var bench = Bench()
-    _ = bench.save_and_send("a.rcp", with_own_checksums(1))
-    writes = in_order(bench.save("a.rcp", with_own_checksums(2)), order)
-    expect bench.send(writes) == only("a.rcp", with_own_checksums(2))
+    var bench = with_readings()
+    _ = bench.save_and_deliver("a.rcp", with_own_checksums(1))
+    writes = in_order(bench.writes_to_save("a.rcp", with_own_checksums(2)), order)
+    expect bench.send_and_deliver(writes) == [("a.rcp", with_own_checksums(2))]
   }
 }

@@ -3,12 +3,11 @@
 import random
 import ../host { Host, Write }
 import ../thumbdrive { Drive, Measurement, View }
+import ./bench { File, Rejected }
 import ./plain { PlainDrive }
 import ./samples
 
 const names: List<Text> = ["a.rcp", "b.rcp", "C.RCP", "d.rcp", "a.tmp", "b.tmp"]
-
-type File = (Text, List<u8>)
 
 type Session {
   rng: random.Rng,
@@ -47,15 +46,13 @@ fn Session.poll(edit self) {
   @delivered.append(recipes)
 }
 
-data Rejected {}
-
 // Asks for recipes, and rejects the first or the second that comes.
 fn Session.poll_and_reject(edit self) {
   most = @rng.between(1, 2)
   var recipes = List<File>(), has_failed = false
   @drive.deliver_recipes(recipe => {
     recipes.push((recipe.name, recipe.contents()))
-    if recipes.size == most { fail Rejected {} }
+    if recipes.size == most { fail Rejected { name: recipe.name } }
   }) catch _ {
     has_failed = true
   }
@@ -72,7 +69,7 @@ fn Session.poll_while_busy(edit self, share: F64 = 0.5) {
   @drive.offer_recipes(recipe => {
     offers.push((recipe.name, recipe.contents()))
     if put_off.has(recipe.name) { return :later }
-    if @rng.chance(0.2) { fail Rejected {} }
+    if @rng.chance(0.2) { fail Rejected { name: recipe.name } }
     :taken
   }) catch _ {
     most = offers.size
