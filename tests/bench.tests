@@ -2,6 +2,7 @@
 
 import ../host { Host, Write }
 import ../thumbdrive { Drive }
+import ./samples
 
 // A file's name and its contents.
 pub type File = (Text, List<u8>)
@@ -14,6 +15,17 @@ pub data Bench { drive: Drive, host: Host, offers: List<File> = [] }
 pub fn Bench.new(take drive: Drive = Drive.connect([])) -> Bench {
   Bench { host: Host.mount(drive), drive }
 }
+
+// Files here straddle two table sectors and two directory sectors, either of which can arrive
+// alone. Only 15 clusters are left, so they're often reused and sometimes run out.
+pub fn Bench.crowded() -> Bench {
+  var bench = Bench(Drive.connect([], slots: 300))
+  bench.save("filler", filler())
+  for n in 0..5 { bench.save("{n}.txt", "") }
+  bench
+}
+
+pub fn filler() -> List<u8> { samples.contents(124 * 1024) }
 
 // Gives some writes to the drive.
 pub fn Bench.send(edit self, writes: [Write]) {
@@ -95,3 +107,9 @@ pub fn Bench.save_and_deliver(edit self, name: Str, contents: [u8]) -> List<File
 }
 
 pub fn Bench.waiting(self) -> Int { @drive.waiting_recipes() }
+
+// These two show what a host that has just mounted would find.
+
+pub fn list(drive: Drive) -> List<Text> { Host.mount(drive).list(drive) }
+
+pub fn open(drive: Drive, name: Str) -> List<u8> { Host.mount(drive).read(drive, name) }

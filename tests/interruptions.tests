@@ -2,53 +2,23 @@
 
 import random
 import ../host { Host, Problem }
-import ../thumbdrive { Drive }
+import ./bench { Bench, File, filler }
 import ./samples
-
-type Bench { drive: Drive, host: Host }
-
-fn Bench.new(slots: thumbdrive.SlotCount = 64) -> Bench {
-  drive = Drive.connect([], slots: slots)
-  Bench { host: Host.mount(drive), drive }
-}
 
 fn Bench.directory_start(self) -> Int { @drive.read(0).load_le32(16) }
 
 // Sends the host's changes to the sectors that are chosen, and mounts a new host.
 fn Bench.interrupt(edit self, arrives: fn(Int) -> Bool) {
-  for write in @host.flush() {
-    if arrives(write.number) { @drive.write(write.number, write.bytes) }
-  }
-
+  writes = @host.flush().filter(write => arrives(write.number))
+  @send(writes)
   @host = Host.mount(@drive)
 }
 
-fn Bench.sync(edit self) {
-  for write in @host.flush() { @drive.write(write.number, write.bytes) }
+fn Bench.entries_named(self, name: Str) -> Int {
+  @host.list(@drive).count(listed => listed == name)
 }
 
-fn Bench.save(edit self, name: Str, file: [u8]) {
-  @host.save(@drive, name, file)
-  @sync()
-}
-
-fn Bench.delete(edit self, name: Str) {
-  @host.delete(@drive, name)
-  @sync()
-}
-
-fn Bench.list(self) -> List<Text> { @host.list(@drive) }
-
-fn Bench.entries_named(self, name: Str) -> Int { @list().count(listed => listed == name) }
-
-fn Bench.read(self, name: Str) -> Text { @host.read(@drive, name).utf8_lossy() }
-
-// Returns what the meter gets, each as "name: contents".
-fn Bench.ask(edit self) -> List<Text> {
-  var recipes = List<Text>()
-  @drive.deliver_recipes(recipe => recipes.push("{recipe.name}: {recipe.contents().utf8_lossy()}"))
-  recipes
-}
+fn Bench.read(self, name: Str) -> List<u8> { @host.read(@drive, name) }
 
 // A host has saved a.rcp, and only its directory sector has arrived.
 fn with_entry_alone() -> Bench {
@@ -64,15 +34,15 @@ test "saving over an interrupted file spares the file that took its cluster" {
   bench.save("b.rcp", "blue")
   bench.save("a.rcp", "again")
   expect bench.read("b.rcp") == "blue" and bench.read("a.rcp") == "again"
-  expect bench.ask() == ["b.rcp: blue", "a.rcp: again"] and bench.drive.waiting_recipes() == 0
+  expect bench.deliver() == [("b.rcp", "blue"), ("a.rcp", "again")] and bench.waiting() == 0
 }
 
 test "deleting an interrupted file spares the file that took its cluster" {
   var bench = with_entry_alone()
   bench.save("b.rcp", "blue")
   bench.delete("a.rcp")
-  expect bench.list() == ["b.rcp"] and bench.read("b.rcp") == "blue"
-  expect bench.ask() == ["b.rcp: blue"] and bench.drive.waiting_recipes() == 0
+  expect bench.host.list(bench.drive) == ["b.rcp"] and bench.read("b.rcp") == "blue"
+  expect bench.deliver() == [("b.rcp", "blue")] and bench.waiting() == 0
 }
 
 test "two readable files can share a cluster, which is free again when both have gone" {
@@ -100,13 +70,13 @@ test "a new host can save over an interrupted file" {
   var bench = with_entry_alone()
   expect bench.read("a.rcp") fails Problem.damaged
   bench.save("a.rcp", "again")
-  expect bench.ask() == ["a.rcp: again"] and bench.ask().is_empty()
+  expect bench.deliver() == [("a.rcp", "again")] and bench.deliver().is_empty()
 }
 
 test "a new host can delete an interrupted file" {
   var bench = with_entry_alone()
   bench.delete("a.rcp")
-  expect bench.list().is_empty() and bench.drive.waiting_recipes() == 0
+  expect bench.host.list(bench.drive).is_empty() and bench.waiting() == 0
 }
 
 // A host has moved a.rcp to the directory's first sector, and its second sector hasn't arrived.
@@ -114,7 +84,7 @@ fn with_two_entries() -> Bench {
   var bench = Bench()
   for n in 1..=8 { bench.save("{n}.txt", "") }
   bench.save("a.rcp", "first")
-  expect bench.ask() == ["a.rcp: first"]
+  expect bench.deliver() == [("a.rcp", "first")]
 
   bench.host.delete(bench.drive, "1.txt")
   bench.host.delete(bench.drive, "a.rcp")
@@ -129,27 +99,26 @@ test "a save leaves one of two entries with its name" {
   var bench = with_two_entries()
   bench.save("a.rcp", "third")
   expect bench.entries_named("a.rcp") == 1
-  expect bench.ask() == ["a.rcp: third"] and bench.drive.waiting_recipes() == 0
+  expect bench.deliver() == [("a.rcp", "third")] and bench.waiting() == 0
 }
 
 test "in every order, a save over two entries gives the meter nothing older" {
-  var bench = with_two_entries(), recipes = List<Text>()
+  var bench = with_two_entries(), recipes = List<File>()
   bench.host.save(bench.drive, "a.rcp", "third")
   var writes = bench.host.flush()
   while not writes.is_empty() {
     write = writes.remove(each(0..writes.size))
-    bench.drive.write(write.number, write.bytes)
-    recipes.append(bench.ask())
+    recipes.append(bench.send_and_deliver([write]))
   }
 
-  expect recipes == ["a.rcp: third"]
+  expect recipes == [("a.rcp", "third")]
 }
 
 test "a deletion leaves neither of two entries with its name" {
   var bench = with_two_entries()
   bench.delete("a.rcp")
   expect bench.entries_named("a.rcp") == 0
-  expect bench.ask().is_empty() and bench.drive.waiting_recipes() == 0
+  expect bench.deliver().is_empty() and bench.waiting() == 0
 }
 
 test "a name is refused if any of its entries is read-only, even a damaged one" {
@@ -171,7 +140,7 @@ test "a file whose data was lost can be saved again on a full drive" {
   bench.interrupt(number => number <= directory)
   expect bench.read("a.rcp") fails Problem.damaged
   bench.save("a.rcp", samples.contents(29 * 1024))
-  expect bench.ask().size == 1
+  expect bench.deliver().size == 1
 }
 
 test "a broken chain's clusters stay lost, so a save over it can run out of room" {
@@ -184,22 +153,13 @@ test "a broken chain's clusters stay lost, so a save over it can run out of room
   expect bench.host.save(bench.drive, "a.rcp", "again") fails Problem.no_space
   expect bench.host.flush().is_empty()
   bench.delete("a.rcp")
-  expect bench.drive.waiting_recipes() == 0 and bench.free_bytes() == 0
+  expect bench.waiting() == 0 and bench.free_bytes() == 0
 }
 
 const names: List<Text> = ["a.rcp", "b.rcp", "c.rcp", "d.rcp", "e.rcp"]
 
-// Files here straddle two table sectors and two directory sectors, either of which can arrive
-// alone. Only 15 clusters are left, so they're often reused and sometimes run out.
-fn crowded_bench() -> Bench {
-  var bench = Bench(slots: 300)
-  bench.save("filler", samples.contents(124 * 1024))
-  for n in 0..5 { bench.save("{n}.txt", "") }
-  bench
-}
-
 // Files are often alike, so that two entries can lead to the same clusters and both be readable.
-fn draw_contents(edit rng: random.Rng) -> List<u8> {
+fn draw_similar_contents(edit rng: random.Rng) -> List<u8> {
   samples.contents(rng.below(5) * 700, u8(rng.below(2)))
 }
 
@@ -228,7 +188,7 @@ fn Bench.run_interrupted_host(edit self, edit rng: random.Rng) {
     if rng.chance(0.3) {
       @host.delete(@drive, name) catch Problem(_) {}
     } else {
-      @host.save(@drive, name, draw_contents(edit rng)) catch Problem(_) {}
+      @host.save(@drive, name, draw_similar_contents(edit rng)) catch Problem(_) {}
     }
 
     @expect_to_read(others)
@@ -240,9 +200,9 @@ fn Bench.run_interrupted_host(edit self, edit rng: random.Rng) {
 }
 
 test "saving or deleting a file spares the others, whichever writes were lost" (seed: Int) {
-  var rng = random.new(seed), bench = crowded_bench()
+  var rng = random.new(seed), bench = Bench.crowded()
   for _ in 0..30 { bench.run_interrupted_host(edit rng) }
-  expect bench.host.read(bench.drive, "filler") == samples.contents(124 * 1024)
+  expect bench.read("filler") == filler()
 }
 
 fn Bench.free_bytes(self) -> Int {
@@ -255,22 +215,22 @@ fn Bench.free_bytes(self) -> Int {
 }
 
 test "a new host can save or delete any file, whichever writes were lost" (seed: Int) {
-  var rng = random.new(seed), bench = crowded_bench()
+  var rng = random.new(seed), bench = Bench.crowded()
   for _ in 0..rng.between(1, 30) { bench.run_interrupted_host(edit rng) }
 
   // Each file is dealt with once, so each is still as the interruptions left it.
   for name in names {
-    _ = bench.ask()
+    _ = bench.deliver()
     contents = samples.contents(rng.between(1, 3000), version: 2)
     if contents.size <= bench.free_bytes() and rng.chance(0.6) {
       bench.save(name, contents)
-      expect bench.entries_named(name) == 1 and bench.host.read(bench.drive, name) == contents
-      expect bench.ask().count(recipe => recipe == "{name}: {contents.utf8_lossy()}") == 1
-    } else if bench.list().has(name) {
+      expect bench.entries_named(name) == 1 and bench.read(name) == contents
+      expect bench.deliver().count(recipe => recipe == (name, contents)) == 1
+    } else if bench.host.list(bench.drive).has(name) {
       bench.delete(name)
       expect bench.entries_named(name) == 0
     }
   }
 
-  expect bench.drive.waiting_recipes() == 0
+  expect bench.waiting() == 0
 }

@@ -3,111 +3,78 @@
 import random
 import ../host { Host, Problem, Write }
 import ../thumbdrive { Drive }
+import ./bench { Bench, filler, list, open }
 import ./samples
-
-type Bench { drive: Drive, host: Host }
-
-fn Bench.new(slots: thumbdrive.SlotCount = 64) -> Bench {
-  drive = Drive.connect([], slots: slots)
-  Bench { host: Host.mount(drive), drive }
-}
-
-fn Bench.send(edit self, writes: [Write]) {
-  for write in writes { @drive.write(write.number, write.bytes) }
-}
-
-fn Bench.save(edit self, name: Str, file: [u8]) -> List<Write> {
-  @host.save(@drive, name, file)
-  @host.flush()
-}
-
-fn Bench.save_and_send(edit self, name: Str, file: [u8]) {
-  writes = @save(name, file)
-  @send(writes)
-}
-
-fn Bench.read_afresh(self, name: Str) -> List<u8> { Host.mount(@drive).read(@drive, name) }
-
-fn Bench.ask(edit self) -> List<Text> {
-  var recipes = List<Text>()
-  @drive.deliver_recipes(recipe => recipes.push(recipe.contents().utf8_lossy()))
-  recipes
-}
 
 test "a save that was lost arrives with the next" {
   var bench = Bench()
-  bench.save_and_send("a.rcp", "old")
-  expect bench.ask() == ["old"]
-  for write in bench.save("a.rcp", "new") {
+  bench.save("a.rcp", "old")
+  expect bench.deliver() == [("a.rcp", "old")]
+  for write in bench.writes_to_save("a.rcp", "new") {
     if each(false, true) { bench.send([write]) }
   }
 
-  bench.save_and_send("b.rcp", "blue")
-  expect bench.read_afresh("a.rcp") == "new" and bench.read_afresh("b.rcp") == "blue"
-  expect bench.ask() == ["new", "blue"] and bench.drive.waiting_recipes() == 0
+  bench.save("b.rcp", "blue")
+  expect open(bench.drive, "a.rcp") == "new" and open(bench.drive, "b.rcp") == "blue"
+  expect bench.deliver() == [("a.rcp", "new"), ("b.rcp", "blue")] and bench.waiting() == 0
 }
 
 test "a deletion that was lost arrives with the next save" {
   var bench = Bench()
   eight = List.filled_by(8, index => "{index + 1}.txt")
-  for name in eight { bench.save_and_send(name, "") }
-  bench.save_and_send("a.rcp", "old")
+  for name in eight { bench.save(name, "") }
+  bench.save("a.rcp", "old")
   bench.host.delete(bench.drive, "a.rcp")
   _ = bench.host.flush()
 
-  bench.save_and_send("1.txt", "hello")
-  expect Host.mount(bench.drive).list(bench.drive) == eight
-  expect bench.read_afresh("1.txt") == "hello"
-  expect bench.ask().is_empty() and bench.drive.waiting_recipes() == 0
+  bench.save("1.txt", "hello")
+  expect list(bench.drive) == eight
+  expect open(bench.drive, "1.txt") == "hello"
+  expect bench.deliver().is_empty() and bench.waiting() == 0
 }
 
 test "a host can save again while its writes are on their way" {
-  var bench = Bench(), recipes = List<Text>()
-  first = bench.save("a.rcp", "red")
-  second = bench.save("b.rcp", "blue")
-  for write in first + second {
-    bench.send([write])
-    recipes.append(bench.ask())
-  }
-
-  expect recipes == ["red", "blue"]
+  var bench = Bench()
+  first = bench.writes_to_save("a.rcp", "red")
+  second = bench.writes_to_save("b.rcp", "blue")
+  expect bench.send_and_deliver(first + second) == [("a.rcp", "red"), ("b.rcp", "blue")]
 }
 
 test "a lost write is repeated, even if the drive matches it until an earlier one arrives" {
   var bench = Bench()
-  bench.save_and_send("a.rcp", "old")
-  late = bench.save("a.rcp", "new")
-  _ = bench.save("a.rcp", "old")
-  whole = bench.save("b.rcp", "blue")
+  bench.save("a.rcp", "old")
+  late = bench.writes_to_save("a.rcp", "new")
+  _ = bench.writes_to_save("a.rcp", "old")
+  whole = bench.writes_to_save("b.rcp", "blue")
   bench.send(late + whole)
-  expect bench.read_afresh("a.rcp") == "old"
+  expect open(bench.drive, "a.rcp") == "old"
 }
 
 test "a write that was seen to arrive isn't repeated, and nor is any without a change" {
   var bench = Bench()
-  _ = bench.save("a.rcp", samples.contents(5000))
+  _ = bench.writes_to_save("a.rcp", samples.contents(5000))
   expect bench.host.flush().is_empty()
-  bench.save_and_send("b.rcp", "blue")
-  expect bench.save("c.rcp", "red").size == 3
+  bench.save("b.rcp", "blue")
+  expect bench.writes_to_save("c.rcp", "red").size == 3
 }
 
 test "deleting a file that the drive had no room for ends the refused writes" {
   var drive = Drive.connect([], 1000)
   for number in 900..960 { drive.write(number, [u8(1); 512]) }
-  var bench = Bench { host: Host.mount(drive), drive }
-  bench.save_and_send("a.rcp", "")
-  expect bench.save_and_send("a.rcp", samples.contents(5000)) fails thumbdrive.Full {}
+  var bench = Bench(drive)
+  bench.save("a.rcp", "")
+  expect bench.save("a.rcp", samples.contents(5000)) fails thumbdrive.Full {}
 
   bench.host.delete(bench.drive, "a.rcp")
-  bench.save_and_send("b.rcp", "blue")
-  expect bench.ask() == ["blue"]
+  bench.save("b.rcp", "blue")
+  expect bench.deliver() == [("b.rcp", "blue")]
 }
 
 const names: List<Text> = ["a.rcp", "b.rcp", "c.rcp", "d.tmp", "e.tmp"]
 
 // Files are often alike, so a sector often goes back to what it held before. Some are all zeros,
 // which read the same whether or not they arrive.
-fn draw_contents(edit rng: random.Rng) -> List<u8> {
+fn draw_contents_or_zeros(edit rng: random.Rng) -> List<u8> {
   size = rng.below(4) * 700
   if rng.chance(0.2) { List.filled(size, u8(0)) } else { samples.contents(size, u8(rng.below(2))) }
 }
@@ -125,7 +92,7 @@ fn Bench.change_a_file(edit self, edit rng: random.Rng) -> List<Text> {
   if listed.has(name) and rng.chance(0.3) {
     @host.delete(@drive, name)
   } else {
-    @host.save(@drive, name, draw_contents(edit rng))
+    @host.save(@drive, name, draw_contents_or_zeros(edit rng))
   }
 
   [name]
@@ -140,11 +107,7 @@ fn Bench.expect_hosts_to_agree(self, name: Str) {
 }
 
 test "a whole flush leaves every file as its host has it, whatever was lost or late" (seed: Int) {
-  // The files straddle two table sectors and two directory sectors.
-  var rng = random.new(seed), bench = Bench(slots: 300)
-  bench.save_and_send("filler", samples.contents(124 * 1024))
-  for n in 0..5 { bench.save_and_send("{n}.txt", "") }
-
+  var rng = random.new(seed), bench = Bench.crowded()
   var on_their_way = List<Write>(), changed = Set<Text>()
   for _ in 0..40 {
     for _ in 0..rng.between(1, 2) { changed.extend(bench.change_a_file(edit rng)) }
@@ -161,9 +124,9 @@ test "a whole flush leaves every file as its host has it, whatever was lost or l
 
     if is_whole {
       changed.clear()
-      expect Host.mount(bench.drive).list(bench.drive) == bench.host.list(bench.drive)
-      _ = bench.ask()
-      expect bench.drive.waiting_recipes() == 0
+      expect list(bench.drive) == bench.host.list(bench.drive)
+      _ = bench.deliver()
+      expect bench.waiting() == 0
     }
 
     for name in names {
@@ -171,5 +134,5 @@ test "a whole flush leaves every file as its host has it, whatever was lost or l
     }
   }
 
-  expect bench.read_afresh("filler") == samples.contents(124 * 1024)
+  expect open(bench.drive, "filler") == filler()
 }
