@@ -1,12 +1,8 @@
 import sim
+import ./tests/bench { Bench, open }
 import ./tests/samples { contents }
 
-fn Host.sync(edit self, edit drive: Drive) {
-  for write in @flush() { drive.write(write.number, write.bytes) }
-}
-
-// It has two free clusters.
-fn small_drive() -> Drive { Drive.connect(samples.measurements(1), 100, 8) }
+fn with_two_free_clusters() -> Drive { Drive.connect(samples.measurements(1), 100, 8) }
 
 const first_reading = "reading-0000000001.csv"
 
@@ -23,17 +19,16 @@ test "a host can list and read every reading" {
 }
 
 test "a saved file can be read by a host that has no cache" {
-  var drive = small_drive(), host = Host.mount(drive)
-  host.save(drive, "notes.txt", contents(1500, 1))
+  var bench = Bench(with_two_free_clusters())
+  bench.host.save(bench.drive, "notes.txt", contents(1500, 1))
   size = each(0, 1, 512, 513, 1024, 1025, 2048)
-  host.save(drive, "notes.txt", contents(size))
-  host.sync(edit drive)
-  expect Host.mount(drive).read(drive, "notes.txt") == contents(size)
-  expect host.flush().is_empty()
+  bench.save("notes.txt", contents(size))
+  expect open(bench.drive, "notes.txt") == contents(size)
+  expect bench.host.flush().is_empty()
 }
 
 test "a file can be renamed, and deleting it frees its space" {
-  var drive = small_drive(), host = Host.mount(drive)
+  var drive = with_two_free_clusters(), host = Host.mount(drive)
   host.save(drive, "a", contents(2048))
   host.rename(drive, "a", "b")
   expect host.list(drive) == ["b", first_reading]
@@ -45,46 +40,43 @@ test "a file can be renamed, and deleting it frees its space" {
 }
 
 test "a change that's refused writes nothing" {
-  var drive = small_drive(), host = Host.mount(drive)
-  host.save(drive, "a", "x")
-  host.sync(edit drive)
+  var bench = Bench(with_two_free_clusters())
+  bench.save("a", "x")
 
-  expect host.save(drive, "a", contents(2049)) fails Problem.no_space
-  expect host.save(drive, each("", "a/b", "x".repeat(45)), "x") fails Problem.bad_name
-  expect host.save(drive, first_reading, "x") fails Problem.read_only
-  expect host.delete(drive, first_reading) fails Problem.read_only
-  expect host.rename(drive, "a", first_reading) fails Problem.name_taken
-  expect host.delete(drive, "b") fails Problem.not_found
-  expect host.flush().is_empty()
+  expect bench.host.save(bench.drive, "a", contents(2049)) fails Problem.no_space
+  expect bench.host.save(bench.drive, each("", "a/b", "x".repeat(45)), "x") fails Problem.bad_name
+  expect bench.host.save(bench.drive, first_reading, "x") fails Problem.read_only
+  expect bench.host.delete(bench.drive, first_reading) fails Problem.read_only
+  expect bench.host.rename(bench.drive, "a", first_reading) fails Problem.name_taken
+  expect bench.host.delete(bench.drive, "b") fails Problem.not_found
+  expect bench.host.flush().is_empty()
 }
 
-fn mount_and_read(drive: Drive) -> List<u8> { Host.mount(drive).read(drive, first_reading) }
-
 test "a host notices a damaged header, chain or data sector" {
-  var drive = small_drive()
+  var drive = with_two_free_clusters()
   drive.write(each(0, 1, 8), [u8(0); 512])
-  expect mount_and_read(drive) fails Problem.damaged
+  expect open(drive, first_reading) fails Problem.damaged
 }
 
 test "a host that keeps to the free space is never refused a write" {
-  var drive = Drive.connect(samples.measurements(3), 5000, each(5, 6, 20, 64, 280))
-  var host = Host.mount(drive)
+  var bench = Bench(Drive.connect(samples.measurements(3), 5000, each(5, 6, 20, 64, 280)))
   for round in 0..3 {
     var saved = 0
     loop {
-      host.save(drive, "{saved}.txt", contents(1024, u8(round))) catch Problem.no_space { break }
+      file = contents(1024, u8(round))
+      bench.host.save(bench.drive, "{saved}.txt", file) catch Problem.no_space { break }
       saved += 1
     }
 
-    host.sync(edit drive)
+    bench.sync()
     expect saved > 0
-    for file in 0..saved { host.delete(drive, "{file}.txt") }
-    host.sync(edit drive)
+    for file in 0..saved { bench.host.delete(bench.drive, "{file}.txt") }
+    bench.sync()
   }
 }
 
 test "a host doesn't use a cluster that's marked as free but doesn't exist" {
-  var drive = small_drive(), table = drive.read(1)
+  var drive = with_two_free_clusters(), table = drive.read(1)
   table.store_le32(4 * each(0, Int(drive.read(0).load_le32(24)) + 1), 0)
   drive.write(1, table)
   var host = Host.mount(drive)

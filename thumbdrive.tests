@@ -1,3 +1,4 @@
+import ./tests/bench { every_sector }
 import ./tests/samples
 
 // With 9 readings and 8 slots, this has its table at sector 1, its spare entries at 2, the
@@ -47,9 +48,9 @@ test "the largest drive can be read at the edges of its parts" {
 
 test "a new measurement changes no sector until the next connection" {
   var drive = small_drive()
-  before = List.filled_by(100, number => drive.read(number))
+  before = every_sector(drive)
   drive.add_measurement(samples.measurements(10)[9])
-  expect List.filled_by(100, number => drive.read(number)) == before
+  expect every_sector(drive) == before
 
   measurements = drive.disconnect()
   expect measurements == samples.measurements(10)
@@ -58,12 +59,12 @@ test "a new measurement changes no sector until the next connection" {
 
 test "any sector reads back as written, and no other sector or measurement changes" {
   var drive = small_drive()
-  var expected = List.filled_by(100, number => drive.read(number))
+  var expected = every_sector(drive)
   target = each(0, 1, 2, 3, 5, 9, 99)
   for bytes in [[u8(7); 512], zeros, copy expected[target]] {
     drive.write(target, bytes)
     expected[target] = bytes
-    expect List.filled_by(100, number => drive.read(number)) == expected
+    expect every_sector(drive) == expected
   }
 
   expect drive.disconnect() == samples.measurements(9)

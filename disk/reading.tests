@@ -1,14 +1,7 @@
+import ../tests/samples { sage }
 import ./entry { valid_name }
 
 fn file_text(measurement: Measurement) -> Text { file_of(measurement).contents().utf8_lossy() }
-
-const sage = Measurement {
-  sample: 1042,
-  taken_at: time.UnixSeconds(1_799_314_200),
-  lightness: 5231,
-  a: -1240,
-  b: 805,
-}
 
 test "a reading, worked by hand" {
   expect file_text(sage)

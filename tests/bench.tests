@@ -1,7 +1,7 @@
 // A meter that is plugged into the simulated host. It only asks for recipes when a test says so.
 
 import ../host { Host, Write }
-import ../thumbdrive { Drive }
+import ../thumbdrive { Drive, Sector }
 import ./samples
 
 // A file's name and its contents.
@@ -113,3 +113,7 @@ pub fn Bench.waiting(self) -> Int { @drive.waiting_recipes() }
 pub fn list(drive: Drive) -> List<Text> { Host.mount(drive).list(drive) }
 
 pub fn open(drive: Drive, name: Str) -> List<u8> { Host.mount(drive).read(drive, name) }
+
+pub fn every_sector(drive: Drive) -> List<Sector> {
+  List.filled_by(drive.sector_count(), number => drive.read(number))
+}

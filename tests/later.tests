@@ -2,7 +2,7 @@
 
 import sim
 import ../thumbdrive { Answer, Recipe }
-import ./bench { Bench, Rejected, SmallSave }
+import ./bench { Bench, Rejected, SmallSave, every_sector }
 
 test "a recipe that's put off waits, and is offered each time until it's taken" {
   var bench = Bench()
@@ -74,12 +74,12 @@ fn always_later(_recipe: Recipe) -> Answer { :later }
 test "putting a recipe off takes no memory, and changes no sector" {
   var bench = Bench()
   bench.save("a.rcp", "a")
-  sectors = List.filled_by(bench.drive.sector_count(), number => bench.drive.read(number))
+  sectors = every_sector(bench.drive)
   free_slots = bench.drive.free_slots()
 
   expect sim.bytes_allocated(() => bench.drive.offer_recipes(always_later)) == 0
   expect bench.drive.free_slots() == free_slots and bench.waiting() == 1
-  for number, sector in sectors { expect bench.drive.read(number) == sector }
+  expect every_sector(bench.drive) == sectors
 }
 
 test "a newer recipe in an earlier entry is offered last" {

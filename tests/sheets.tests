@@ -2,21 +2,14 @@
 
 import time
 import ../host { Host, Problem }
-import ../thumbdrive { Drive, Measurement, Sector, View }
-import ./samples
+import ../thumbdrive { Drive, Measurement, View }
+import ./bench { Bench, every_sector, list, open }
+import ./samples { first_sheet, sage, sheet_heading, sheet_of_sage }
 
-const heading = "reading,sample,taken_at,L*,a*,b*\n"
-const first_sheet = "sheet-000001.csv"
 const single_files: List<Text> = ["reading-0000000001.csv", "reading-0000000002.csv"]
 
 const two_readings: List<Measurement> = [
-  Measurement {
-    sample: 1042,
-    taken_at: time.UnixSeconds(1_799_314_200),
-    lightness: 5231,
-    a: -1240,
-    b: 805,
-  },
+  sage,
   Measurement {
     sample: 7,
     taken_at: time.UnixSeconds(1_799_314_140),
@@ -26,13 +19,8 @@ const two_readings: List<Measurement> = [
   },
 ]
 
-const sheet_of_two: Text = heading
-  + "         1,      1042,2027-01-07T09:30:00Z, 52.31, -12.40,   8.05\n"
-  + "         2,         7,2027-01-07T09:29:00Z,100.00,  -0.05,   0.00\n"
-
-fn list(drive: Drive) -> List<Text> { Host.mount(drive).list(drive) }
-
-fn open(drive: Drive, name: Str) -> Text { Host.mount(drive).read(drive, name).utf8_lossy() }
+const sheet_of_two: Text =
+  sheet_of_sage + "         2,         7,2027-01-07T09:29:00Z,100.00,  -0.05,   0.00\n"
 
 // Where a file's entry is, in bytes from the start of the drive.
 fn entry_position(drive: Drive, name: Str) -> Int {
@@ -75,7 +63,8 @@ test "the widest values fit in their columns" {
   taken_at = time.UnixSeconds(253_402_300_799)
   widest = Measurement { sample: 0xffff_ffff, taken_at, lightness: 65535, a: -32768, b: 32767 }
   file = open(Drive.connect([widest], view: :both), first_sheet)
-  expect file == heading + "         1,4294967295,9999-12-31T23:59:59Z,655.35,-327.68, 327.67\n"
+  expect file
+    == sheet_heading + "         1,4294967295,9999-12-31T23:59:59Z,655.35,-327.68, 327.67\n"
   expect file.size == 99
 }
 
@@ -90,11 +79,7 @@ test "the last of nine sheets has the one reading that remains" {
   drive = Drive.connect(samples.measurements(80_001), view: :both)
   expect list(drive).count(name => name.starts_with("sheet")) == 9
   expect open(drive, "sheet-000009.csv")
-    == heading + "     80001,    560000,2027-03-04T21:03:20Z, 21.85, -96.00, -32.00\n"
-}
-
-fn every_sector(drive: Drive) -> List<Sector> {
-  List.filled_by(drive.sector_count(), number => drive.read(number))
+    == sheet_heading + "     80001,    560000,2027-03-04T21:03:20Z, 21.85, -96.00, -32.00\n"
 }
 
 test "a new reading is in a sheet at the next connection, and a full sheet stays as it was" {
@@ -108,7 +93,7 @@ test "a new reading is in a sheet at the next connection, and a full sheet stays
   replugged = Drive.connect(drive.disconnect(), view: :both)
   expect open(replugged, first_sheet) == full
   expect open(replugged, "sheet-000002.csv")
-    == heading + "     10001,     70000,2027-01-14T10:56:40Z, 90.24, -28.00, -52.00\n"
+    == sheet_heading + "     10001,     70000,2027-01-14T10:56:40Z, 90.24, -28.00, -52.00\n"
 }
 
 test "the host can't save over a sheet, rename it or delete it" {
@@ -134,12 +119,6 @@ test "a raw write over a sheet changes just that sector, until the next connecti
   expect open(Drive.connect(drive.disconnect(), view: :both), first_sheet) == sheet_of_two
 }
 
-fn ask(edit drive: Drive) -> List<Text> {
-  var offers = List<Text>()
-  drive.deliver_recipes(recipe => offers.push("{recipe.name}: {recipe.contents().utf8_lossy()}"))
-  offers
-}
-
 test "a sheet that's given a recipe's name is never offered, and holds up no recipe" {
   var drive = Drive.connect(two_readings, view: :both)
   entry = entry_position(drive, first_sheet)
@@ -147,10 +126,9 @@ test "a sheet that's given a recipe's name is never offered, and holds up no rec
   entries[entry % 512..][..44].fill(0)
   entries[entry % 512..][..5].copy_from("x.rcp")
   drive.write(entry / 512, entries)
-  expect ask(edit drive).is_empty() and drive.waiting_recipes() == 1
 
-  var host = Host.mount(drive)
-  host.save(drive, "a.rcp", "blue")
-  for write in host.flush() { drive.write(write.number, write.bytes) }
-  expect ask(edit drive) == ["a.rcp: blue"]
+  var bench = Bench(drive)
+  expect bench.deliver().is_empty() and bench.waiting() == 1
+  bench.save("a.rcp", "blue")
+  expect bench.deliver() == [("a.rcp", "blue")]
 }

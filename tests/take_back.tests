@@ -1,19 +1,11 @@
 // A meter that takes back its bad readings.
 
 import time
-import ../host { Host }
-import ../thumbdrive { Drive, Measurement, Sector, View }
-import ./samples
+import ../thumbdrive { Drive, Measurement, View }
+import ./bench { Bench, every_sector, list, open }
+import ./samples { first_sheet, sage, sheet_of_sage }
 
-const reading_a = Measurement {
-  sample: 1042,
-  taken_at: time.UnixSeconds(1_799_314_200),
-  lightness: 5231,
-  a: -1240,
-  b: 805,
-}
-
-const reading_b = Measurement {
+const bad = Measurement {
   sample: 1043,
   taken_at: time.UnixSeconds(1_799_314_260),
   lightness: 310,
@@ -21,7 +13,7 @@ const reading_b = Measurement {
   b: -1,
 }
 
-const reading_c = Measurement {
+const retaken = Measurement {
   sample: 1043,
   taken_at: time.UnixSeconds(1_799_314_320),
   lightness: 5198,
@@ -29,36 +21,23 @@ const reading_c = Measurement {
   b: 790,
 }
 
-const first_sheet = "sheet-000001.csv"
-
-const sheet_of_a: Text = "reading,sample,taken_at,L*,a*,b*\n"
-  + "         1,      1042,2027-01-07T09:30:00Z, 52.31, -12.40,   8.05\n"
-
-fn list(drive: Drive) -> List<Text> { Host.mount(drive).list(drive) }
-
-fn open(drive: Drive, name: Str) -> Text { Host.mount(drive).read(drive, name).utf8_lossy() }
-
-fn every_sector(drive: Drive) -> List<Sector> {
-  List.filled_by(drive.sector_count(), number => drive.read(number))
-}
-
 test "a reading that's taken back is in no file and no row at the next connection" {
   var drive = Drive.connect([], view: :both)
-  for reading in [reading_a, reading_b] { drive.add_measurement(reading) }
-  expect drive.take_back_measurement() == reading_b
-  expect drive.measurements == [reading_a]
+  for reading in [sage, bad] { drive.add_measurement(reading) }
+  expect drive.take_back_measurement() == bad
+  expect drive.measurements == [sage]
 
   replugged = Drive.connect(drive.disconnect(), view: :both)
   expect list(replugged) == ["reading-0000000001.csv", first_sheet]
-  expect open(replugged, first_sheet) == sheet_of_a and sheet_of_a.size == 99
+  expect open(replugged, first_sheet) == sheet_of_sage and sheet_of_sage.size == 99
 }
 
 test "the next reading takes the number that was given up, with any view" {
   view = each(View.all)
-  var drive = Drive.connect([reading_a], view: view)
-  drive.add_measurement(reading_b)
-  expect drive.take_back_measurement() == reading_b
-  drive.add_measurement(reading_c)
+  var drive = Drive.connect([sage], view: view)
+  drive.add_measurement(bad)
+  expect drive.take_back_measurement() == bad
+  drive.add_measurement(retaken)
 
   replugged = Drive.connect(drive.disconnect(), view: view)
   var names = List<Text>()
@@ -72,7 +51,7 @@ test "the next reading takes the number that was given up, with any view" {
 
   if view != :single_files {
     names.push(first_sheet)
-    sheet = sheet_of_a + "         2,      1043,2027-01-07T09:32:00Z, 51.98, -12.15,   7.90\n"
+    sheet = sheet_of_sage + "         2,      1043,2027-01-07T09:32:00Z, 51.98, -12.15,   7.90\n"
     expect open(replugged, first_sheet) == sheet and sheet.size == 165
   }
 
@@ -81,28 +60,26 @@ test "the next reading takes the number that was given up, with any view" {
 
 test "readings are taken back last first, until there are none" {
   var drive = Drive.connect([], view: :both)
-  for reading in [reading_a, reading_b, reading_c] { drive.add_measurement(reading) }
-  for reading in [reading_c, reading_b, reading_a] {
-    expect drive.take_back_measurement() == reading
-  }
+  for reading in [sage, bad, retaken] { drive.add_measurement(reading) }
+  for reading in [retaken, bad, sage] { expect drive.take_back_measurement() == reading }
 
   expect drive.take_back_measurement() is none
-  drive.add_measurement(reading_b)
-  expect drive.disconnect() == [reading_b]
+  drive.add_measurement(bad)
+  expect drive.disconnect() == [bad]
 }
 
 test "of two readings that are alike, just one is taken back" {
   var drive = Drive.connect([], view: :both)
-  for _ in 0..2 { drive.add_measurement(reading_a) }
-  expect drive.take_back_measurement() == reading_a
-  expect drive.measurements == [reading_a]
+  for _ in 0..2 { drive.add_measurement(sage) }
+  expect drive.take_back_measurement() == sage
+  expect drive.measurements == [sage]
 }
 
 test "a reading that's taken back begins no new sheet" {
   var drive = Drive.connect(samples.measurements(10_000), view: :sheets)
   before = open(drive, first_sheet)
-  drive.add_measurement(reading_b)
-  expect drive.take_back_measurement() == reading_b
+  drive.add_measurement(bad)
+  expect drive.take_back_measurement() == bad
 
   replugged = Drive.connect(drive.disconnect(), view: :sheets)
   expect list(replugged) == [first_sheet]
@@ -110,37 +87,26 @@ test "a reading that's taken back begins no new sheet" {
 }
 
 test "taking a reading back leaves the slots, and a recipe that was put off" {
-  var drive = Drive.connect([reading_a], view: :both)
-  var host = Host.mount(drive)
-  host.save(drive, "a.rcp", "blue")
-  for write in host.flush() { drive.write(write.number, write.bytes) }
-  drive.offer_recipes(_ => :later)
+  var bench = Bench(Drive.connect([sage], view: :both))
+  bench.save("a.rcp", "blue")
+  _ = bench.ask(put_off: ["a.rcp"])
 
-  free_slots = drive.free_slots()
-  drive.add_measurement(reading_b)
-  expect drive.take_back_measurement() == reading_b
-  expect drive.free_slots() == free_slots and drive.waiting_recipes() == 1
-
-  var taken = List<Text>()
-  for _ in 0..2 {
-    drive.offer_recipes(recipe => {
-      taken.push(recipe.contents().utf8_lossy())
-      :taken
-    })
-  }
-
-  expect taken == ["blue"]
+  free_slots = bench.drive.free_slots()
+  bench.drive.add_measurement(bad)
+  expect bench.drive.take_back_measurement() == bad
+  expect bench.drive.free_slots() == free_slots and bench.waiting() == 1
+  expect bench.ask() == [("a.rcp", "blue")] and bench.ask().is_empty()
 }
 
 test "a reading that the host can see isn't taken back, so no sector changes" {
-  var drive = Drive.connect([reading_a], view: each(View.all))
+  var drive = Drive.connect([sage], view: each(View.all))
   before = every_sector(drive)
   expect drive.take_back_measurement() is none
 
-  drive.add_measurement(reading_b)
-  expect drive.take_back_measurement() == reading_b
+  drive.add_measurement(bad)
+  expect drive.take_back_measurement() == bad
   expect drive.take_back_measurement() is none
-  drive.add_measurement(reading_c)
+  drive.add_measurement(retaken)
   expect every_sector(drive) == before
-  expect drive.disconnect() == [reading_a, reading_c]
+  expect drive.disconnect() == [sage, retaken]
 }
