@@ -65,47 +65,3 @@ test "each save arrives once and is never refused, wherever the host puts it" (s
     expect open(bench.drive, name) == contents
   }
 }
-
-test "only a save delivers a recipe, however the host marks it or moves its data" (seed: Int) {
-  var rng = random.new(seed), bench = Bench(Drive.connect(samples.measurements(rng.below(20))))
-  var host = RoamingHost.mount(bench.drive)
-  for version in 0..20 {
-    name = "{rng.below(4)}.rcp"
-    contents = samples.contents(rng.between(1, 3072), u8(version))
-    host.save(edit rng, name, contents)
-    host.tidy(edit rng, "{rng.below(4)}.rcp")
-    expect bench.send_and_deliver(host.shuffled_flush(edit rng)) == [(name, contents)]
-
-    for _ in 0..3 { host.tidy(edit rng, "{rng.below(4)}.rcp") }
-    expect bench.send_and_deliver(host.shuffled_flush(edit rng)).is_empty() and bench.waiting() == 0
-    expect open(bench.drive, name) == contents
-  }
-}
-
-test "a busy meter is offered recipes in the order of their saves, wherever they are" (seed: Int) {
-  var rng = random.new(seed), bench = Bench(Drive.connect(samples.measurements(rng.below(20))))
-  var host = RoamingHost.mount(bench.drive), saved = List<Text>()
-  for version in 0..60 {
-    name = "{rng.below(12)}.rcp"
-    saved.retain(other => other != name)
-    if rng.chance(0.2) {
-      host.delete(name)
-    } else {
-      host.save(edit rng, name, samples.contents(rng.between(1, 2048), u8(version)))
-      saved.push(name)
-    }
-
-    host.tidy(edit rng, "{rng.below(12)}.rcp")
-    bench.send(host.shuffled_flush(edit rng))
-
-    var offered = List<Text>()
-    taken = "{rng.below(36)}.rcp"
-    bench.drive.offer_recipes(recipe => {
-      offered.push(recipe.name)
-      if recipe.name == taken { :taken } else { :later }
-    })
-
-    expect offered == saved
-    saved.retain(other => other != taken)
-  }
-}

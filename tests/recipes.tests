@@ -1,9 +1,11 @@
 // When a save reaches the meter, and when it doesn't.
 
 import crc
+import random
 import ../host { Write }
 import ../thumbdrive { Drive }
-import ./bench { Bench, Rejected }
+import ./bench { Bench, Rejected, SmallSave, open }
+import ./roaming_host { RoamingHost }
 import ./samples { contents }
 
 fn with_readings() -> Bench { Bench(Drive.connect(samples.measurements(3), 10_000)) }
@@ -63,6 +65,18 @@ test "one write can complete several recipes" {
   expect bench.waiting() == 2
   expect bench.send_and_deliver(writes) == [("a.rcp", "a"), ("b.rcp", "b")]
   expect bench.waiting() == 0
+}
+
+test "a save only counts as waiting once its entry has arrived" {
+  var bench = Bench(), counts = List<Int>()
+  SmallSave { table, directory, data } = SmallSave(bench.writes_to_save("a.rcp", "blue"))
+  for write in [table, data, directory] {
+    bench.send([write])
+    counts.push(bench.waiting())
+  }
+
+  expect counts == [0, 0, 1]
+  expect bench.ask() == [("a.rcp", "blue")] and bench.waiting() == 0
 }
 
 test "an empty file, or one with another suffix, isn't a recipe" {
@@ -126,6 +140,22 @@ test "marking a recipe as read-only, or setting a spare byte, doesn't deliver it
 
   writes[1].bytes[each(44..48)] = 2
   expect bench.send_and_deliver(writes).is_empty() and bench.waiting() == 0
+}
+
+test "only a save delivers a recipe, however the host marks it or moves its data" (seed: Int) {
+  var rng = random.new(seed), bench = Bench(Drive.connect(samples.measurements(rng.below(20))))
+  var host = RoamingHost.mount(bench.drive)
+  for version in 0..20 {
+    name = "{rng.below(4)}.rcp"
+    contents = samples.contents(rng.between(1, 3072), u8(version))
+    host.save(edit rng, name, contents)
+    host.tidy(edit rng, "{rng.below(4)}.rcp")
+    expect bench.send_and_deliver(host.shuffled_flush(edit rng)) == [(name, contents)]
+
+    for _ in 0..3 { host.tidy(edit rng, "{rng.below(4)}.rcp") }
+    expect bench.send_and_deliver(host.shuffled_flush(edit rng)).is_empty() and bench.waiting() == 0
+    expect open(bench.drive, name) == contents
+  }
 }
 
 test "while two entries have one name, neither is delivered" {

@@ -9,7 +9,7 @@ import ./samples
 
 const names: List<Text> = ["a.rcp", "b.rcp", "C.RCP", "d.rcp", "a.tmp", "b.tmp"]
 
-type Session {
+pub data Session {
   rng: random.Rng,
   drive: Drive,
   plain: PlainDrive,
@@ -20,7 +20,7 @@ type Session {
   delivered: List<File> = [],
 }
 
-fn Session.new(seed: Int, slots: thumbdrive.SlotCount, view: View) -> Session {
+pub fn Session.new(seed: Int, slots: thumbdrive.SlotCount, view: View) -> Session {
   var rng = random.new(seed)
   measurements = samples.measurements(rng.below(20))
   drive = Drive.connect(measurements, rng.below(300), slots, view)
@@ -63,7 +63,7 @@ fn Session.poll_and_reject(edit self) {
 }
 
 // Asks for recipes, puts off about this share of them, and may reject one of the others.
-fn Session.poll_while_busy(edit self, share: F64 = 0.5) {
+pub fn Session.poll_while_busy(edit self, share: F64 = 0.5) {
   put_off = names.filter(_ => @rng.chance(share))
   var offers = List<File>(), most = Int.max_value()
   @drive.offer_recipes(recipe => {
@@ -81,7 +81,7 @@ fn Session.poll_while_busy(edit self, share: F64 = 0.5) {
 }
 
 // Sends one of the writes that are in flight. Only two writes of the same sector keep their order.
-fn Session.send_one(edit self) {
+pub fn Session.send_one(edit self) {
   number = (@rng.choice(@in_flight) else return).number
   oldest =
     @in_flight.find_where(write => write.number == number) else panic("it was chosen from these")
@@ -89,7 +89,7 @@ fn Session.send_one(edit self) {
 }
 
 // Has the host save, rename or delete a file. Returns the name of one that it has just made.
-fn Session.change_a_file(edit self) -> Text? {
+pub fn Session.change_a_file(edit self) -> Text? {
   name = names[@rng.below(names.size)]
   other = names[@rng.below(names.size)]
   size = @rng.below(6) * 512 + @rng.below(3)
@@ -216,16 +216,6 @@ test "a meter that asks seldom and rejects recipes gets the plain version's answ
 
   session.poll()
   session.compare_everything()
-}
-
-test "recipes that pile up in two directory sectors are offered oldest first" (seed: Int) {
-  var session = Session(seed, 64, each(View.all))
-  for n in 0..session.rng.between(3, 7) { session.host.save(session.drive, "{n}.txt", "") }
-  for _ in 0..60 {
-    _ = session.change_a_file()
-    for _ in 0..session.rng.below(20) { session.send_one() }
-    session.poll_while_busy(share: 0.9)
-  }
 }
 
 test "a host that scribbles and overfills the drive gets the plain version's answers" (seed: Int) {
