@@ -1,8 +1,8 @@
-// A host that keeps to the free space is never refused, whichever part of it the host uses.
+// How a host uses up the slots. One that keeps to the free space is never refused.
 
 import random
-import ../thumbdrive { Drive, View }
-import ./bench { Bench, open }
+import ../thumbdrive { Drive, Full, View }
+import ./bench { Bench, SmallSave, open }
 import ./roaming_host { RoamingHost }
 import ./samples
 
@@ -64,4 +64,41 @@ test "each save arrives once and is never refused, wherever the host puts it" (s
     expect bench.waiting() == 0
     expect open(bench.drive, name) == contents
   }
+}
+
+test "deleting a file frees no slots, and writing its clusters again takes none" {
+  var bench = Bench()
+  first_data_sector = Int(bench.drive.read(0).load_le32(20))
+  bench.save("a.rcp", samples.contents(1024))
+  expect bench.drive.free_slots() == 60
+
+  bench.delete("a.rcp")
+  expect bench.drive.free_slots() == 60
+  expect bench.drive.read(first_data_sector) == samples.contents(512)
+
+  bench.save("b.rcp", samples.contents(1024, version: 1))
+  expect bench.drive.free_slots() == 60
+}
+
+test "a host that marks the single files' entries uses up the room for recipes" {
+  var drive = Drive.connect(samples.measurements(400))
+  data = Int(drive.read(0).load_le32(20))
+  for number in data - 50..data {
+    var entries = drive.read(number)
+    expect entries.starts_with("reading-")
+    entries[45] = 1
+    drive.write(number, entries)
+  }
+
+  expect drive.free_slots() == 14
+
+  var bench = Bench(drive)
+  writes = bench.writes_to_save("a.rcp", samples.contents(6144))
+  expect writes.size == 14 and bench.send(writes) succeeds
+  expect bench.drive.free_slots() == 0 and bench.ask() == [("a.rcp", samples.contents(6144))]
+
+  save = SmallSave(bench.writes_to_save("b.rcp", "blue"))
+  expect bench.send([save.table, save.directory]) succeeds
+  expect bench.send([save.data]) fails Full {}
+  expect bench.ask().is_empty() and bench.waiting() == 1
 }

@@ -38,6 +38,20 @@ test "a recipe that's put off isn't offered once it's replaced or deleted" {
   expect bench.ask().is_empty() and bench.waiting() == 0
 }
 
+test "a recipe whose deletion has only reached the table waits, but isn't offered" {
+  var bench = Bench()
+  bench.save("a.rcp", "wrong")
+  expect bench.ask(put_off: ["a.rcp"]) == [("a.rcp", "wrong")]
+
+  bench.host.delete(bench.drive, "a.rcp")
+  [table, directory] =
+    bench.host.flush().sorted_by(write => write.number) else panic("a deletion has two writes")
+  bench.send([table])
+  expect bench.ask().is_empty() and bench.waiting() == 1
+  bench.send([directory])
+  expect bench.ask().is_empty() and bench.waiting() == 0
+}
+
 test "a recipe that was put off can be rejected for good" {
   var bench = Bench()
   bench.save("a.rcp", "a")

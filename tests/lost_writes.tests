@@ -3,7 +3,7 @@
 import random
 import ../host { Host, Problem, Write }
 import ../thumbdrive { Drive }
-import ./bench { Bench, filler, list, open }
+import ./bench { Bench, SmallSave, filler, list, open }
 import ./samples
 
 test "a save that was lost arrives with the next" {
@@ -48,6 +48,18 @@ test "a lost write is repeated, even if the drive matches it until an earlier on
   whole = bench.writes_to_save("b.rcp", "blue")
   bench.send(late + whole)
   expect open(bench.drive, "a.rcp") == "old"
+}
+
+test "a lost sector of zeros reads right, but its recipe waits until the write is repeated" {
+  var bench = Bench()
+  zeros = List.filled(512, u8(0))
+  save = SmallSave(bench.writes_to_save("a.rcp", zeros))
+  bench.send([save.table, save.directory])
+  expect open(bench.drive, "a.rcp") == zeros
+  expect bench.ask().is_empty() and bench.waiting() == 1
+
+  bench.save("b.rcp", "blue")
+  expect bench.ask() == [("a.rcp", zeros), ("b.rcp", "blue")]
 }
 
 test "a write that was seen to arrive isn't repeated, and nor is any without a change" {

@@ -2,7 +2,7 @@
 
 import crc
 import random
-import ../host { Write }
+import ../host { Host, Problem, Write }
 import ../thumbdrive { Drive }
 import ./bench { Bench, Rejected, SmallSave, open }
 import ./roaming_host { RoamingHost }
@@ -79,6 +79,16 @@ test "a save only counts as waiting once its entry has arrived" {
   expect bench.ask() == [("a.rcp", "blue")] and bench.waiting() == 0
 }
 
+test "a recipe that's replaced waits once, and one that's deleted doesn't wait" {
+  var bench = Bench()
+  bench.save("a.rcp", "red")
+  bench.save("b.rcp", "green")
+  bench.save("a.rcp", "blue")
+  bench.delete("b.rcp")
+  expect bench.waiting() == 1
+  expect bench.ask() == [("a.rcp", "blue")] and bench.waiting() == 0
+}
+
 test "an empty file, or one with another suffix, isn't a recipe" {
   var bench = with_readings()
   (name, text) = each(("a.rcp", ""), ("a.txt", "x"), ("a.rcp.bak", "x"), ("rcp", "x"))
@@ -90,6 +100,14 @@ test "a recipe's suffix may be in capitals, and its name may fill the field" {
   var bench = with_readings()
   name = each("SAGE.RCP", "é".repeat(20) + ".rcp")
   expect bench.save_and_deliver(name, "x") == [(name, "x")]
+}
+
+test "names may differ only in a capital, and the suffix alone is a name" {
+  var bench = Bench()
+  bench.save("a.rcp", "red")
+  bench.save("A.rcp", "green")
+  bench.save(".rcp", "blue")
+  expect bench.ask() == [("a.rcp", "red"), ("A.rcp", "green"), (".rcp", "blue")]
 }
 
 test "a recipe with an invalid name waits" {
@@ -181,12 +199,16 @@ test "a recipe can be copied into a larger buffer" {
   expect buffer == contents(600) + List.filled(100, u8(9))
 }
 
-test "a recipe that's larger than the free space waits, until one that fits replaces it" {
+// A write has marked two reserved clusters as free, so the host finds 31 KiB and not 29.
+fn with_reserved_clusters_freed() -> Bench {
   var drive = Drive.connect([], 1 << 21), table = drive.read(1)
   for cluster in [30, 31] { table.store_le32(4 * cluster, 0) }
   drive.write(1, table)
+  Bench(drive)
+}
 
-  var bench = Bench(drive)
+test "a recipe that's larger than the free space waits, until one that fits replaces it" {
+  var bench = with_reserved_clusters_freed()
   for size in [31_744, 29_697] {
     writes = bench.writes_to_save("a.rcp", contents(size))
     expect bench.send_and_deliver(writes).size == 0 and bench.waiting() == 1
@@ -198,6 +220,15 @@ test "a recipe that's larger than the free space waits, until one that fits repl
 
   bench.drive.deliver_recipes(recipe => recipe.copy_to(edit buffer))
   expect buffer == contents(29_696) and bench.waiting() == 0
+}
+
+test "a recipe that's too large holds up no other, and waits until it's deleted" {
+  var bench = with_reserved_clusters_freed()
+  bench.save("a.rcp", contents(29_697))
+  bench.save("b.rcp", "blue")
+  expect bench.ask() == [("b.rcp", "blue")] and bench.waiting() == 1
+  bench.delete("a.rcp")
+  expect bench.waiting() == 0
 }
 
 test "only its size holds back a recipe that's in reserved clusters" {
@@ -213,6 +244,15 @@ test "only its size holds back a recipe that's in reserved clusters" {
   expect bench.save_and_deliver("a.rcp", contents(1024 * free + 1)).size == 0
   expect bench.save_and_deliver("a.rcp", contents(1024 * free))
     == [("a.rcp", contents(1024 * free))]
+}
+
+test "a host that writes over the header can still save a recipe" {
+  var bench = Bench()
+  bench.drive.write(0, [u8(0); 512])
+  expect bench.drive.read(0) == [u8(0); 512] and bench.drive.free_slots() == 63
+  bench.save("a.rcp", "blue")
+  expect bench.ask() == [("a.rcp", "blue")]
+  expect Host.mount(bench.drive) fails Problem.damaged
 }
 
 fn reject(recipe: thumbdrive.Recipe) { fail Rejected { name: recipe.name } }
