@@ -3,8 +3,10 @@
 // A generic function is only proved for the closures that it's given. So these give
 // `deliver_recipes` and `offer_recipes` some that can fail and some that can't.
 
+import ./disk/directory { Place }
 import ./disk/entry { is_same_file }
-import ./disk/inbox { Place, place_of, times_handed, was_put_off, was_taken_or_rejected }
+import ./disk/inbox { times_handed, was_put_off, was_taken_or_rejected }
+import ./disk/recipe { place_of }
 import ./host { Write }
 import ./thumbdrive {
   Answer, Drive, Measurement, Recipe, View, entries_are_as_shown, free_space_limits_recipes,

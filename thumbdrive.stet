@@ -11,11 +11,13 @@ part rules/delivery, rules/free_space, rules/readings
 must not panic
 
 import ./disk/chain
+import ./disk/directory { Place }
 import ./disk/entry { Entry, has_recipe_suffix, is_same_file, unpadded }
-import ./disk/inbox { Inbox, Place, times_handed, was_put_off, was_taken_or_rejected }
+import ./disk/inbox { Inbox, times_handed, was_put_off, was_taken_or_rejected }
 import ./disk/layout { Layout }
 import ./disk/overlay { Held, Overlay }
 import ./disk/reading
+import ./disk/recipe
 import ./disk/sheet
 import ./disk/synthesis
 
@@ -25,7 +27,7 @@ pub const max_readings = layout.max_readings
 
 pub type Answer = inbox.Answer
 pub type Measurement = reading.Measurement
-pub type Recipe = inbox.Recipe
+pub type Recipe = recipe.Recipe
 pub type Sector = layout.Sector
 pub type SectorCount = layout.SectorCount
 pub type SlotCount = layout.SlotCount

@@ -1,60 +1,14 @@
-// Finds the recipes among the host's files, and queues them until the meter takes or rejects them.
-//
-// It keeps no picture of a save in progress. Whether a recipe is whole depends on the sectors as
-// they are now, and not on the order in which they arrived.
+// Queues the host's recipes, oldest first, until the meter takes or rejects them.
 
-import xxh
-import ./chain
-import ./entry { Entry, entry_size, is_same_file, is_valid_name, valid_name }
+import ./directory { EntryIndex, Place, entry_at, entry_in, has_recipe, next_number }
+import ./entry { Entry, entry_size, is_same_file }
 import ./layout { Layout, Sector, SlotCount, entries_per_sector, sector_size }
 import ./overlay { Held, Overlay }
 import ./queue { Item, Queue }
-
-// A file that the host has finished saving. It's read straight from the drive's memory.
-pub type Recipe {
-  pub readonly name: Str,
-  entry: Entry,
-  layout: Layout,
-  written: read Overlay,
-  place: Place,
-}
-  claim chain.is_whole(@layout, @written, @entry)
-  claim entry_in(@layout, @written, @place) == @entry and valid_name(@entry.name) == @name
-  claim is_ready(@layout, @written, @place)
-
-pub fn Recipe.size(self) -> Size { @entry.size }
-
-// This isn't a method, since the package's users have no need of it.
-pub fn place_of(recipe: Recipe) -> Place { recipe.place }
-
-// Copies the recipe to the start of a buffer, without allocating. A buffer as large as a new
-// connection's free space holds any recipe.
-pub fn Recipe.copy_to(self, edit buffer: [u8]) {
-  require buffer.size >= @size()
-
-  claim buffer[..@size()] == chain.contents(@layout, @written, @entry)
-  claim buffer[@size()..] == (old buffer)[@size()..]
-  claim never allocates
-
-  chain.copy_file(@layout, @written, @entry, edit buffer)
-}
-
-pub fn Recipe.contents(self) -> List<u8> {
-  claim result == chain.contents(@layout, @written, @entry)
-  claim result.size == @entry.size and xxh.xxh64(result) == @entry.checksum
-
-  var contents = List.filled(@size(), u8(0))
-  @copy_to(edit contents)
-  contents
-}
+import ./recipe { Recipe, is_read_from, is_ready, place_of, ready_recipe }
 
 // What the meter says of a recipe that it's offered. To reject one, it fails instead.
 pub type Answer = taken | later
-
-pub type EntryIndex = Int where 0 <= it < entries_per_sector
-
-// Where an entry is: the number of its sector, and which of that sector's entries it is.
-pub data Place { number: u32, index: EntryIndex }
 
 // The queue has the recipes that haven't been delivered, oldest first. Its items stand for entries
 // in the overlay's slots, and `numbers` says which directory sector each of those slots has.
@@ -121,9 +75,7 @@ pub fn Inbox.offer<E>(
   }
 
   claim fails == (hand_over failed _)
-  claim before hand_over(_, recipe) {
-    recipe.layout == layout and identical(recipe.written, written)
-  }
+  claim before hand_over(_, recipe) { is_read_from(recipe, layout, written) }
 
   claim before hand_over(offered) {
     not start.was_delivered(layout, written, offered) and hand_over(offered) never called
@@ -142,17 +94,7 @@ pub fn Inbox.offer<E>(
 
     next = @waiting.behind(item)
     (place, entry) = @look_up(layout, written, item)
-
-    // A host can use reserved clusters, but a meter's buffer only has to hold the free space.
-    if entry.size > layout.free_bytes() { continue }
-    if not chain.agrees(layout, written, entry) { continue }
-    name = valid_name(entry.name) else continue
-
-    // While a host replaces one file with another, both entries may be there. They can arrive in
-    // either order, so delivering both could leave the meter with the older.
-    if is_named_elsewhere(layout, written, place, entry.name) { continue }
-
-    recipe = Recipe { name, entry, layout, written, place }
+    recipe = ready_recipe(layout, written, place, entry) else continue
     answer = hand_over(place, recipe, receive) catch rejection {
       @waiting.remove(item)
       fail rejection
@@ -191,7 +133,7 @@ pub fn Inbox.count_waiting(self, layout: Layout, written: Overlay) -> Size {
   claim (result == 0) == every place: Place { not @is_waiting(layout, written, place) }
 
   var count: Size = 0
-  sectors = directory(layout, written)
+  sectors = directory.written_sectors(layout, written)
   for at, held in sectors {
     invariant (count == 0) == every place: Place {
       place.number >= next_number(sectors, at) or not @is_waiting(layout, written, place)
@@ -207,47 +149,6 @@ pub fn Inbox.count_waiting(self, layout: Layout, written: Overlay) -> Size {
   }
 
   count
-}
-
-fn is_named_elsewhere(layout: Layout, written: Overlay, place: Place, name: [u8]) -> Bool {
-  claim result == not has_name_alone(layout, written, place, name)
-
-  sectors = directory(layout, written)
-  for at, held in sectors {
-    invariant every other: Place {
-      if other != place and other.number < next_number(sectors, at) {
-        not has_name(layout, written, other, name)
-      }
-    }
-
-    for index in 0..entries_per_sector {
-      invariant every other: Place {
-        if other != place and other.number == held.number and other.index < index {
-          not has_name(layout, written, other, name)
-        }
-      }
-
-      other = Place { number: held.number, index }
-      if other != place
-          and entry_at(written, held.slot, index) is some(entry)
-          and entry.name == name {
-        return true
-      }
-    }
-  }
-
-  false
-}
-
-// The directory sectors that the host has written. The others have only readings.
-fn directory(layout: Layout, written: Overlay) -> [Held] {
-  written.between(layout.directory_start, layout.data_start)
-}
-
-fn entry_at(written: Overlay, slot: u16, index: EntryIndex) -> Entry? {
-  proved require slot < written.capacity()
-
-  Entry.decode(written.in_slot(slot).chunk(index, entry_size))
 }
 
 // The claims use these definitions, which follow FORMAT.md's words and numbers.
@@ -302,10 +203,6 @@ spec fn is_recipe_entry(bytes: [u8]) -> Bool {
   bytes.size == 64 and Entry.decode(bytes) is some(found) and found.is_recipe()
 }
 
-pub spec fn has_recipe(layout: Layout, written: Overlay, place: Place) -> Bool {
-  entry_in(layout, written, place) is some(found) and found.is_recipe()
-}
-
 pub spec fn Inbox.is_waiting(self, layout: Layout, written: Overlay, place: Place) -> Bool {
   has_recipe(layout, written, place)
     and written.slot_of(place.number) is some(slot)
@@ -353,36 +250,6 @@ spec fn Inbox.has_marked_those_handed(
         == (start.was_delivered(layout, written, place)
           or (times_handed(place) == 1 and not (can_put_off and was_put_off(place))))
   }
-}
-
-// Whether there's a recipe at this place that meets all the conditions for delivery.
-pub spec fn is_ready(layout: Layout, written: Overlay, place: Place) -> Bool {
-  entry_in(layout, written, place) is some(found)
-    and found.is_recipe()
-    and found.size <= 1024 * layout.free_clusters
-    and is_valid_name(found.name)
-    and has_name_alone(layout, written, place, found.name)
-    and chain.is_whole(layout, written, found)
-}
-
-// The entry that the host has written at a place in the directory, if it's in use.
-pub spec fn entry_in(layout: Layout, written: Overlay, place: Place) -> Entry? {
-  if not layout.directory_start <= place.number < layout.data_start { return none }
-  sector = try written.get(place.number)
-  Entry.decode(sector[64 * place.index..64 * place.index + 64])
-}
-
-pub spec fn has_name_alone(layout: Layout, written: Overlay, place: Place, name: [u8]) -> Bool {
-  every other: Place { other == place or not has_name(layout, written, other, name) }
-}
-
-pub spec fn has_name(layout: Layout, written: Overlay, place: Place, name: [u8]) -> Bool {
-  entry_in(layout, written, place) is some(found) and found.name == name
-}
-
-// A walk that has passed some of the written sectors is done with every number below this.
-spec fn next_number(sectors: [Held], passed: Int) -> Int {
-  if 0 <= passed < sectors.size { sectors[passed].number } else { 1 << 32 }
 }
 
 spec fn comes_before(place: Place, number: Int, index: Int) -> Bool {

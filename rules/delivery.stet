@@ -4,7 +4,7 @@ part of thumbdrive
 
 // Whether the entry at this place is a recipe's, and meets all of FORMAT.md's conditions.
 internal spec fn Drive.is_ready(self, place: Place) -> Bool {
-  inbox.is_ready(@layout, @written, place)
+  recipe.is_ready(@layout, @written, place)
 }
 
 // Whether the meter has taken or rejected this entry's recipe since it was last saved.
@@ -55,7 +55,7 @@ internal proof fn entries_are_as_shown(drive: Drive, place: Place) {
   require drive.is_in_directory(place)
 
   spec shown = Entry.decode(drive.entry_bytes(place))
-  spec found = inbox.entry_in(drive.layout, drive.written, place)
+  spec found = directory.entry_in(drive.layout, drive.written, place)
   claim found == shown
     or (found is none and shown is some(file) and not has_recipe_suffix(unpadded(file.name)))
 }
@@ -87,13 +87,13 @@ internal proof fn history_is_ignored(one: Drive, other: Drive, place: Place) {
     links_are_the_tables(other, cluster)
   }
 
-  if inbox.entry_in(one.layout, one.written, place) is some(found) {
+  if directory.entry_in(one.layout, one.written, place) is some(found) {
     chain.is_whole_in_both(one.layout, one.written, other.written, found)
     entries_are_as_shown(one, place)
     entries_are_as_shown(other, place)
     prove every elsewhere: Place {
-      if inbox.has_name(one.layout, other.written, elsewhere, found.name) {
-        inbox.has_name(one.layout, one.written, elsewhere, found.name)
+      if directory.has_name(one.layout, other.written, elsewhere, found.name) {
+        directory.has_name(one.layout, one.written, elsewhere, found.name)
       }
     } by {
       entries_are_as_shown(one, elsewhere)
