@@ -236,17 +236,13 @@ pub fn Drive.write(edit self, number: Int, bytes: [u8]) fails NoSuchSector | Ful
     return
   }
 
-  if not @layout.directory_start <= number < @layout.data_start {
-    if not @written.put(u32(number), bytes) { fail Full {} }
-    return
+  // A new slot's zeros list no recipes, and nor did the computed sector that they stand for.
+  slot = @written.take_slot(u32(number)) else fail Full {}
+  if @layout.directory_start <= number < @layout.data_start {
+    @inbox.note_write(Held { number: u32(number), slot }, @written.in_slot(slot), bytes)
   }
 
-  // A computed sector has no recipes, so it may as well be empty.
-  var before = [u8(0); sector_size]
-  if @written.get(number) is some(kept) { before = kept }
-  if not @written.put(u32(number), bytes) { fail Full {} }
-  slot = @written.slot_of(number) else never
-  @inbox.note_write(Held { number: u32(number), slot }, before, bytes)
+  @written.fill(slot, bytes)
 }
 
 fn Drive.computed(self, number: Int) -> Sector {

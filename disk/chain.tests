@@ -9,11 +9,16 @@ fn entry_of(bytes: [u8], first_cluster: u32) -> Entry {
   Entry { name: [0; 44], is_read_only: false, first_cluster, size: u32(bytes.size), checksum }
 }
 
+fn Overlay.put(edit self, number: u32, bytes: [u8]) {
+  slot = @take_slot(number) else panic("these tests leave room")
+  @fill(slot, bytes)
+}
+
 fn Overlay.set_link(edit self, cluster: u32, next: u32) {
   number = 1 + cluster / 128
   var sector = copy @get(number) else [u8(0); 512]
   sector.store_le32(4 * (cluster % 128), next)
-  expect @put(number, sector)
+  @put(number, sector)
 }
 
 // Writes a file to these clusters, apart from one of its sectors if that's to be missing.
@@ -24,7 +29,7 @@ fn saved(bytes: [u8], clusters: [u32], missing: Int = -1) -> Overlay {
     var sector = [u8(0xee); 512]
     sector[..piece.size].copy_from(piece)
     number = sample_layout.cluster_start(clusters[index / 2]) + index % 2
-    if index != missing { expect written.put(u32(number), sector) }
+    if index != missing { written.put(u32(number), sector) }
   }
 
   written
@@ -43,7 +48,7 @@ test "a file can be scattered, run backward, and end anywhere in a cluster" {
 test "a sector that wasn't written is missing, even if the file has zeros there" {
   bytes = List.filled(2100, u8(0))
   var written = saved(bytes, [1, 2, 3], missing: each(0..5))
-  expect written.put(599, [u8(0); 512])
+  written.put(599, [u8(0); 512])
   expect not agrees(sample_layout, written, entry_of(bytes, 1))
 }
 
@@ -80,6 +85,6 @@ test "a sector that's left from an older file doesn't agree" {
 
 test "a link needn't be written if it was already right" {
   var written = Overlay(17)
-  expect written.put(u32(sample_layout.cluster_start(8)), file(512))
+  written.put(u32(sample_layout.cluster_start(8)), file(512))
   expect agrees(sample_layout, written, entry_of(file(100), 8))
 }

@@ -11,6 +11,7 @@ pub data Held { number: u32, slot: u16 }
 pub type Overlay { slots: List<Sector>, index: List<Held>, pub readonly used: Size }
   where used <= slots.size, index.size == slots.size, slots.size <= 0xffff
   claim every at in 0..@used { @index[at].slot < @used }
+  claim every slot in @used..@slots.size { @slots[slot] == [u8(0); sector_size] }
   claim every later in 0..@used {
     every at in 0..later {
       @index[at].number < @index[later].number and @index[at].slot != @index[later].slot
@@ -65,39 +66,53 @@ pub fn Overlay.between(self, start: Int, end: Int) -> [Held] {
   @index[@position(start)..@position(end)]
 }
 
-// Returns false, and changes nothing, if the sector needs a slot and there's none left.
-pub fn Overlay.put(edit self, number: u32, bytes: [u8]) -> Bool {
-  require bytes.size == sector_size
-
+// Returns a sector's slot. One that has none is given the next, which holds zeros until it's
+// filled. Returns none, and changes nothing, if there's no slot left for it.
+pub fn Overlay.take_slot(edit self, number: u32) -> u16? {
   spec is_new = (old self).get(number) is none
-  claim result == (not is_new or (old self).room() > 0)
-  claim if result {
-    @get(number) is some(kept) and kept == bytes
+  claim (result is not none) == (not is_new or (old self).room() > 0)
+  claim if result is some(slot) and is_new {
+    slot == old @used and @get(number) == [u8(0); sector_size]
   } else {
     identical(self, old self)
   }
 
+  claim result == @slot_of(number)
   claim every other: Int { other == number or @get(other) == (old self).get(other) }
   claim every other: Int {
     other == number or @slot_of(other) == (old self).slot_of(other)
   }
 
-  claim if result {
-    @slot_of(number) is some(slot) and slot == ((old self).slot_of(number) else old @used)
-  }
-
-  claim @capacity() == (old self).capacity() and @used == old @used + Int(result and is_new)
+  claim @capacity() == (old self).capacity()
+  claim @used == old @used + Int(result is not none and is_new)
 
   at = @position(number)
   if at == @used or @index[at].number != number {
-    if @room() == 0 { return false }
+    if @room() == 0 { return none }
     @index.copy_items(at, at + 1, @used - at)
     @index[at] = Held { number, slot: u16(@used) }
     @used += 1
   }
 
-  @slots[@index[at].slot].copy_from(bytes)
-  true
+  @index[at].slot
+}
+
+pub fn Overlay.fill(edit self, slot: u16, bytes: [u8]) {
+  require bytes.size == sector_size
+  proved require slot < @used
+
+  claim every number: Int {
+    if @slot_of(number) == slot {
+      @get(number) is some(kept) and kept == bytes
+    } else {
+      @get(number) == (old self).get(number)
+    }
+  }
+
+  claim every number: Int { @slot_of(number) == (old self).slot_of(number) }
+  claim @capacity() == (old self).capacity() and @used == old @used
+
+  @slots[slot].copy_from(bytes)
 }
 
 // Where a sector is in the index, or else where it would go.
