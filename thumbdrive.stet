@@ -15,7 +15,7 @@ import ./disk/directory { Place }
 import ./disk/entry { Entry, has_recipe_suffix, is_same_file, unpadded }
 import ./disk/inbox { Inbox, times_handed, was_put_off, was_taken_or_rejected }
 import ./disk/layout { Layout }
-import ./disk/overlay { Held, Overlay }
+import ./disk/overlay { Overlay }
 import ./disk/reading
 import ./disk/recipe
 import ./disk/sheet
@@ -239,7 +239,7 @@ pub fn Drive.write(edit self, number: Int, bytes: [u8]) fails NoSuchSector | Ful
   // A new slot's zeros list no recipes, and nor did the computed sector that they stand for.
   slot = @written.take_slot(u32(number)) else fail Full {}
   if @layout.directory_start <= number < @layout.data_start {
-    @inbox.note_write(Held { number: u32(number), slot }, @written.in_slot(slot), bytes)
+    @inbox.note_write(slot, @written.in_slot(slot), bytes)
   }
 
   @written.fill(slot, bytes)

@@ -4,13 +4,48 @@
 import ./entry { Entry, entry_size }
 import ./layout { Layout, entries_per_sector }
 import ./overlay { Held, Overlay }
+import ./queue
 
 pub type EntryIndex = Int where 0 <= it < entries_per_sector
 
-// Where an entry is: the number of its sector, and which of that sector's entries it is.
+// The code knows an entry by its id, which counts eight to each of the overlay's slots. So an id is
+// small enough to go in the queue, and leads to the entry's bytes with no search.
+pub type EntryId = queue.Item
+
+// The claims know an entry by its place, as a host would: the number of its sector, and which of
+// that sector's entries it is.
 pub data Place { number: u32, index: EntryIndex }
 
-pub fn is_named_elsewhere(layout: Layout, written: Overlay, place: Place, name: [u8]) -> Bool {
+pub fn entry_id(slot: u16, index: EntryIndex) -> EntryId {
+  claim slot_of(result) == slot and index_of(result) == index
+
+  u32(Int(slot) * entries_per_sector + index)
+}
+
+fn slot_of(id: EntryId) -> u16 { u16(id / entries_per_sector) }
+
+fn index_of(id: EntryId) -> EntryIndex { id % entries_per_sector }
+
+pub fn place_for(written: Overlay, id: EntryId) -> Place {
+  proved require slot_of(id) < written.capacity()
+
+  claim if is_kept(written, id) {
+    every place: Place { (place == result) == (id_at(written, place) == id) }
+  }
+
+  Place { number: written.number_in(slot_of(id)), index: index_of(id) }
+}
+
+pub fn entry_bytes(written: Overlay, id: EntryId) -> [u8] {
+  proved require slot_of(id) < written.capacity()
+
+  written.in_slot(slot_of(id)).chunk(index_of(id), entry_size)
+}
+
+pub fn is_named_elsewhere(layout: Layout, written: Overlay, id: EntryId, name: [u8]) -> Bool {
+  proved require is_kept(written, id)
+
+  spec place = place_for(written, id)
   claim result == not has_name_alone(layout, written, place, name)
 
   sectors = written_sectors(layout, written)
@@ -28,10 +63,11 @@ pub fn is_named_elsewhere(layout: Layout, written: Overlay, place: Place, name: 
         }
       }
 
-      other = Place { number: held.number, index }
-      if other != place
-          and entry_at(written, held.slot, index) is some(entry)
+      other = entry_id(held.slot, index)
+      if other != id
+          and Entry.decode(entry_bytes(written, other)) is some(entry)
           and entry.name == name {
+        prove has_name(layout, written, Place { number: held.number, index }, name)
         return true
       }
     }
@@ -44,13 +80,18 @@ pub fn written_sectors(layout: Layout, written: Overlay) -> [Held] {
   written.between(layout.directory_start, layout.data_start)
 }
 
-pub fn entry_at(written: Overlay, slot: u16, index: EntryIndex) -> Entry? {
-  proved require slot < written.capacity()
+// The claims use these definitions, which follow FORMAT.md's words and numbers.
 
-  Entry.decode(written.in_slot(slot).chunk(index, entry_size))
+// The id of the entry at a place, if its sector has a slot.
+pub spec fn id_at(written: Overlay, place: Place) -> EntryId? {
+  entry_id(try written.slot_of(place.number), place.index)
 }
 
-// The claims use these definitions, which follow FORMAT.md's words and numbers.
+// Whether this id's slot has been given to a sector.
+pub spec fn is_kept(written: Overlay, id: EntryId) -> Bool {
+  slot_of(id) < written.capacity()
+    and written.slot_of(written.number_in(slot_of(id))) == slot_of(id)
+}
 
 // The entry that the host has written at a place in the directory, if it's in use.
 pub spec fn entry_in(layout: Layout, written: Overlay, place: Place) -> Entry? {
@@ -61,6 +102,10 @@ pub spec fn entry_in(layout: Layout, written: Overlay, place: Place) -> Entry? {
 
 pub spec fn has_recipe(layout: Layout, written: Overlay, place: Place) -> Bool {
   entry_in(layout, written, place) is some(found) and found.is_recipe()
+}
+
+pub spec fn is_recipe_id(layout: Layout, written: Overlay, id: EntryId) -> Bool {
+  is_kept(written, id) and has_recipe(layout, written, place_for(written, id))
 }
 
 pub spec fn has_name_alone(layout: Layout, written: Overlay, place: Place, name: [u8]) -> Bool {

@@ -1,56 +1,46 @@
 // Queues the host's recipes, oldest first, until the meter takes or rejects them.
 
-import ./directory { EntryIndex, Place, entry_at, entry_in, has_recipe, next_number }
+import ./directory { EntryId, Place, entry_id, has_recipe, id_at, is_recipe_id, next_number }
 import ./entry { Entry, entry_size, is_same_file }
 import ./layout { Layout, Sector, SlotCount, entries_per_sector, sector_size }
-import ./overlay { Held, Overlay }
-import ./queue { Item, Queue }
+import ./overlay { Overlay }
+import ./queue { Queue }
 import ./recipe { Recipe, is_read_from, is_ready, place_of, ready_recipe }
 
 // What the meter says of a recipe that it's offered. To reject one, it fails instead.
 pub type Answer = taken | later
 
-// The queue has the recipes that haven't been delivered, oldest first. Its items stand for entries
-// in the overlay's slots, and `numbers` says which directory sector each of those slots has.
-pub type Inbox { waiting: Queue, numbers: List<u32> } where numbers.size <= 0xffff
-  claim @waiting.capacity() == 8 * @numbers.size
-
-fn item_for(slot: u16, index: EntryIndex) -> Item { u32(Int(slot) * entries_per_sector + index) }
+// The queue has the entries' ids for the recipes that haven't been delivered.
+pub type Inbox { waiting: Queue }
 
 pub fn Inbox.new(slots: SlotCount) -> Inbox {
-  claim result.capacity() == slots and every item: Int { not result.waiting.has(item) }
+  claim result.capacity() == 8 * slots and every id: Int { not result.waiting.has(id) }
 
-  Inbox { waiting: Queue(slots * entries_per_sector), numbers: List.filled(slots, u32(0)) }
+  Inbox { waiting: Queue(slots * entries_per_sector) }
 }
 
-pub fn Inbox.capacity(self) -> Size { @numbers.size }
+pub spec fn Inbox.capacity(self) -> Int { @waiting.capacity() }
 
 // Follows a write to the directory. Each file that it deletes, renames or gives new contents loses
 // its turn, and each recipe that's new goes to the back.
-pub fn Inbox.note_write(edit self, held: Held, before: Sector, after: [u8]) {
+pub fn Inbox.note_write(edit self, slot: u16, before: Sector, after: [u8]) {
   require after.size == sector_size
-  proved require held.slot < @capacity()
+  proved require 8 * Int(slot) + 8 <= @capacity()
 
   spec start = old @waiting
-  claim @capacity() == (old self).capacity()
-  claim every slot in 0..@capacity() {
-    @numbers[slot] == if slot == held.slot { held.number } else { (old @numbers)[slot] }
-  }
+  claim has_followed(@waiting, start, slot, before, after, 8)
 
-  claim has_followed(@waiting, start, held.slot, before, after, 8)
-
-  @numbers[held.slot] = held.number
   for index in 0..entries_per_sector {
-    invariant has_followed(@waiting, start, held.slot, before, after, index)
+    invariant has_followed(@waiting, start, slot, before, after, index)
 
     if before.chunk(index, entry_size) == after.chunk(index, entry_size) { continue }
     was = Entry.decode(before.chunk(index, entry_size))
     now = Entry.decode(after.chunk(index, entry_size))
     if was?.identity() == now?.identity() { continue }
 
-    item = item_for(held.slot, index)
-    @waiting.remove(item)
-    if now is some(entry) and entry.is_recipe() { @waiting.push_back(item) }
+    id = entry_id(slot, index)
+    @waiting.remove(id)
+    if now is some(entry) and entry.is_recipe() { @waiting.push_back(id) }
   }
 }
 
@@ -86,37 +76,21 @@ pub fn Inbox.offer<E>(
   }
 
   var next = @waiting.front
-  while next is some(item) {
+  while next is some(id) {
     invariant @is_for(layout, written) and @has_the_turns_of(start) and @waiting.has_if_some(next)
     invariant @has_marked_those_handed(start, layout, written, can_put_off)
     invariant start.has_handed_all_before(layout, written, @waiting.turn_or_end(next))
     decreases @waiting.next_turn() - @waiting.turn_or_end(next)
 
-    next = @waiting.behind(item)
-    (place, entry) = @look_up(layout, written, item)
-    recipe = ready_recipe(layout, written, place, entry) else continue
-    answer = hand_over(place, recipe, receive) catch rejection {
-      @waiting.remove(item)
+    next = @waiting.behind(id)
+    recipe = ready_recipe(layout, written, id) else continue
+    answer = hand_over(place_of(recipe), recipe, receive) catch rejection {
+      @waiting.remove(id)
       fail rejection
     }
 
-    if not (can_put_off and answer is :later) { @waiting.remove(item) }
+    if not (can_put_off and answer is :later) { @waiting.remove(id) }
   }
-}
-
-// This isn't part of `offer`, since claims can't rule out the guards of a generic function.
-fn Inbox.look_up(self, layout: Layout, written: Overlay, item: Item) -> (Place, Entry) {
-  proved require @is_for(layout, written), @waiting.has(item)
-
-  claim entry_in(layout, written, result.0) == result.1 and @is_waiting(layout, written, result.0)
-  claim every place: Place {
-    (place == result.0)
-      == (written.slot_of(place.number) is some(held) and item_for(held, place.index) == item)
-  }
-
-  slot = u16(item / entries_per_sector)
-  place = Place { number: @numbers[slot], index: item % entries_per_sector }
-  (place, entry_at(written, slot, place.index) else never)
 }
 
 // A claim can't name the calls of a closure, so `receive` is only called through this.
@@ -144,7 +118,7 @@ pub fn Inbox.count_waiting(self, layout: Layout, written: Overlay) -> Size {
         not comes_before(place, held.number, index) or not @is_waiting(layout, written, place)
       }
 
-      if @waiting.has(item_for(held.slot, index)) { count += 1 }
+      if @waiting.has(entry_id(held.slot, index)) { count += 1 }
     }
   }
 
@@ -161,13 +135,10 @@ pub spec fn was_taken_or_rejected(place: Place) -> Bool {
   hand_over(place) returned :taken or hand_over(place) failed _
 }
 
-// Whether each item in the queue stands for a recipe's entry in these sectors.
+// Whether each id in the queue is that of a recipe's entry in these sectors.
 pub spec fn Inbox.is_for(self, layout: Layout, written: Overlay) -> Bool {
-  @capacity() == written.capacity() and every item in 0..8 * @capacity() {
-    place = Place { number: @numbers[item / 8], index: item % 8 }
-    not @waiting.has(item)
-      or (written.slot_of(place.number) == u16(item / 8) and has_recipe(layout, written, place))
-  }
+  @capacity() == 8 * written.capacity()
+    and every id: EntryId { not @waiting.has(id) or is_recipe_id(layout, written, id) }
 }
 
 // Whether the queue has followed a write as far as this many of its sector's entries.
@@ -184,17 +155,17 @@ pub spec fn has_followed(
   first = 8 * slot
   queue.capacity() == start.capacity()
     and queue.next_turn() >= start.next_turn()
-    and every item: Int {
-      at = 64 * (item - first)
-      if first <= item < first + passed
+    and every id: Int {
+      at = 64 * (id - first)
+      if first <= id < first + passed
           and not is_same_file(before[at..at + 64], after[at..at + 64]) {
-        queue.has(item) == is_recipe_entry(after[at..at + 64])
-          and (not queue.has(item)
-            or (queue.turn(item) >= start.next_turn() and every earlier in first..item {
-              not queue.has(earlier) or queue.turn(earlier) < queue.turn(item)
+        queue.has(id) == is_recipe_entry(after[at..at + 64])
+          and (not queue.has(id)
+            or (queue.turn(id) >= start.next_turn() and every earlier in first..id {
+              not queue.has(earlier) or queue.turn(earlier) < queue.turn(id)
             }))
       } else {
-        queue.has(item) == start.has(item) and queue.turn(item) == start.turn(item)
+        queue.has(id) == start.has(id) and queue.turn(id) == start.turn(id)
       }
     }
 }
@@ -204,9 +175,7 @@ spec fn is_recipe_entry(bytes: [u8]) -> Bool {
 }
 
 pub spec fn Inbox.is_waiting(self, layout: Layout, written: Overlay, place: Place) -> Bool {
-  has_recipe(layout, written, place)
-    and written.slot_of(place.number) is some(slot)
-    and @waiting.has(item_for(slot, place.index))
+  has_recipe(layout, written, place) and id_at(written, place) is some(id) and @waiting.has(id)
 }
 
 pub spec fn Inbox.was_delivered(self, layout: Layout, written: Overlay, place: Place) -> Bool {
@@ -215,13 +184,13 @@ pub spec fn Inbox.was_delivered(self, layout: Layout, written: Overlay, place: P
 
 // Of two waiting recipes, the older has the lower turn.
 pub spec fn Inbox.turn(self, written: Overlay, place: Place) -> Int {
-  slot = written.slot_of(place.number) else return 0
-  @waiting.turn(item_for(slot, place.index))
+  id = id_at(written, place) else return 0
+  @waiting.turn(id)
 }
 
 pub spec fn Inbox.has_the_turns_of(self, start: Inbox) -> Bool {
   @waiting.next_turn() == start.waiting.next_turn()
-    and every item: Int { @waiting.turn(item) == start.waiting.turn(item) }
+    and every id: Int { @waiting.turn(id) == start.waiting.turn(id) }
 }
 
 spec fn Inbox.has_handed_all_before(self, layout: Layout, written: Overlay, turn: Int) -> Bool {

@@ -7,10 +7,22 @@ import ./layout { Sector, SlotCount, sector_size }
 
 pub data Held { number: u32, slot: u16 }
 
-// The first `used` items of the index are sorted by sector number.
-pub type Overlay { slots: List<Sector>, index: List<Held>, pub readonly used: Size }
-  where used <= slots.size, index.size == slots.size, slots.size <= 0xffff
-  claim every at in 0..@used { @index[at].slot < @used }
+// The first `used` items of the index are sorted by sector number. `numbers` leads the other way,
+// from a slot to its sector.
+pub type Overlay {
+  slots: List<Sector>,
+  numbers: List<u32>,
+  index: List<Held>,
+  pub readonly used: Size,
+}
+  where used <= slots.size,
+    numbers.size == slots.size,
+    index.size == slots.size,
+    slots.size <= 0xffff
+  claim every at in 0..@used {
+    @index[at].slot < @used and @numbers[@index[at].slot] == @index[at].number
+  }
+
   claim every slot in @used..@slots.size { @slots[slot] == [u8(0); sector_size] }
   claim every later in 0..@used {
     every at in 0..later {
@@ -23,6 +35,7 @@ pub fn Overlay.new(capacity: SlotCount) -> Overlay {
 
   Overlay {
     slots: List.filled(capacity, [u8(0); sector_size]),
+    numbers: List.filled(capacity, u32(0)),
     index: List.filled(capacity, Held { number: 0, slot: 0 }),
     used: 0,
   }
@@ -43,6 +56,13 @@ pub fn Overlay.in_slot(self, slot: u16) -> read Sector {
   proved require slot < @capacity()
 
   @slots[slot]
+}
+
+// The number of the sector that has this slot.
+pub fn Overlay.number_in(self, slot: u16) -> u32 {
+  proved require slot < @capacity()
+
+  @numbers[slot]
 }
 
 // The sectors whose numbers are at least `start` and less than `end`, in order.
@@ -91,6 +111,7 @@ pub fn Overlay.take_slot(edit self, number: u32) -> u16? {
     if @room() == 0 { return none }
     @index.copy_items(at, at + 1, @used - at)
     @index[at] = Held { number, slot: u16(@used) }
+    @numbers[@used] = number
     @used += 1
   }
 

@@ -5,8 +5,10 @@
 
 import xxh
 import ./chain
-import ./directory { Place, entry_in, has_name_alone, is_named_elsewhere }
-import ./entry { Entry, is_valid_name, valid_name }
+import ./directory {
+  EntryId, Place, entry_in, has_name_alone, is_named_elsewhere, is_recipe_id, place_for,
+}
+import ./entry { Entry, is_valid_name, name_size, valid_name }
 import ./layout { Layout }
 import ./overlay { Overlay }
 
@@ -48,24 +50,30 @@ pub fn Recipe.contents(self) -> List<u8> {
 // The rest aren't methods, since the package's users have no need of them.
 
 // Returns the recipe that has this entry, or none if it isn't ready.
-pub fn ready_recipe(layout: Layout, written: Overlay, place: Place, entry: Entry) -> Recipe? {
-  proved require entry_in(layout, written, place) == entry, entry.is_recipe()
+pub fn ready_recipe(layout: Layout, written: Overlay, id: EntryId) -> Recipe? {
+  proved require is_recipe_id(layout, written, id)
 
+  spec place = place_for(written, id)
   claim (result is not none) == is_ready(layout, written, place)
   claim if result is some(recipe) {
     place_of(recipe) == place and is_read_from(recipe, layout, written)
   }
 
+  bytes = directory.entry_bytes(written, id)
+  entry = Entry.decode(bytes) else never
+
   // A host can use reserved clusters, but a meter's buffer only has to hold the free space.
   if entry.size > layout.free_bytes() { return none }
   if not chain.agrees(layout, written, entry) { return none }
-  name = try valid_name(entry.name)
+
+  // The name is borrowed from the slot, since `entry` is a copy that ends with this call.
+  name = try valid_name(bytes[..name_size])
 
   // While a host replaces one file with another, both entries may be there. They can arrive in
   // either order, so delivering both could leave the meter with the older.
-  if is_named_elsewhere(layout, written, place, entry.name) { return none }
+  if is_named_elsewhere(layout, written, id, entry.name) { return none }
 
-  Recipe { name, entry, layout, written, place }
+  Recipe { name, entry, layout, written, place: place_for(written, id) }
 }
 
 pub fn place_of(recipe: Recipe) -> Place { recipe.place }
