@@ -331,7 +331,7 @@ pub fn Drive.waiting_recipes(self) -> Size {
   claim (result == 0) == every place: Place { not @is_waiting(place) }
   claim never allocates
 
-  @inbox.count_waiting(@layout, @written)
+  @inbox.count_waiting()
 }
 
 pub spec fn Drive.has_slot_for(self, number: Int) -> Bool { @written.get(number) is not none }

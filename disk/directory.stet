@@ -48,7 +48,7 @@ pub fn is_named_elsewhere(layout: Layout, written: Overlay, id: EntryId, name: [
   spec place = place_for(written, id)
   claim result == not has_name_alone(layout, written, place, name)
 
-  sectors = written_sectors(layout, written)
+  sectors = written.between(layout.directory_start, layout.data_start)
   for at, held in sectors {
     invariant every other: Place {
       if other != place and other.number < next_number(sectors, at) {
@@ -74,10 +74,6 @@ pub fn is_named_elsewhere(layout: Layout, written: Overlay, id: EntryId, name: [
   }
 
   false
-}
-
-pub fn written_sectors(layout: Layout, written: Overlay) -> [Held] {
-  written.between(layout.directory_start, layout.data_start)
 }
 
 // The claims use these definitions, which follow FORMAT.md's words and numbers.
@@ -117,6 +113,6 @@ pub spec fn has_name(layout: Layout, written: Overlay, place: Place, name: [u8])
 }
 
 // A walk that has passed some of the written sectors is done with every number below this.
-pub spec fn next_number(sectors: [Held], passed: Int) -> Int {
+spec fn next_number(sectors: [Held], passed: Int) -> Int {
   if 0 <= passed < sectors.size { sectors[passed].number } else { 1 << 32 }
 }

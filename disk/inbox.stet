@@ -1,6 +1,6 @@
 // Queues the host's recipes, oldest first, until the meter takes or rejects them.
 
-import ./directory { EntryId, Place, entry_id, has_recipe, id_at, is_recipe_id, next_number }
+import ./directory { EntryId, Place, entry_id, has_recipe, id_at, is_recipe_id }
 import ./entry { Entry, entry_size, is_same_file }
 import ./layout { Layout, Sector, SlotCount, entries_per_sector, sector_size }
 import ./overlay { Overlay }
@@ -101,29 +101,7 @@ pub fn hand_over<E>(place: Place, recipe: Recipe, receive: fn(Recipe) -> Answer 
   receive(recipe)
 }
 
-pub fn Inbox.count_waiting(self, layout: Layout, written: Overlay) -> Size {
-  proved require @is_for(layout, written)
-
-  claim (result == 0) == every place: Place { not @is_waiting(layout, written, place) }
-
-  var count: Size = 0
-  sectors = directory.written_sectors(layout, written)
-  for at, held in sectors {
-    invariant (count == 0) == every place: Place {
-      place.number >= next_number(sectors, at) or not @is_waiting(layout, written, place)
-    }
-
-    for index in 0..entries_per_sector {
-      invariant (count == 0) == every place: Place {
-        not comes_before(place, held.number, index) or not @is_waiting(layout, written, place)
-      }
-
-      if @waiting.has(entry_id(held.slot, index)) { count += 1 }
-    }
-  }
-
-  count
-}
+pub fn Inbox.count_waiting(self) -> Size { @waiting.size }
 
 // The claims use these definitions, which follow FORMAT.md's words and numbers.
 
@@ -219,8 +197,4 @@ spec fn Inbox.has_marked_those_handed(
         == (start.was_delivered(layout, written, place)
           or (times_handed(place) == 1 and not (can_put_off and was_put_off(place))))
   }
-}
-
-spec fn comes_before(place: Place, number: Int, index: Int) -> Bool {
-  place.number < number or (place.number == number and place.index < index)
 }

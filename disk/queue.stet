@@ -18,9 +18,11 @@ pub type Queue {
   neighbors: List<Neighbors>,
   pub readonly front: Item?,
   back: Item?,
+  pub readonly size: Size,
   turns: ProofOnly<Turns>,
 } where neighbors.size == is_queued.size, is_queued.size <= max_capacity
   claim @turns.drawn.size == @capacity() and @next_turn() >= 0
+  claim @size == @is_queued.count(is_queued => is_queued)
   claim @has_if_some(@front) and @has_if_some(@back)
   claim every item in 0..@capacity() {
     if @has(item) {
@@ -51,6 +53,7 @@ pub fn Queue.new(capacity: Size) -> Queue {
     neighbors: List.filled(capacity, Neighbors {}),
     front: none,
     back: none,
+    size: 0,
     turns: proof_only(Turns { drawn: range_list(0, capacity), next: 0 }),
   }
 }
@@ -82,6 +85,7 @@ pub fn Queue.push_back(edit self, item: Item) {
   @neighbors[item] = Neighbors { ahead: @back else nobody }
   @back = item
   @is_queued[item] = true
+  @size += 1
   @turns = proof_only(
     Turns {
       drawn: @turns.drawn[..item] + [@turns.next] + @turns.drawn[item + 1..],
@@ -102,6 +106,7 @@ pub fn Queue.remove(edit self, item: Item) {
   if ahead is some(other) { @neighbors[other].behind = behind else nobody } else { @front = behind }
   if behind is some(other) { @neighbors[other].ahead = ahead else nobody } else { @back = ahead }
   @is_queued[item] = false
+  @size -= 1
 }
 
 pub spec fn Queue.turn(self, item: Int) -> Int { @turns.drawn.get(item) else 0 }

@@ -19,6 +19,6 @@ test "a queue has the same items as a list, in the same order" (steps: List<(u8,
       list.push(item)
     }
 
-    expect queue.items() == list and queue.has(item) == joins
+    expect queue.items() == list and queue.size == list.size and queue.has(item) == joins
   }
 }
