@@ -333,13 +333,3 @@ pub fn Drive.waiting_recipes(self) -> Size {
 
   @inbox.count_waiting()
 }
-
-pub spec fn Drive.has_slot_for(self, number: Int) -> Bool { @written.get(number) is not none }
-
-// The chain that a recipe is checked against is the one that the host would read from the table.
-pub proof fn links_are_the_tables(drive: Drive, cluster: u32) {
-  require cluster <= drive.layout.cluster_count
-
-  claim chain.link(drive.layout, drive.written, cluster)
-    == drive.read(1 + cluster / 128).load_le32(4 * (cluster % 128))
-}

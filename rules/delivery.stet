@@ -60,6 +60,14 @@ internal proof fn entries_are_as_shown(drive: Drive, place: Place) {
     or (found is none and shown is some(file) and not has_recipe_suffix(unpadded(file.name)))
 }
 
+// The chain that a recipe is checked against is the one that the host would read from the table.
+pub proof fn links_are_the_tables(drive: Drive, cluster: u32) {
+  require cluster <= drive.layout.cluster_count
+
+  claim chain.link(drive.layout, drive.written, cluster)
+    == drive.read(1 + cluster / 128).load_le32(4 * (cluster % 128))
+}
+
 // Whether two drives read the same everywhere, and have had the same data sectors written.
 internal spec fn Drive.looks_like(self, other: Drive) -> Bool {
   @layout == other.layout

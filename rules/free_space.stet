@@ -3,6 +3,8 @@
 
 part of thumbdrive
 
+pub spec fn Drive.has_slot_for(self, number: Int) -> Bool { @written.get(number) is not none }
+
 // Whether nothing has been kept yet, so that the host reads what a new connection shows.
 pub spec fn Drive.is_new(self) -> Bool {
   every number: Int { not @has_slot_for(number) }
