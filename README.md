@@ -153,8 +153,8 @@ takes a few ms at worst, but it can grow with the square of the slots. With the 
 **Sectors**
 - A write that's accepted reads back as written, and changes no other sector. One that's refused
   changes nothing. A write is only refused if it's off the drive, or needs a slot and none is left.
-- A new connection shows at least `(slots - 2) * 15 / 32` free clusters, which is 29 KiB by default, and
-  at least that many unused entries. It shows the same free clusters with sheets as without.
+- A new connection shows exactly `(slots - 2) * 128 / 273` free clusters, rounded down, which is 29 KiB
+  by default. It shows at least as many unused entries, and the same free clusters with sheets as without.
 - While every write has been in the free space, none is refused. The free space is each cluster that a
   new connection shows as free, its link in the table, and each directory sector that it shows with an
   unused entry. The host may also flush any header, table or directory sector that it hasn't changed.

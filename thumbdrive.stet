@@ -73,10 +73,10 @@ pub fn Drive.connect(
   claim result.measurements == old measurements and result.free_slots() == slots
   claim result.sector_count() >= min_sectors
   claim result.is_new() and result.has_kept_to_free_space()
-  claim result.shows_room_for((slots - 2) * 15 / 32)
 
   // The free space depends on the slots alone, so sheets cost none of it.
-  claim result.shows_free_clusters((slots - 2) * 128 / 273)
+  spec free_clusters = (slots - 2) * 128 / 273
+  claim result.shows_free_clusters(free_clusters) and result.shows_room_for(free_clusters)
 
   claim every index in 0..result.measurements.size {
     if view != :sheets { result.shows_reading(index) }

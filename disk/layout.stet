@@ -72,7 +72,7 @@ pub fn Layout.new(
     == if view == :single_files { 0 } else { (reading_count + 9999) / 10_000 }
 
   claim result.free_clusters == (slots - 2) * 128 / 273
-  claim result.free_clusters >= (slots - 2) * 15 / 32 and result.free_space().size <= slots
+  claim result.free_space().size <= slots
   claim never allocates
 
   single_file_count = if view.has_single_files { reading_count } else { 0 }
