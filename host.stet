@@ -6,6 +6,7 @@
 pub module
 
 import xxh
+import ./host/cache { Cache }
 import ./thumbdrive { Drive, NoSuchSector, Sector }
 
 const end_of_chain = 0xffff_ffff
@@ -30,18 +31,7 @@ pub data Write { number: Int, bytes: Sector }
 // A position is a count of bytes from the start of the drive.
 data File { name: Text, position: Int, is_read_only: Bool, first: Int, size: Int, checksum: u64 }
 
-pub type Host {
-  table: Int,
-  directory: Int,
-  data: Int,
-  cluster_count: Int,
-  cache: Map<Int, Sector> = Map(),
-  unflushed: Set<Int> = Set(),
-
-  // For each sector that may not have arrived, the checksums of what the drive may hold now or
-  // later: what it was last seen to hold, and then each version that has been flushed since.
-  unconfirmed: Map<Int, List<u64>> = Map(),
-}
+pub type Host { table: Int, directory: Int, data: Int, cluster_count: Int, cache: Cache }
 
 // A host is good for one connection, and each of its methods needs that same drive. It mustn't be
 // used again once anything else has written to the drive, since its cache would undo those writes.
@@ -49,11 +39,13 @@ pub fn Host.mount(drive: Drive) -> Host fails Problem | NoSuchSector {
   header = drive.read(0)
   if not header.starts_with("PRETEND1") { fail Problem.damaged }
 
+  first_data_sector = Int(header.load_le32(20))
   Host {
     table: 512 * Int(header.load_le32(12)),
     directory: 512 * Int(header.load_le32(16)),
-    data: 512 * Int(header.load_le32(20)),
+    data: 512 * first_data_sector,
     cluster_count: header.load_le32(24),
+    cache: Cache(first_data_sector),
   }
 }
 
@@ -84,13 +76,13 @@ pub fn Host.save(edit self, drive: Drive, name: Str, contents: [u8]) fails Probl
 
   for at in 0..contents.size by 512 {
     start = @cluster_position(chain[at / 1024]) + at % 1024
-    @change(drive, start, contents[at..].first_items(512))
+    @cache.change(drive, start, contents[at..].first_items(512))
   }
 
   var entry = name_field
   for field in [1, chain.first() else 0, contents.size] { entry.put_le32(u32(field)) }
   entry.put_le64(xxh.xxh64(contents))
-  @change(drive, position, entry)
+  @cache.change(drive, position, entry)
   for file in existing {
     if file.position != position { @remove_entry(drive, file) }
   }
@@ -100,7 +92,7 @@ pub fn Host.rename(edit self, drive: Drive, name: Str, new_name: Str) fails Prob
   file = @find(drive, name) else fail Problem.not_found
   if file.is_read_only { fail Problem.read_only }
   if @find(drive, new_name) is not none { fail Problem.name_taken }
-  @change(drive, file.position, padded_name(new_name))
+  @cache.change(drive, file.position, padded_name(new_name))
 }
 
 // Deletes a file, even a damaged one, and leaves no entry with its name.
@@ -116,36 +108,20 @@ pub fn Host.delete(edit self, drive: Drive, name: Str) fails Problem | NoSuchSec
 // repeats the earlier ones that may not have arrived. Give them to the drive in any order, and
 // before those of the next flush.
 pub fn Host.flush(edit self) -> List<Write> {
-  if @unflushed.is_empty() { return [] }
+  if not @cache.has_unflushed() { return [] }
 
-  repeated = @unconfirmed.keys().filter(number => not @unflushed.has(number) and @is_needed(number))
-  changed = replace(edit @unflushed, Set()).keys()
-  for number in changed { @unconfirmed[number].push(xxh.xxh64(@cache[number])) }
-  (repeated + changed).map(number => Write { number, bytes: @cache[number] })
+  // A free cluster's data isn't repeated. The drive may have refused it, and would go on doing so.
+  repeated = @cache.possibly_lost().filter(number => not @is_in_freed_cluster(number))
+  @cache.flush(repeated)
 }
 
-// A free cluster's data isn't repeated. The drive may have refused it, and would go on doing so.
-fn Host.is_needed(self, number: Int) -> Bool {
-  if number < @data / 512 { return true }
+// Whether a sector that this host has changed holds data, in a cluster that's now free.
+fn Host.is_in_freed_cluster(self, number: Int) -> Bool {
+  if number < @data / 512 { return false }
 
   // A save sets the link of each cluster that it writes, so that's in the cache.
   position = @table + 4 * ((512 * number - @data) / 1024 + 1)
-  @cache[position / 512].load_le32(position % 512) != 0
-}
-
-// Reads back the sectors that may not have arrived. It isn't enough for one to match the cache,
-// since another version may still be on its way, with the write that undoes it lost.
-fn Host.confirm_arrivals(edit self, drive: Drive) {
-  for number, edit versions in @unconfirmed {
-    if versions.find(xxh.xxh64(drive.read(number))) is some(held) { versions.remove_range(0, held) }
-  }
-
-  // A recipe needs even its zeros to be written, and no read can show that they were.
-  zeros = xxh.xxh64([u8(0); 512])
-  @unconfirmed.retain((number, versions) => {
-    versions.any(version => version != versions[0])
-      or (number >= @data / 512 and versions[0] == zeros)
-  })
+  @cache.read_changed(position / 512).load_le32(position % 512) == 0
 }
 
 fn padded_name(name: Str) -> List<u8> {
@@ -157,7 +133,7 @@ fn padded_name(name: Str) -> List<u8> {
 fn Host.files(self, drive: Drive) -> List<File> {
   var files = List<File>()
   for start in @directory..@data by 512 {
-    sector = @sector(drive, start / 512)
+    sector = @cache.read(drive, start / 512)
     for at in 0..512 by 64 {
       if sector[at + 44] is not 1 | 2 { continue }
       files.push(File {
@@ -198,7 +174,7 @@ fn Host.entry_for_save(self, drive: Drive, existing: [File]) -> Int {
 
 fn Host.unused_entry(self, drive: Drive) -> Int {
   for position in @directory..@data by 64 {
-    if @sector(drive, position / 512)[position % 512 + 44] is not 1 | 2 { return position }
+    if @cache.read(drive, position / 512)[position % 512 + 44] is not 1 | 2 { return position }
   }
 
   fail Problem.no_space
@@ -208,7 +184,7 @@ fn Host.contents(self, drive: Drive, file: File) -> List<u8> {
   var contents = List<u8>()
   for cluster in @chain(drive, file) {
     for half in 0..2 {
-      contents.extend(@sector(drive, @cluster_position(cluster) / 512 + half))
+      contents.extend(@cache.read(drive, @cluster_position(cluster) / 512 + half))
     }
   }
 
@@ -226,7 +202,7 @@ fn Host.chain(self, drive: Drive, file: File) -> List<Int> {
     if chain.get(chain.size / 2) == cluster { fail Problem.damaged }
     chain.push(cluster)
     position = @table + 4 * cluster
-    cluster = @sector(drive, position / 512).load_le32(position % 512)
+    cluster = @cache.read(drive, position / 512).load_le32(position % 512)
   }
 
   if file.size > 0 and cluster != end_of_chain { fail Problem.damaged }
@@ -266,7 +242,7 @@ fn Host.is_readable(self, drive: Drive, file: File) -> Bool {
 fn Host.free_clusters(self, drive: Drive, count: Int) -> List<Int> {
   var found = List<Int>()
   for first in 0..=@cluster_count by 128 {
-    links = @sector(drive, @table / 512 + first / 128)
+    links = @cache.read(drive, @table / 512 + first / 128)
     for cluster in max(first, 1)..min(first + 128, @cluster_count + 1) {
       if links.load_le32(4 * (cluster - first)) == 0 and found.size < count { found.push(cluster) }
     }
@@ -280,25 +256,9 @@ fn Host.free_clusters(self, drive: Drive, count: Int) -> List<Int> {
 fn Host.cluster_position(self, cluster: Int) -> Int { @data + 1024 * (cluster - 1) }
 
 fn Host.set_link(edit self, drive: Drive, cluster: Int, link: Int) {
-  @change(drive, @table + 4 * cluster, u32(link).le_bytes())
+  @cache.change(drive, @table + 4 * cluster, u32(link).le_bytes())
 }
 
 fn Host.remove_entry(edit self, drive: Drive, file: File) {
-  @change(drive, file.position + 44, [0])
-}
-
-fn Host.sector(self, drive: Drive, number: Int) -> Sector {
-  @cache.get(number) else drive.read(number)
-}
-
-// Changes some bytes that are all in one sector.
-fn Host.change(edit self, drive: Drive, position: Int, bytes: [u8]) {
-  if @unflushed.is_empty() { @confirm_arrivals(drive) }
-
-  number = position / 512
-  var sector = @sector(drive, number)
-  if not @unconfirmed.has(number) { @unconfirmed[number] = [xxh.xxh64(sector)] }
-  sector[position % 512..][..bytes.size].copy_from(bytes)
-  @cache[number] = sector
-  @unflushed.add(number)
+  @cache.change(drive, file.position + 44, [0])
 }

@@ -88,7 +88,7 @@ test "a file whose chain loops doesn't make it costly to save another" {
   host.save(drive, "loop", contents(5 * 1024))
   host.save(drive, "a", "x")
   host.set_link(drive, 5, each(1..=5))
-  host.change(drive, host.directory + 52, u32(0xffff_ffff).le_bytes())
+  host.cache.change(drive, host.directory + 52, u32(0xffff_ffff).le_bytes())
 
   expect sim.bytes_allocated(() => host.save(drive, "a", "y")) < 10_000
   expect host.read(drive, "loop") fails Problem.damaged
