@@ -7,8 +7,10 @@ pub module
 
 import xxh
 import ./host/cache { Cache }
+import ./host/entries { File, entry_size, padded_name }
 import ./thumbdrive { Drive, NoSuchSector, Sector }
 
+const free_link = 0
 const end_of_chain = 0xffff_ffff
 
 pub type Problem = not_found | read_only | name_taken | bad_name | no_space | damaged
@@ -28,9 +30,7 @@ Problem is Shown {
 
 pub data Write { number: Int, bytes: Sector }
 
-// A position is a count of bytes from the start of the drive.
-data File { name: Text, position: Int, is_read_only: Bool, first: Int, size: Int, checksum: u64 }
-
+// A position is a count of bytes from the start of the drive. The first three fields are positions.
 pub type Host { table: Int, directory: Int, data: Int, cluster_count: Int, cache: Cache }
 
 // A host is good for one connection, and each of its methods needs that same drive. It mustn't be
@@ -69,7 +69,7 @@ pub fn Host.save(edit self, drive: Drive, name: Str, contents: [u8]) fails Probl
   chain.append(@free_clusters(drive, needed - chain.size))
 
   // Nothing has changed until here, so a save that's refused leaves the old file as it was.
-  for cluster in chain.split_off(needed) { @set_link(drive, cluster, 0) }
+  for cluster in chain.split_off(needed) { @set_link(drive, cluster, free_link) }
   for at, cluster in chain {
     @set_link(drive, cluster, chain.get(at + 1) else end_of_chain)
   }
@@ -79,10 +79,7 @@ pub fn Host.save(edit self, drive: Drive, name: Str, contents: [u8]) fails Probl
     @cache.change(drive, start, contents[at..].first_items(512))
   }
 
-  var entry = name_field
-  for field in [1, chain.first() else 0, contents.size] { entry.put_le32(u32(field)) }
-  entry.put_le64(xxh.xxh64(contents))
-  @cache.change(drive, position, entry)
+  @cache.change(drive, position, entries.for_save(name_field, chain.first() else 0, contents))
   for file in existing {
     if file.position != position { @remove_entry(drive, file) }
   }
@@ -100,7 +97,7 @@ pub fn Host.delete(edit self, drive: Drive, name: Str) fails Problem | NoSuchSec
   files = @files(drive)
   existing = writable_entries(files, name)
   if existing.is_empty() { fail Problem.not_found }
-  for cluster in @own_clusters(drive, files, name) { @set_link(drive, cluster, 0) }
+  for cluster in @own_clusters(drive, files, name) { @set_link(drive, cluster, free_link) }
   for file in existing { @remove_entry(drive, file) }
 }
 
@@ -120,30 +117,17 @@ fn Host.is_in_freed_cluster(self, number: Int) -> Bool {
   if number < @data / 512 { return false }
 
   // A save sets the link of each cluster that it writes, so that's in the cache.
-  position = @table + 4 * ((512 * number - @data) / 1024 + 1)
-  @cache.read_changed(position / 512).load_le32(position % 512) == 0
-}
-
-fn padded_name(name: Str) -> List<u8> {
-  has_bad_byte = name.bytes.any(byte => byte < 32 or byte is 127 | '/' | '\\')
-  if has_bad_byte or not 1 <= name.size <= 44 { fail Problem.bad_name }
-  concat([name, List.filled(44 - name.size, u8(0))])
+  cluster = (512 * number - @data) / 1024 + 1
+  @link_in(@cache.read_changed(@link_sector(cluster)), cluster) == free_link
 }
 
 fn Host.files(self, drive: Drive) -> List<File> {
   var files = List<File>()
   for start in @directory..@data by 512 {
     sector = @cache.read(drive, start / 512)
-    for at in 0..512 by 64 {
-      if sector[at + 44] is not 1 | 2 { continue }
-      files.push(File {
-        name: sector[at..at + 44].cut(0).0.utf8_lossy(),
-        position: start + at,
-        is_read_only: sector[at + 44] == 2,
-        first: sector.load_le32(at + 48),
-        size: sector.load_le32(at + 52),
-        checksum: sector.load_le64(at + 56),
-      })
+    for at in 0..512 by entry_size {
+      entry = sector[at..at + entry_size]
+      if entries.is_in_use(entry) { files.push(File.decode(entry, start + at)) }
     }
   }
 
@@ -156,9 +140,9 @@ fn Host.find(self, drive: Drive, name: Str) -> File? {
 
 // An interruption can leave several entries with one name.
 fn writable_entries(files: [File], name: Str) -> List<File> {
-  entries = files.filter(file => file.name == name)
-  if entries.any(file => file.is_read_only) { fail Problem.read_only }
-  entries
+  named = files.filter(file => file.name == name)
+  if named.any(file => file.is_read_only) { fail Problem.read_only }
+  named
 }
 
 // Of several entries, a save keeps a damaged one if it can. The others' removal may arrive first,
@@ -173,8 +157,9 @@ fn Host.entry_for_save(self, drive: Drive, existing: [File]) -> Int {
 }
 
 fn Host.unused_entry(self, drive: Drive) -> Int {
-  for position in @directory..@data by 64 {
-    if @cache.read(drive, position / 512)[position % 512 + 44] is not 1 | 2 { return position }
+  for position in @directory..@data by entry_size {
+    sector = @cache.read(drive, position / 512)
+    if not entries.is_in_use(sector[position % 512..][..entry_size]) { return position }
   }
 
   fail Problem.no_space
@@ -194,15 +179,14 @@ fn Host.contents(self, drive: Drive, file: File) -> List<u8> {
 }
 
 fn Host.chain(self, drive: Drive, file: File) -> List<Int> {
-  var chain = List<Int>(), cluster = file.first
+  var chain = List<Int>(), cluster = file.first_cluster
   for _ in 0..file.size.ceil_div(1024) {
     if not 1 <= cluster <= @cluster_count { fail Problem.damaged }
 
     // A chain that loops soon meets its own midpoint, so a huge size can't make this walk long.
     if chain.get(chain.size / 2) == cluster { fail Problem.damaged }
     chain.push(cluster)
-    position = @table + 4 * cluster
-    cluster = @cache.read(drive, position / 512).load_le32(position % 512)
+    cluster = @link_in(@cache.read(drive, @link_sector(cluster)), cluster)
   }
 
   if file.size > 0 and cluster != end_of_chain { fail Problem.damaged }
@@ -242,9 +226,9 @@ fn Host.is_readable(self, drive: Drive, file: File) -> Bool {
 fn Host.free_clusters(self, drive: Drive, count: Int) -> List<Int> {
   var found = List<Int>()
   for first in 0..=@cluster_count by 128 {
-    links = @cache.read(drive, @table / 512 + first / 128)
+    links = @cache.read(drive, @link_sector(first))
     for cluster in max(first, 1)..min(first + 128, @cluster_count + 1) {
-      if links.load_le32(4 * (cluster - first)) == 0 and found.size < count { found.push(cluster) }
+      if @link_in(links, cluster) == free_link and found.size < count { found.push(cluster) }
     }
 
     if found.size >= count { return found }
@@ -255,10 +239,19 @@ fn Host.free_clusters(self, drive: Drive, count: Int) -> List<Int> {
 
 fn Host.cluster_position(self, cluster: Int) -> Int { @data + 1024 * (cluster - 1) }
 
+fn Host.link_position(self, cluster: Int) -> Int { @table + 4 * cluster }
+
+fn Host.link_sector(self, cluster: Int) -> Int { @link_position(cluster) / 512 }
+
+// A cluster's link, from the table sector that has it.
+fn Host.link_in(self, links: Sector, cluster: Int) -> Int {
+  links.load_le32(@link_position(cluster) % 512)
+}
+
 fn Host.set_link(edit self, drive: Drive, cluster: Int, link: Int) {
-  @cache.change(drive, @table + 4 * cluster, u32(link).le_bytes())
+  @cache.change(drive, @link_position(cluster), u32(link).le_bytes())
 }
 
 fn Host.remove_entry(edit self, drive: Drive, file: File) {
-  @cache.change(drive, file.position + 44, [0])
+  @cache.change(drive, file.position + entries.kind_at, [entries.unused_kind])
 }
