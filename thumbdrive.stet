@@ -15,10 +15,11 @@ import ./disk/directory { Place }
 import ./disk/entry { Entry, has_recipe_suffix, is_same_file, unpadded }
 import ./disk/inbox { Inbox, times_handed, was_put_off, was_taken_or_rejected }
 import ./disk/layout { Layout }
+import ./disk/measurement
 import ./disk/overlay { Overlay }
-import ./disk/reading
 import ./disk/recipe
 import ./disk/sheet
+import ./disk/single_file
 import ./disk/synthesis
 
 pub const sector_size = layout.sector_size
@@ -26,7 +27,7 @@ pub const max_sectors = layout.max_sectors
 pub const max_readings = layout.max_readings
 
 pub type Answer = inbox.Answer
-pub type Measurement = reading.Measurement
+pub type Measurement = measurement.Measurement
 pub type Recipe = recipe.Recipe
 pub type Sector = layout.Sector
 pub type SectorCount = layout.SectorCount

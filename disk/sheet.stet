@@ -3,11 +3,13 @@
 
 import xxh
 import ./entry { Entry, name_size }
+import ./fields { digit_count, hundredths_width, put_digits, put_hundredths, put_number, put_time }
 import ./layout { ReadingCount, Sector, max_readings, sector_size, sectors_per_cluster }
-import ./reading { Measurement, row_size }
+import ./measurement { Measurement }
 
 const rows_per_sheet = 10_000
 const heading = "reading,sample,taken_at,L*,a*,b*\n"
+const row_size = "2000000000,4294967295,9999-12-31T23:59:59Z,655.35,-327.68,-327.68\n".size
 const name_template = "sheet-000000.csv"
 const name_digits_at = 6
 const name_digits = 6
@@ -45,7 +47,7 @@ pub fn Sheet.entry(self, first_cluster: u32) -> Entry {
 
   var name = [u8(0); name_size]
   name[..name_template.size].copy_from(name_template)
-  _ = reading.put_digits(edit name, name_digits_at, u32(@index + 1), name_digits, '.')
+  _ = put_digits(edit name, name_digits_at, u32(@index + 1), name_digits, '.')
 
   size = u32(size_with(@rows.size))
   Entry { name, is_read_only: true, first_cluster, size, checksum: @checksum() }
@@ -105,7 +107,25 @@ fn put_line(edit out: Sector, at: Int, line: [u8]) {
 fn Sheet.row(self, at: Size) -> [u8; row_size] {
   proved require at < @rows.size
 
-  reading.row_of(@rows[at], @index * rows_per_sheet + at)
+  row_of(@rows[at], @index * rows_per_sheet + at)
+}
+
+// The row for the measurement at this index in the meter's list. Each field is padded on the left
+// to the most that it can need, so where a row is in its sheet doesn't depend on the rows before
+// it.
+fn row_of(measurement: Measurement, index: ReadingCount) -> [u8; row_size] {
+  claim never panics
+
+  Measurement { sample, taken_at, lightness, a, b } = measurement
+  number = u32(index + 1)
+  var out = [u8(' '); row_size]
+  var at = put_number(edit out, 10 - digit_count(number), number, ',')
+  at = put_number(edit out, at + 10 - digit_count(sample), sample, ',')
+  at = put_time(edit out, at, taken_at)
+  at = put_hundredths(edit out, at + 6 - hundredths_width(lightness), lightness, ',')
+  at = put_hundredths(edit out, at + 7 - hundredths_width(a), a, ',')
+  _ = put_hundredths(edit out, at + 7 - hundredths_width(b), b, '\n')
+  out
 }
 
 // The size of the heading and this many rows, which is also where the next row begins.
@@ -136,7 +156,7 @@ pub spec fn lines(rows: [Measurement], first: Int, done: Int) -> [u8] {
     return "reading,sample,taken_at,L*,a*,b*\n"
   }
 
-  lines(rows, first, done - 1) + reading.row_of(rows[done - 1], first + done - 1)
+  lines(rows, first, done - 1) + row_of(rows[done - 1], first + done - 1)
 }
 
 pub spec fn Sheet.contents(self) -> [u8] { @lines_before(@rows.size) }

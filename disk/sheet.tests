@@ -1,10 +1,53 @@
-import ../tests/samples
+import time
+import ../tests/samples { sage }
 import ./entry { valid_name }
+import ./single_file
+
+test "a row, worked by hand" {
+  expect row_of(sage, 0) == "         1,      1042,2027-01-07T09:30:00Z, 52.31, -12.40,   8.05\n"
+}
+
+fn expect_row_matches_file(measurement: Measurement, index: ReadingCount) {
+  file = single_file.file_of(measurement).contents().utf8_lossy()
+  values = "{index + 1},{file.lines()[1]}"
+  fields = values.split(',').list()
+  padded = List.filled_by(6, at => fields[at].pad_start([10, 10, 20, 6, 7, 7][at]))
+  expect row_of(measurement, index) == "{padded.join(",")}\n"
+}
+
+test "a row has its number and its single file's values" (
+  measurement: Measurement,
+  index: ReadingCount,
+) {
+  expect_row_matches_file(measurement, index)
+}
+
+test "the columns line up for every L*, a* and b*" {
+  for value in 0..=0xffff {
+    color = Measurement {
+      ..sage,
+      lightness: u16(value),
+      a: i16(value - 32768),
+      b: i16(32767 - value),
+    }
+
+    expect_row_matches_file(color, 0)
+  }
+}
+
+test "they line up for numbers of every width, and for the first and last times" {
+  sample = u32(10.pow(each(0..=9)) - each(0, 1))
+  taken_at = time.UnixSeconds(each(-62_167_219_200, -1, 253_402_300_799))
+  expect_row_matches_file(
+    Measurement { ..sage, sample, taken_at },
+    10.pow(each(1..=9)) - each(1, 2),
+  )
+}
 
 // Joins the heading and the rows of the readings from `first` up to `end`.
 fn joined(readings: [Measurement], first: Size, end: Size) -> List<u8> {
   var file = concat(["reading,sample,taken_at,L*,a*,b*\n"])
-  for index in first..end { file.extend(reading.row_of(readings[index], index)) }
+  for index in first..end { file.extend(row_of(readings[index], index)) }
   file
 }
 

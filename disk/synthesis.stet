@@ -5,8 +5,9 @@ import ./layout {
   Layout, Sector, entries_per_sector, links_per_sector, sector_size, sectors_per_cluster,
   table_start,
 }
-import ./reading { Measurement }
+import ./measurement { Measurement }
 import ./sheet { Sheet }
+import ./single_file
 
 pub const free_link: u32 = 0
 pub const last_link: u32 = 0xffff_ffff
@@ -85,10 +86,10 @@ fn entry_for(layout: Layout, readings: [Measurement], index: Size) -> Entry {
   proved require readings.size == layout.reading_count, index < layout.file_count()
 
   claim describes_file(layout, readings, index, result)
-  claim reading.is_reading_name(result.name) or sheet.is_sheet_name(result.name)
+  claim single_file.is_single_file_name(result.name) or sheet.is_sheet_name(result.name)
 
   if index < layout.single_file_count {
-    return reading.entry_for(readings[index], index, u32(layout.free_clusters + 1 + index))
+    return single_file.entry_for(readings[index], index, u32(layout.free_clusters + 1 + index))
   }
 
   sheet_index = index - layout.single_file_count
@@ -149,7 +150,7 @@ fn write_data(layout: Layout, readings: [Measurement], offset: Size, edit out: S
   within = offset % sectors_per_cluster
   into_sheets = index - layout.single_file_count
   if within == 0 and 0 <= index < layout.single_file_count {
-    out[..reading.max_file_size].copy_from(reading.file_of(readings[index]).padded)
+    out[..single_file.max_file_size].copy_from(single_file.file_of(readings[index]).padded)
   } else if 0 <= into_sheets < layout.sheet_clusters {
     sector_in_sheet = into_sheets % sheet.clusters_when_full * sectors_per_cluster + within
     Sheet(readings, into_sheets / sheet.clusters_when_full)
@@ -160,7 +161,7 @@ fn write_data(layout: Layout, readings: [Measurement], offset: Size, edit out: S
 pub spec fn lists_only_readings(sector: Sector) -> Bool {
   every at in 0..8 {
     name = sector[64 * at..64 * at + 44]
-    sector[64 * at + 44] == 0 or reading.is_reading_name(name) or sheet.is_sheet_name(name)
+    sector[64 * at + 44] == 0 or single_file.is_single_file_name(name) or sheet.is_sheet_name(name)
   }
 }
 
@@ -194,7 +195,7 @@ spec fn describes_file(layout: Layout, readings: [Measurement], index: Int, entr
   }
 
   0 <= index < readings.size
-    and reading.describes(entry, readings[index])
+    and single_file.describes(entry, readings[index])
     and entry.first_cluster == layout.free_clusters + 1 + index
 }
 
@@ -210,7 +211,7 @@ pub spec fn has_its_reading(
     return true
   }
 
-  reading.begins_with_file(sector, readings[index])
+  single_file.begins_with_file(sector, readings[index])
 }
 
 // If this sector is in one of a sheet's clusters, it has that part of the sheet.

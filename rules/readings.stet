@@ -10,10 +10,10 @@ pub spec fn Drive.shows_reading(self, index: Int) -> Bool {
     and number < @layout.data_start
     and @read(number) returns entries
     and Entry.decode(entries[64 * (index % 8)..64 * (index % 8) + 64]) is some(found)
-    and reading.describes(found, @measurements[index])
+    and single_file.describes(found, @measurements[index])
     and @shows_link(found.first_cluster, 0xffff_ffff)
     and @read(@layout.data_start + 2 * (Int(found.first_cluster) - 1)) returns data
-    and reading.begins_with_file(data, @measurements[index])
+    and single_file.begins_with_file(data, @measurements[index])
 }
 
 proof fn reading_is_shown(drive: Drive, index: Int) {

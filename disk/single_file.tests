@@ -1,9 +1,10 @@
+import time
 import ../tests/samples { sage }
 import ./entry { valid_name }
 
 fn file_text(measurement: Measurement) -> Text { file_of(measurement).contents().utf8_lossy() }
 
-test "a reading, worked by hand" {
+test "a single file, worked by hand" {
   expect file_text(sage)
     == "sample,taken_at,L*,a*,b*\n1042,2027-01-07T09:30:00Z,52.31,-12.40,8.05\n"
 }
@@ -43,46 +44,6 @@ test "an entry describes its file" {
   expect valid_name(entry_for(sage, 1_999_999_999, 7).name) == "reading-2000000000.csv"
 }
 
-test "a reading's name has its number, however large that is" (index: ReadingCount) {
+test "a single file's name has its number, however large that is" (index: ReadingCount) {
   expect valid_name(entry_for(sage, index, 7).name) == "reading-{(index + 1).zero_pad(10)}.csv"
-}
-
-test "a row, worked by hand" {
-  expect row_of(sage, 0) == "         1,      1042,2027-01-07T09:30:00Z, 52.31, -12.40,   8.05\n"
-}
-
-fn expect_row_matches_file(measurement: Measurement, index: ReadingCount) {
-  values = "{index + 1},{file_text(measurement).lines()[1]}"
-  fields = values.split(',').list()
-  padded = List.filled_by(6, at => fields[at].pad_start([10, 10, 20, 6, 7, 7][at]))
-  expect row_of(measurement, index) == "{padded.join(",")}\n"
-}
-
-test "a row has its number and its single file's values" (
-  measurement: Measurement,
-  index: ReadingCount,
-) {
-  expect_row_matches_file(measurement, index)
-}
-
-test "the columns line up for every L*, a* and b*" {
-  for value in 0..=0xffff {
-    color = Measurement {
-      ..sage,
-      lightness: u16(value),
-      a: i16(value - 32768),
-      b: i16(32767 - value),
-    }
-
-    expect_row_matches_file(color, 0)
-  }
-}
-
-test "they line up for numbers of every width, and for the first and last times" {
-  sample = u32(10.pow(each(0..=9)) - each(0, 1))
-  taken_at = time.UnixSeconds(each(-62_167_219_200, -1, 253_402_300_799))
-  expect_row_matches_file(
-    Measurement { ..sage, sample, taken_at },
-    10.pow(each(1..=9)) - each(1, 2),
-  )
 }
