@@ -4,9 +4,9 @@ import ./tests/samples { contents }
 
 fn with_two_free_clusters() -> Drive { Drive.connect(samples.measurements(1), 100, 8) }
 
-const first_reading = "reading-0000000001.csv"
+const first_single_file = "reading-0000000001.csv"
 
-test "a host can list and read every reading" {
+test "a host can list and read every single file" {
   count = each(0, 1, 8, 9, 130)
   drive = Drive.connect(samples.measurements(count), each(0, thumbdrive.max_sectors))
   host = Host.mount(drive)
@@ -31,12 +31,12 @@ test "a file can be renamed, and deleting it frees its space" {
   var drive = with_two_free_clusters(), host = Host.mount(drive)
   host.save(drive, "a", contents(2048))
   host.rename(drive, "a", "b")
-  expect host.list(drive) == ["b", first_reading]
+  expect host.list(drive) == ["b", first_single_file]
   expect host.save(drive, "c", "x") fails Problem.no_space
 
   host.delete(drive, "b")
   host.save(drive, "c", contents(2048))
-  expect host.list(drive) == ["c", first_reading]
+  expect host.list(drive) == ["c", first_single_file]
 }
 
 test "a change that's refused writes nothing" {
@@ -45,9 +45,9 @@ test "a change that's refused writes nothing" {
 
   expect bench.host.save(bench.drive, "a", contents(2049)) fails Problem.no_space
   expect bench.host.save(bench.drive, each("", "a/b", "x".repeat(45)), "x") fails Problem.bad_name
-  expect bench.host.save(bench.drive, first_reading, "x") fails Problem.read_only
-  expect bench.host.delete(bench.drive, first_reading) fails Problem.read_only
-  expect bench.host.rename(bench.drive, "a", first_reading) fails Problem.name_taken
+  expect bench.host.save(bench.drive, first_single_file, "x") fails Problem.read_only
+  expect bench.host.delete(bench.drive, first_single_file) fails Problem.read_only
+  expect bench.host.rename(bench.drive, "a", first_single_file) fails Problem.name_taken
   expect bench.host.delete(bench.drive, "b") fails Problem.not_found
   expect bench.host.flush().is_empty()
 }
@@ -55,7 +55,7 @@ test "a change that's refused writes nothing" {
 test "a host notices a damaged header, chain or data sector" {
   var drive = with_two_free_clusters()
   drive.write(each(0, 1, 8), [u8(0); 512])
-  expect open(drive, first_reading) fails Problem.damaged
+  expect open(drive, first_single_file) fails Problem.damaged
 }
 
 test "a host that keeps to the free space is never refused a write" {

@@ -82,7 +82,7 @@ pub fn Drive.connect(
   claim every index in 0..result.measurements.size {
     if view != :sheets { result.shows_reading(index) }
   } by {
-    if view != :sheets { reading_is_shown(result, index) }
+    if view != :sheets { single_file_is_shown(result, index) }
   }
 
   spec single_files = if view == :sheets { 0 } else { (old measurements).size }
@@ -159,7 +159,7 @@ pub fn Drive.read(self, number: Int) -> Sector fails NoSuchSector {
   @written.get(number) else @computed(number)
 }
 
-// The host may write any sector, even a reading's. That only changes what it reads back.
+// The host may write any sector, even a computed file's. That only changes what it reads back.
 pub fn Drive.write(edit self, number: Int, bytes: [u8]) fails NoSuchSector | Full {
   require bytes.size == sector_size
 

@@ -2,12 +2,12 @@ import ./tests/bench { every_sector }
 import ./tests/samples
 
 // With 9 readings and 8 slots, this has its table at sector 1, its spare entries at 2, the
-// readings' entries at 3 and 4, its two free clusters at 5 to 8, and the readings from 9 on.
+// single files' entries at 3 and 4, its two free clusters at 5 to 8, and the files from 9 on.
 fn small_drive() -> Drive { Drive.connect(samples.measurements(9), 100, 8) }
 
 const zeros = [u8(0); 512]
 
-test "the table shows the free clusters, then the readings, and reserves the rest" {
+test "the table shows the free clusters, then the single files, and reserves the rest" {
   table = small_drive().read(1)
   links = List.filled_by(128, cluster => Int(table.load_le32(4 * cluster)))
   expect links[..3] == [0xffff_fffe, 0, 0]
@@ -15,7 +15,7 @@ test "the table shows the free clusters, then the readings, and reserves the res
   expect links[12..].all(link => link == 0xffff_fffe)
 }
 
-test "a reading's entry leads to its data" {
+test "a single file's entry leads to its data" {
   drive = small_drive()
   directory = drive.read(4)
   expect directory.starts_with("reading-0000000009.csv") and directory.load_le32(48) == 11

@@ -1,4 +1,4 @@
-// This drive has its table at sectors 1 to 3, and a reading in cluster 8.
+// This drive has its table at sectors 1 to 3, and a single file in cluster 8.
 const sample_layout = Layout(1, 600, 17, :single_files)
 const end = 0xffff_ffff
 

@@ -28,12 +28,13 @@ pub table View | has_single_files: Bool | has_sheets: Bool | max_readings: Size 
 }
 
 // The free clusters come first, then one for each single file, then the sheets', and the rest are
-// reserved. In the same way, the directory has spare entries, the single files' and the sheets'.
-// A gap between those last two would show more unused entries than the slots allow for.
+// reserved. In the same way, the directory has spare entries, and then the computed files', which
+// are the single files' and the sheets'. A gap between those two would show more unused entries
+// than the slots allow for.
 pub type Layout {
   pub readonly sector_count: SectorCount,
   pub readonly directory_start: SectorCount,
-  pub readonly first_reading_entries: SectorCount,
+  pub readonly computed_entries_start: SectorCount,
   pub readonly data_start: SectorCount,
   pub readonly cluster_count: SectorCount,
   pub readonly free_clusters: SectorCount,
@@ -43,14 +44,14 @@ pub type Layout {
   pub readonly sheet_clusters: SectorCount,
 }
   // The parts are in order, and each has room for what's in it.
-  claim table_start < @directory_start < @first_reading_entries <= @data_start
+  claim table_start < @directory_start < @computed_entries_start <= @data_start
   claim @data_start + @cluster_count * sectors_per_cluster <= @sector_count
   claim @free_clusters + @single_file_count + @sheet_clusters <= @cluster_count
   claim @cluster_count < (@directory_start - table_start) * links_per_sector
   claim (@directory_start - table_start) * links_per_sector <= 1 << 31
-  claim @free_clusters <= (@first_reading_entries - @directory_start) * entries_per_sector
+  claim @free_clusters <= (@computed_entries_start - @directory_start) * entries_per_sector
   claim @single_file_count + @sheet_count
-    <= (@data_start - @first_reading_entries) * entries_per_sector
+    <= (@data_start - @computed_entries_start) * entries_per_sector
 
   // Each kind of file shows all of the readings, or none.
   claim @single_file_count == 0 or @single_file_count == @reading_count
@@ -96,7 +97,7 @@ pub fn Layout.new(
   Layout {
     sector_count,
     directory_start,
-    first_reading_entries: directory_start + spare_entry_sectors,
+    computed_entries_start: directory_start + spare_entry_sectors,
     data_start,
     cluster_count: (sector_count - data_start) / sectors_per_cluster,
     free_clusters,
@@ -119,13 +120,13 @@ pub spec fn Layout.free_space(self) -> [Int] {
   claim every number: Int {
     result.has(number)
       == (1 <= number <= 1 + @free_clusters / 128
-        or @directory_start <= number < @first_reading_entries
-        or @first_reading_entries + @file_count() / 8 <= number < @data_start + 2 * @free_clusters)
+        or @directory_start <= number < @computed_entries_start
+        or @computed_entries_start + @file_count() / 8 <= number < @data_start + 2 * @free_clusters)
   }
 
   span(1, 1 + @free_clusters / 128 + 1)
-    + span(@directory_start, @first_reading_entries)
-    + span(@first_reading_entries + @file_count() / 8, @data_start)
+    + span(@directory_start, @computed_entries_start)
+    + span(@computed_entries_start + @file_count() / 8, @data_start)
     + span(@data_start, @data_start + 2 * @free_clusters)
 }
 

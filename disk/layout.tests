@@ -3,7 +3,7 @@ test "a small drive, worked by hand" {
   expect Layout(9, 100, 8, :single_files) == Layout {
     sector_count: 100,
     directory_start: 2,
-    first_reading_entries: 3,
+    computed_entries_start: 3,
     data_start: 5,
     cluster_count: 47,
     free_clusters: 2,
@@ -25,8 +25,8 @@ fn expect_room(layout: Layout) {
   expect layout.cluster_count
     >= layout.free_clusters + layout.single_file_count + layout.sheet_clusters
   expect (layout.directory_start - 1) * 128 > layout.cluster_count
-  expect (layout.first_reading_entries - layout.directory_start) * 8 >= layout.free_clusters
-  expect (layout.data_start - layout.first_reading_entries) * 8 >= layout.file_count()
+  expect (layout.computed_entries_start - layout.directory_start) * 8 >= layout.free_clusters
+  expect (layout.data_start - layout.computed_entries_start) * 8 >= layout.file_count()
   expect layout.data_start + 2 * layout.cluster_count <= layout.sector_count
 }
 
@@ -55,7 +55,7 @@ test "the free space, with its links and its entries, fits in the slots" {
   for slots in 5..=0xffff {
     layout = Layout(0, 0, slots, :single_files)
     table_sectors = layout.free_clusters / 128 + 1
-    directory_sectors = layout.first_reading_entries - layout.directory_start
+    directory_sectors = layout.computed_entries_start - layout.directory_start
     expect layout.free_clusters >= 1
     expect 2 * layout.free_clusters + table_sectors + directory_sectors <= slots
   }

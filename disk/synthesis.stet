@@ -23,25 +23,25 @@ pub fn sector(layout: Layout, readings: [Measurement], number: Int) -> Sector {
   }
 
   claim if number == 0 { layout.is_described_by(result) }
-  claim if layout.first_reading_entries <= number < layout.data_start {
+  claim if layout.computed_entries_start <= number < layout.data_start {
     every at in 0..entries_per_sector {
-      lists_its_file(layout, readings, number - layout.first_reading_entries, result, at)
+      lists_its_file(layout, readings, number - layout.computed_entries_start, result, at)
     }
   }
 
   claim if layout.directory_start <= number < layout.data_start {
-    lists_only_readings(result)
-      and lists_nothing_else(layout, number - layout.first_reading_entries, result)
+    lists_only_computed_files(result)
+      and lists_nothing_else(layout, number - layout.computed_entries_start, result)
   }
 
-  claim has_its_reading(layout, readings, number - layout.data_start, result)
+  claim has_its_single_file(layout, readings, number - layout.data_start, result)
   claim has_its_rows(layout, readings, number - layout.data_start, result)
 
   var out = [u8(0); sector_size]
   if number >= layout.data_start {
     write_data(layout, readings, number - layout.data_start, edit out)
-  } else if number >= layout.first_reading_entries {
-    write_entries(layout, readings, number - layout.first_reading_entries, edit out)
+  } else if number >= layout.computed_entries_start {
+    write_entries(layout, readings, number - layout.computed_entries_start, edit out)
   } else if number >= layout.directory_start {
     // The spare entries are unused, so they're all zeros.
   } else if number >= table_start {
@@ -129,7 +129,7 @@ fn write_entries(layout: Layout, readings: [Measurement], offset: Size, edit out
 
   claim every at in 0..entries_per_sector { lists_its_file(layout, readings, offset, out, at) }
 
-  claim if lists_only_readings(old out) { lists_only_readings(out) }
+  claim if lists_only_computed_files(old out) { lists_only_computed_files(out) }
   claim if lists_nothing_else(layout, offset, old out) { lists_nothing_else(layout, offset, out) }
 
   first = offset * entries_per_sector
@@ -143,7 +143,7 @@ fn write_entries(layout: Layout, readings: [Measurement], offset: Size, edit out
 fn write_data(layout: Layout, readings: [Measurement], offset: Size, edit out: Sector) {
   proved require readings.size == layout.reading_count
 
-  claim has_its_reading(layout, readings, offset, out)
+  claim has_its_single_file(layout, readings, offset, out)
   claim has_its_rows(layout, readings, offset, out)
 
   index = offset / sectors_per_cluster - layout.free_clusters
@@ -158,7 +158,7 @@ fn write_data(layout: Layout, readings: [Measurement], offset: Size, edit out: S
   }
 }
 
-pub spec fn lists_only_readings(sector: Sector) -> Bool {
+pub spec fn lists_only_computed_files(sector: Sector) -> Bool {
   every at in 0..8 {
     name = sector[64 * at..64 * at + 44]
     sector[64 * at + 44] == 0 or single_file.is_single_file_name(name) or sheet.is_sheet_name(name)
@@ -199,8 +199,8 @@ spec fn describes_file(layout: Layout, readings: [Measurement], index: Int, entr
     and entry.first_cluster == layout.free_clusters + 1 + index
 }
 
-// If this is the first sector of a reading's cluster, it begins with that reading's file.
-pub spec fn has_its_reading(
+// If this is the first sector of a single file's cluster, it begins with that file.
+pub spec fn has_its_single_file(
   layout: Layout,
   readings: [Measurement],
   offset: Int,

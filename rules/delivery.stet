@@ -50,7 +50,7 @@ internal spec fn Drive.entry_bytes(self, place: Place) -> [u8] {
 }
 
 // The drive only looks for recipes in the sectors that it has kept. This shows that it finds just
-// the entries that the host would, apart from readings, whose names can't be a recipe's.
+// the entries that the host would, apart from the computed files', whose names can't be a recipe's.
 internal proof fn entries_are_as_shown(drive: Drive, place: Place) {
   require drive.is_in_directory(place)
 

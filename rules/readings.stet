@@ -1,11 +1,11 @@
-// What the claims mean by showing a measurement to the host.
+// What the claims mean by showing the readings to the host, in single files or in sheets.
 
 part of thumbdrive
 
-// Whether this measurement has an entry of its own, from which a host gets to its file's bytes, by
-// a chain of one cluster.
+// Whether this reading shows as a single file. That has an entry of its own, from which a host gets
+// to its bytes by a chain of one cluster.
 pub spec fn Drive.shows_reading(self, index: Int) -> Bool {
-  number = @layout.first_reading_entries + index / 8
+  number = @layout.computed_entries_start + index / 8
   0 <= index < @measurements.size
     and number < @layout.data_start
     and @read(number) returns entries
@@ -16,7 +16,7 @@ pub spec fn Drive.shows_reading(self, index: Int) -> Bool {
     and single_file.begins_with_file(data, @measurements[index])
 }
 
-proof fn reading_is_shown(drive: Drive, index: Int) {
+proof fn single_file_is_shown(drive: Drive, index: Int) {
   require drive.is_new(), 0 <= index < drive.layout.single_file_count
 
   claim drive.shows_reading(index)
@@ -26,7 +26,7 @@ proof fn reading_is_shown(drive: Drive, index: Int) {
 pub spec fn Drive.shows_sheet(self, index: Int) -> Bool {
   file = sheet.contents(@measurements, index)
   position = @layout.single_file_count + index
-  number = @layout.first_reading_entries + position / 8
+  number = @layout.computed_entries_start + position / 8
   index >= 0
     and number < @layout.data_start
     and @read(number) returns entries
@@ -52,7 +52,7 @@ spec fn Drive.shows_data(self, first_cluster: Int, file: [u8]) -> Bool {
 
 // Whether all of the directory's entries are unused, apart from a run of this many.
 pub spec fn Drive.lists_at_most(self, count: Int) -> Bool {
-  spare = 8 * (@layout.first_reading_entries - @layout.directory_start)
+  spare = 8 * (@layout.computed_entries_start - @layout.directory_start)
   every index in 0..8 * (@layout.data_start - @layout.directory_start) {
     spare <= index < spare + count or @shows_unused_entry(index)
   }

@@ -56,7 +56,7 @@ fn read_everything(drive: Drive) {
   })
 
   var files = 0
-  timed("readings, with their entries", reading_count, () => {
+  timed("single files, with their entries", reading_count, () => {
     for number in directory..data {
       for entry in drive.read(number).chunks(64) {
         if entry[44] == 0 { continue }
@@ -67,7 +67,7 @@ fn read_everything(drive: Drive) {
     }
   })
 
-  check(chains == reading_count and files == reading_count, "the count of readings")
+  check(chains == reading_count and files == reading_count, "the count of single files")
 }
 
 // A million readings make 100 full sheets, whose entries and clusters come after the other files'.

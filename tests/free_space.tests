@@ -26,7 +26,7 @@ fn use_all_free_space(
 
   for write in host.flush() { expect drive.write(write.number, write.bytes) succeeds }
 
-  // The readings' own entries and links can still be flushed.
+  // The computed files' own entries and links can still be flushed.
   for number in 0..host.data / 512 { expect drive.write(number, drive.read(number)) succeeds }
   drive.free_slots()
 }
@@ -37,7 +37,7 @@ test "a host can use all of the free space at once" {
   for slots in 5..=280 { _ = use_all_free_space(reading_count, slots) }
 }
 
-test "the entries after the last reading take the default drive's last slot" {
+test "the entries after the last single file take the default drive's last slot" {
   expect use_all_free_space(8, 64) == 1
   expect use_all_free_space(9, 64) == 0
 }
