@@ -118,7 +118,7 @@ fn Host.is_in_freed_cluster(self, number: Int) -> Bool {
 
   // A save sets the link of each cluster that it writes, so that's in the cache.
   cluster = (512 * number - @data) / 1024 + 1
-  @link_in(@cache.read_changed(@link_sector(cluster)), cluster) == free_link
+  link_in(@cache.read_changed(@link_sector(cluster)), cluster) == free_link
 }
 
 fn Host.files(self, drive: Drive) -> List<File> {
@@ -186,7 +186,7 @@ fn Host.chain(self, drive: Drive, file: File) -> List<Int> {
     // A chain that loops soon meets its own midpoint, so a huge size can't make this walk long.
     if chain.get(chain.size / 2) == cluster { fail Problem.damaged }
     chain.push(cluster)
-    cluster = @link_in(@cache.read(drive, @link_sector(cluster)), cluster)
+    cluster = link_in(@cache.read(drive, @link_sector(cluster)), cluster)
   }
 
   if file.size > 0 and cluster != end_of_chain { fail Problem.damaged }
@@ -228,7 +228,7 @@ fn Host.free_clusters(self, drive: Drive, count: Int) -> List<Int> {
   for first in 0..=@cluster_count by 128 {
     links = @cache.read(drive, @link_sector(first))
     for cluster in max(first, 1)..min(first + 128, @cluster_count + 1) {
-      if @link_in(links, cluster) == free_link and found.size < count { found.push(cluster) }
+      if link_in(links, cluster) == free_link and found.size < count { found.push(cluster) }
     }
 
     if found.size >= count { return found }
@@ -239,17 +239,16 @@ fn Host.free_clusters(self, drive: Drive, count: Int) -> List<Int> {
 
 fn Host.cluster_position(self, cluster: Int) -> Int { @data + 1024 * (cluster - 1) }
 
-fn Host.link_position(self, cluster: Int) -> Int { @table + 4 * cluster }
+// A cluster's link is in this sector of the table, and this many bytes into that.
+fn Host.link_sector(self, cluster: Int) -> Int { @table / 512 + cluster / 128 }
 
-fn Host.link_sector(self, cluster: Int) -> Int { @link_position(cluster) / 512 }
+fn link_offset(cluster: Int) -> Int { 4 * cluster.floor_mod(128) }
 
-// A cluster's link, from the table sector that has it.
-fn Host.link_in(self, links: Sector, cluster: Int) -> Int {
-  links.load_le32(@link_position(cluster) % 512)
-}
+fn link_in(links: Sector, cluster: Int) -> Int { links.load_le32(link_offset(cluster)) }
 
 fn Host.set_link(edit self, drive: Drive, cluster: Int, link: Int) {
-  @cache.change(drive, @link_position(cluster), u32(link).le_bytes())
+  position = 512 * @link_sector(cluster) + link_offset(cluster)
+  @cache.change(drive, position, u32(link).le_bytes())
 }
 
 fn Host.remove_entry(edit self, drive: Drive, file: File) {

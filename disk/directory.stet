@@ -56,6 +56,7 @@ pub fn is_named_elsewhere(layout: Layout, written: Overlay, id: EntryId, name: [
       }
     }
 
+    entries = written.in_slot(held.slot)
     for index in 0..entries_per_sector {
       invariant every other: Place {
         if other != place and other.number == held.number and other.index < index {
@@ -63,10 +64,9 @@ pub fn is_named_elsewhere(layout: Layout, written: Overlay, id: EntryId, name: [
         }
       }
 
-      other = entry_id(held.slot, index)
-      if other != id
-          and Entry.decode(entry_bytes(written, other)) is some(entry)
-          and entry.name == name {
+      if Entry.decode(entries.chunk(index, entry_size)) is some(entry)
+          and entry.name == name
+          and entry_id(held.slot, index) != id {
         prove has_name(layout, written, Place { number: held.number, index }, name)
         return true
       }

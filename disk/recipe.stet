@@ -49,8 +49,9 @@ pub fn Recipe.contents(self) -> List<u8> {
 
 // The rest aren't methods, since the package's users have no need of them.
 
-// Returns the recipe that has this entry, or none if it isn't ready.
-pub fn ready_recipe(layout: Layout, written: Overlay, id: EntryId) -> Recipe? {
+// Returns the recipe that has this entry, or none if it isn't ready. It's inline, since a call
+// makes each asking a tenth slower.
+pub inline fn ready_recipe(layout: Layout, written: Overlay, id: EntryId) -> Recipe? {
   proved require is_recipe_id(layout, written, id)
 
   spec place = place_for(written, id)
