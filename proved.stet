@@ -67,6 +67,7 @@ pub fn copy_every_recipe(
   claim succeeds
   claim never panics
 
+  // So the buffer is just as large as the drive's limit on a recipe.
   proof free_space_limits_recipes(drive, free_clusters)
   for write in writes {
     invariant buffer.size == drive.max_recipe_size()

@@ -69,5 +69,6 @@ internal proof fn free_space_limits_recipes(drive: Drive, count: Size) {
 
   claim drive.max_recipe_size() == 1024 * count
 
+  // The next cluster isn't free, so the drive can't have more than were counted.
   prove not drive.shows_link(count + 1, 0)
 }
