@@ -76,17 +76,18 @@ pub fn is_named_elsewhere(layout: Layout, written: Overlay, id: EntryId, name: [
   false
 }
 
-// The claims use these definitions, which follow FORMAT.md's words and numbers.
+// The claims use these definitions, which keep their own numbers.
 
 // The id of the entry at a place, if its sector has a slot.
 pub spec fn id_at(written: Overlay, place: Place) -> EntryId? {
-  entry_id(try written.slot_of(place.number), place.index)
+  slot = try written.slot_of(place.number)
+  u32(8 * Int(slot) + place.index)
 }
 
 // Whether this id's slot has been given to a sector.
 pub spec fn is_kept(written: Overlay, id: EntryId) -> Bool {
-  slot_of(id) < written.capacity()
-    and written.slot_of(written.number_in(slot_of(id))) == slot_of(id)
+  slot = u16(id / 8)
+  slot < written.capacity() and written.slot_of(written.number_in(slot)) == slot
 }
 
 // The entry that the host has written at a place in the directory, if it's in use.
@@ -101,7 +102,8 @@ pub spec fn has_recipe(layout: Layout, written: Overlay, place: Place) -> Bool {
 }
 
 pub spec fn is_recipe_id(layout: Layout, written: Overlay, id: EntryId) -> Bool {
-  is_kept(written, id) and has_recipe(layout, written, place_for(written, id))
+  is_kept(written, id)
+    and has_recipe(layout, written, Place { number: written.number_in(u16(id / 8)), index: id % 8 })
 }
 
 pub spec fn has_name_alone(layout: Layout, written: Overlay, place: Place, name: [u8]) -> Bool {
