@@ -42,6 +42,14 @@ pub fn entry_bytes(written: Overlay, id: EntryId) -> [u8] {
   written.in_slot(slot_of(id)).chunk(index_of(id), entry_size)
 }
 
+// This stands apart from `ready_recipe`, which is inlined into the generic `Inbox.offer`. A user's
+// release would be refused if the `never` were there, since claims can't rule out such a guard.
+pub fn recipe_entry(layout: Layout, written: Overlay, id: EntryId) -> Entry {
+  proved require is_recipe_id(layout, written, id)
+
+  Entry.decode(entry_bytes(written, id)) else never
+}
+
 pub fn is_named_elsewhere(layout: Layout, written: Overlay, id: EntryId, name: [u8]) -> Bool {
   proved require is_kept(written, id)
 

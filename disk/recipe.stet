@@ -60,15 +60,14 @@ pub inline fn ready_recipe(layout: Layout, written: Overlay, id: EntryId) -> Rec
     place_of(recipe) == place and is_read_from(recipe, layout, written)
   }
 
-  bytes = directory.entry_bytes(written, id)
-  entry = Entry.decode(bytes) else never
+  entry = directory.recipe_entry(layout, written, id)
 
   // A host can use reserved clusters, but a meter's buffer only has to hold the free space.
   if entry.size > layout.free_bytes() { return none }
   if not chain.agrees(layout, written, entry) { return none }
 
   // The name is borrowed from the slot, since `entry` is a copy that ends with this call.
-  name = try valid_name(bytes[..name_size])
+  name = try valid_name(directory.entry_bytes(written, id)[..name_size])
 
   // While a host replaces one file with another, both entries may be there. They can arrive in
   // either order, so delivering both could leave the meter with the older.
