@@ -28,11 +28,15 @@ pub data File {
 }
 
 pub fn is_in_use(entry: [u8]) -> Bool {
+  require entry.size == entry_size
+
   entry[kind_at] == writable_kind or entry[kind_at] == read_only_kind
 }
 
 // Reads an entry that's in use.
 pub fn File.decode(entry: [u8], position: Int) -> File {
+  require entry.size == entry_size
+
   File {
     name: entry[..name_size].cut(0).0.utf8_lossy(),
     position,
@@ -45,6 +49,8 @@ pub fn File.decode(entry: [u8], position: Int) -> File {
 
 // The entry for a file that has just been saved. It's writable, and its spare bytes are zeros.
 pub fn for_save(name_field: [u8], first_cluster: Int, contents: [u8]) -> [u8; entry_size] {
+  require name_field.size == name_size
+
   var entry = [u8(0); entry_size]
   entry[..name_size].copy_from(name_field)
   entry[kind_at] = writable_kind
