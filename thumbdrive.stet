@@ -291,7 +291,7 @@ pub fn Drive.offer_recipes<E>(edit self, receive: fn(Recipe) -> Answer fails E) 
 
   claim fails == (inbox.hand_over failed _)
 
-  @inbox.offer(@layout, @written, can_put_off: true, receive)
+  @inbox.offer(@layout, @written, receive)
 }
 
 // The same, for a meter that never puts a recipe off. It takes each one that it doesn't fail on.
@@ -300,6 +300,9 @@ pub fn Drive.deliver_recipes<E>(edit self, receive: fn(Recipe) fails E) fails E 
   claim @sector_count() == (old self).sector_count()
   claim every number in 0..@sector_count() { @read(number) == (old self).read(number) }
   claim identical(self, Drive { ..old self, inbox: @inbox })
+
+  // No recipe is put off, which is why this can claim more than `offer_recipes` does.
+  claim inbox.hand_over never returned :later
 
   // Each recipe that's due is handed over once, and nothing else is. A failure leaves the rest due.
   claim every place: Place {
@@ -320,7 +323,7 @@ pub fn Drive.deliver_recipes<E>(edit self, receive: fn(Recipe) fails E) fails E 
 
   claim fails == (inbox.hand_over failed _)
 
-  @inbox.offer(@layout, @written, can_put_off: false, recipe => {
+  @inbox.offer(@layout, @written, recipe => {
     receive(recipe)
     :taken
   })

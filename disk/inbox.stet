@@ -44,20 +44,18 @@ pub fn Inbox.note_write(edit self, slot: u16, before: Sector, after: [u8]) {
   }
 }
 
-// A claim can't see what a closure answers. So a caller whose `receive` never says `:later` also
-// passes false for `can_put_off`, which lets it prove that all that's offered is delivered.
+// Offers each recipe that's ready, from the front of the queue. One that's put off keeps its turn.
 pub fn Inbox.offer<E>(
   edit self,
   layout: Layout,
   written: Overlay,
-  can_put_off: Bool,
   receive: fn(Recipe) -> Answer fails E,
 ) fails E {
   proved require @is_for(layout, written)
 
   spec start = old self
   claim @is_for(layout, written) and @has_the_turns_of(start)
-  claim @has_removed_those_delivered(start, layout, written, can_put_off)
+  claim @has_removed_those_delivered(start, layout, written)
   claim if succeeds {
     every place: Place {
       times_handed(place) == Int(start.is_due(layout, written, place))
@@ -66,7 +64,6 @@ pub fn Inbox.offer<E>(
 
   claim fails == (hand_over failed _)
   claim before hand_over(_, recipe) { is_read_from(recipe, layout, written) }
-
   claim before hand_over(offered) {
     not start.was_delivered(layout, written, offered) and hand_over(offered) never called
   }
@@ -78,7 +75,7 @@ pub fn Inbox.offer<E>(
   var next = @waiting.front
   while next is some(id) {
     invariant @is_for(layout, written) and @has_the_turns_of(start) and @waiting.has_if_some(next)
-    invariant @has_removed_those_delivered(start, layout, written, can_put_off)
+    invariant @has_removed_those_delivered(start, layout, written)
     invariant start.has_handed_all_before(layout, written, @waiting.turn_or_end(next))
     decreases @waiting.next_turn() - @waiting.turn_or_end(next)
 
@@ -89,7 +86,7 @@ pub fn Inbox.offer<E>(
       fail rejection
     }
 
-    if not (can_put_off and answer is :later) { @waiting.remove(id) }
+    if answer is :taken { @waiting.remove(id) }
   }
 }
 

@@ -87,13 +87,11 @@ spec fn Inbox.has_removed_those_delivered(
   start: Inbox,
   layout: Layout,
   written: Overlay,
-  can_put_off: Bool,
 ) -> Bool {
   every place: Place {
     times_handed(place) <= Int(start.is_due(layout, written, place))
       and was_taken_or_rejected(place) == (times_handed(place) == 1 and not was_put_off(place))
       and @was_delivered(layout, written, place)
-        == (start.was_delivered(layout, written, place)
-          or (times_handed(place) == 1 and not (can_put_off and was_put_off(place))))
+        == (start.was_delivered(layout, written, place) or was_taken_or_rejected(place))
   }
 }
