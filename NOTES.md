@@ -45,8 +45,6 @@ None.
 - Writing over the header changes what the host reads there, and doesn't move the drive's parts.
 
 **Recipes**
-- A recipe is any file that isn't empty and whose name ends in `.rcp`. Its bytes go to the meter as
-  they are.
 - An entry's size and checksum are the host's word that the file is complete. So part of a save that's
   flushed with a matching entry is delivered, and later the whole. The checksum is no defense against a
   host that crafts a collision.
