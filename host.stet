@@ -30,8 +30,15 @@ Problem is Shown {
 
 pub data Write { number: Int, bytes: Sector }
 
-// A position is a count of bytes from the start of the drive. The first three fields are positions.
-pub type Host { table: Int, directory: Int, data: Int, cluster_count: Int, cache: Cache }
+pub type Host {
+  // These three are positions, which count bytes from the start of the drive.
+  table: Int,
+  directory: Int,
+  data: Int,
+
+  cluster_count: Int,
+  cache: Cache,
+}
 
 // A host is good for one connection, and each of its methods needs that same drive. It mustn't be
 // used again once anything else has written to the drive, since its cache would undo those writes.
